@@ -1,0 +1,63 @@
+// The floor of the stage, and the scenery that stands on it.
+
+pub const width = 40
+pub const depth = 12
+
+pub type Across = Int where 0 <= it < width
+pub type Down = Int where 0 <= it < depth
+
+// A square of the floor, as the audience sees it: `x` runs from their left, and `y` from the back
+// wall toward them. One sheet of paper covers one spot.
+pub data Spot { x: Across, y: Down }
+
+pub table Direction | dx: Int | dy: Int {
+  left              | -1      | 0
+  right             | 1       | 0
+  upstage           | 0       | -1
+  downstage         | 0       | 1
+}
+
+pub table PropKind | width: Int {
+  plant            | 2
+  banner           | 3
+  podium           | 4
+}
+
+pub const prop_depth = 3
+
+// A piece of scenery. It fills a rectangle of spots, whose upstage left one is `corner`.
+pub data Prop { kind: PropKind, corner: Spot }
+
+pub const scenery = [
+  Prop { kind: :banner, corner: Spot { x: 10, y: 3 } },
+  Prop { kind: :banner, corner: Spot { x: 27, y: 3 } },
+  Prop { kind: :plant, corner: Spot { x: 4, y: 9 } },
+  Prop { kind: :plant, corner: Spot { x: 13, y: 9 } },
+  Prop { kind: :podium, corner: Spot { x: 18, y: 9 } },
+  Prop { kind: :plant, corner: Spot { x: 25, y: 9 } },
+  Prop { kind: :plant, corner: Spot { x: 34, y: 9 } },
+]
+
+pub fn Prop.covers(self, spot: Spot) -> Bool {
+  @corner.x <= spot.x < @corner.x + @kind.width and @corner.y <= spot.y < @corner.y + prop_depth
+}
+
+pub fn Spot.is_open(self) -> Bool { not scenery.any(prop => prop.covers(self)) }
+
+// Returns the next spot in that direction, or none if scenery or the stage's edge is in the way.
+pub fn Spot.step(self, direction: Direction) -> Spot? {
+  claim if result is some(next) { next.is_open() }
+
+  next = Spot { x: try Across.of(@x + direction.dx), y: try Down.of(@y + direction.dy) }
+  if next.is_open() { next } else { none }
+}
+
+// Every spot, row by row from the back wall.
+pub fn all_spots() -> List<Spot> {
+  var spots = List<Spot>()
+  for y in 0..depth {
+    for x in 0..width { spots.push(Spot { x, y }) }
+  }
+
+  spots
+}

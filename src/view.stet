@@ -1,0 +1,31 @@
+// What the screen shows, and what each key does.
+import extra/term_ui as ui
+import extra/tui { Key }
+import ./game { Game }
+import ./picture { Picture }
+import ./scene
+import ./stage { Direction }
+
+table keys_for(direction: Direction) -> [Key; 3] {
+  :left      => [:left, :char('a'), :char('h')]
+  :right     => [:right, :char('d'), :char('l')]
+  :upstage   => [:up, :char('w'), :char('k')]
+  :downstage => [:down, :char('s'), :char('j')]
+}
+
+// This runs again after every key or timer, so the state changes only inside a handler.
+pub fn show(edit game: Game) {
+  for direction in Direction.all {
+    for key in keys_for(direction) {
+      if ui.is_pressed(key) { game.creep(direction) }
+    }
+  }
+
+  if ui.is_pressed(:char('q')) { ui.quit() }
+
+  ui.canvas((edit frame) => {
+    var canvas = Picture.new()
+    scene.draw(edit canvas, game)
+    canvas.paint(edit frame)
+  })
+}

@@ -1,0 +1,130 @@
+// All of the paper: the ribbon on the shoe, the pieces on the floor and the sheets in the pocket.
+import ./stage { Direction, Spot }
+import ./tearing { Grade, Perforation, too_close }
+
+pub const length = 20
+
+// A torn piece blows along for this many spots before it lands.
+const flutters = 5
+
+// `grade` is that of the perforation on the sheet's shoe side.
+pub data Sheet { at: Spot, grade: Grade }
+
+pub data Piece { sheets: List<Spot>, flutters_left: Size }
+
+pub fn Piece.has_landed(self) -> Bool { @flutters_left == 0 }
+
+pub type Paper {
+  pub readonly ribbon: List<Sheet>,  // The first sheet is the one at the shoe.
+  pub readonly pieces: List<Piece> = [],
+  pub readonly pocketed: Size = 0,
+}
+  // No paper appears or vanishes.
+  claim @ribbon.size + @pieces.sum(piece => piece.sheets.size) + @pocketed == length
+  // What's on the shoe is long enough to pin, and no sheet is under the scenery.
+  claim @ribbon.size == 0 or @ribbon.size > too_close
+  claim every sheet in @ribbon { sheet.at.is_open() }
+  claim every piece in @pieces {
+    every spot in piece.sheets { spot.is_open() }
+  }
+
+pub fn Paper.new(take ribbon: List<Sheet>) -> Paper {
+  require ribbon.size == length, ribbon.all(sheet => sheet.at.is_open())
+
+  Paper { ribbon }
+}
+
+pub fn Paper.loose(self) -> Int { @pieces.sum(piece => piece.sheets.size) }
+
+// Where the ribbon crosses itself, a foot holds the sheet that's nearest the shoe.
+pub fn Paper.sheet_at(self, spot: Spot) -> Size? { @ribbon.find_where(sheet => sheet.at == spot) }
+
+fn turns_at(ribbon: [Sheet], index: Size) -> Bool {
+  if index == 0 or index + 1 >= ribbon.size { return false }
+  (before, after) = (ribbon[index - 1].at, ribbon[index + 1].at)
+  before.x != after.x and before.y != after.y
+}
+
+pub fn Paper.perforations(self) -> List<Perforation> {
+  claim result.size == @ribbon.size
+
+  List.filled_by(@ribbon.size, index => {
+    Perforation { grade: @ribbon[index].grade, is_creased: turns_at(@ribbon, index) }
+  })
+}
+
+// Drags the ribbon along after a shoe that has just left `vacated`.
+pub fn Paper.follow(edit self, vacated: Spot) {
+  require vacated.is_open()
+  claim @ribbon.size == old @ribbon.size and @pocketed == old @pocketed
+
+  var ahead = vacated
+  for edit sheet in @ribbon { ahead = replace(edit sheet.at, ahead) }
+}
+
+// What a foot on the ribbon does. A tear holds the number of sheets that come away.
+pub type Outcome = tug | tear(Size)
+
+pub fn Paper.forecast(self, foot: Size) -> Outcome {
+  require foot < @ribbon.size
+
+  torn = tearing.tear_point(@perforations(), foot) else return :tug
+  :tear(@ribbon.size - torn)
+}
+
+// The shoe moves off while a foot is on sheet `foot`.
+pub fn Paper.pull_against(edit self, foot: Size) -> Outcome {
+  require foot < @ribbon.size
+  claim result == (old self).forecast(foot)
+  claim (result is :tug) == (foot < too_close)
+  claim if result is :tug { identical(self, old self) }
+
+  // The ribbon parts between the foot and the shoe, and all that's beyond comes loose.
+  claim if result is :tear(sheets) {
+    @ribbon.size <= foot
+      and @ribbon == (old @ribbon)[..old @ribbon.size - sheets]
+      and @pocketed == old @pocketed
+  }
+
+  outcome = @forecast(foot)
+  if outcome is :tear(sheets) {
+    torn_off = @ribbon.split_off(@ribbon.size - sheets)
+    @pieces.push(Piece { sheets: torn_off.map(sheet => sheet.at), flutters_left: flutters })
+  }
+
+  outcome
+}
+
+// A piece moves as a whole, so it stays put if any of its sheets is blocked.
+fn blown(sheets: [Spot], wind: Direction) -> List<Spot> {
+  require sheets.all(spot => spot.is_open())
+  claim result.size == sheets.size
+  claim every spot in result { spot.is_open() }
+
+  var moved = List<Spot>()
+  for spot in sheets { moved.push(spot.step(wind) else return copy sheets) }
+  moved
+}
+
+// Blows each piece that's still in the air along by one spot.
+pub fn Paper.flutter(edit self, wind: Direction) {
+  claim @ribbon == old @ribbon and @pocketed == old @pocketed
+
+  for edit piece in @pieces {
+    if not piece.has_landed() {
+      piece = Piece { sheets: blown(piece.sheets, wind), flutters_left: piece.flutters_left - 1 }
+    }
+  }
+}
+
+// Pockets a piece that has landed with a sheet on this spot, and returns its size.
+pub fn Paper.pocket(edit self, spot: Spot) -> Size? {
+  claim (result is not none)
+    == (old @pieces).any(piece => piece.has_landed() and piece.sheets.has(spot))
+  claim @ribbon == old @ribbon and @pocketed == old @pocketed + (result else 0)
+
+  index = try @pieces.find_where(piece => piece.has_landed() and piece.sheets.has(spot))
+  sheets = @pieces.remove(index).sheets.size
+  @pocketed += sheets
+  sheets
+}

@@ -10,7 +10,11 @@ import ./game { Game }
 import ./view
 
 // Get the toilet paper off the keynote speaker's shoe before anyone notices.
-data Options is cli.Cli {}
+data Options {
+  seed: u32?,  // play the same keynote each time
+}
+
+Options is cli.Cli { seed as "--seed N" }
 
 // How long the program has to finish after a signal such as SIGTERM.
 const time_to_stop = 5s
@@ -29,8 +33,8 @@ fn run_on_screen(edit game: Game) -> ui.Ending {
 }
 
 fn main() -> u8 {
-  _ = cli.read<Options>("shoe") catch e { return cli.report(e) }
-  var game = Game.new()
+  options = cli.read<Options>("shoe") catch e { return cli.report(e) }
+  var game = Game.new(options.seed else Random.below(1 << 32))
   ending = run_on_screen(edit game) catch e {
     return io.report(1, "shoe: can't use the terminal: {e}")
   }

@@ -12,6 +12,10 @@ pub table Ink | code: u8 {
   boards      | 237
   gray        | 244
   white       | 231
+  tissue      | 252
+  suit        | 27
+  hair        | 94
+  red         | 196
   curtain     | 52
   fold        | 88
   skin        | 223

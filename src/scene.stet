@@ -1,7 +1,9 @@
 // Draws the stage and everyone on it.
 import ./game { Game }
-import ./picture { Picture, columns }
-import ./stage { Prop, Spot, scenery }
+import ./paper { Paper }
+import ./picture { Ink, Picture, columns }
+import ./speaker { Speaker }
+import ./stage { Direction, Prop, Spot, scenery }
 
 const wall_top = 1
 const floor_top = 5
@@ -16,13 +18,23 @@ pub fn draw(edit canvas: Picture, game: Game) {
   }
 
   canvas.fill(0, floor_top, columns, stage.depth, :boards)
+  canvas.write(column_of(game.speaker.mark), row_of(game.speaker.mark), "><", :gray)
+  draw_paper(edit canvas, game.paper)
 
   // Whatever is nearer the audience is drawn later, and so in front.
   for y in 0..stage.depth {
-    if game.stagehand.y == y { draw_stagehand(edit canvas, game) }
+    if game.speaker.at.y == y { draw_speaker(edit canvas, game.speaker) }
+    if game.stagehand.at.y == y { draw_stagehand(edit canvas, game) }
     for prop in scenery {
       if prop.corner.y == y { draw_prop(edit canvas, prop) }
     }
+  }
+}
+
+fn draw_paper(edit canvas: Picture, paper: Paper) {
+  for index, sheet in paper.ribbon {
+    ink: Ink = if index % 2 == 0 { :white } else { :tissue }
+    canvas.write(column_of(sheet.at), row_of(sheet.at), "▇▇", ink)
   }
 }
 
@@ -47,8 +59,24 @@ fn draw_prop(edit canvas: Picture, prop: Prop) {
   }
 }
 
+table face(facing: Direction) -> Str {
+  :left      => "• "
+  :right     => " •"
+  :downstage => "••"
+  :upstage   => "██"
+}
+
+fn draw_speaker(edit canvas: Picture, speaker: Speaker) {
+  (left, feet) = (column_of(speaker.at), row_of(speaker.at))
+  is_mid_stride = speaker.pose is :walking and (speaker.at.x + speaker.at.y) % 2 == 0
+  canvas.write(left, feet - 2, face(speaker.facing()), :hair, :skin)
+  canvas.write(left - 1, feet - 1, if speaker.pose is :presenting { "▟██▀" } else { "▟██▙" }, :suit)
+  canvas.write(left, feet, if is_mid_stride { "▞▚" } else { "▌▐" }, :suit)
+  if speaker.pose is :hesitating(_) { canvas.write(left + 2, feet - 2, "??", :black, :gold) }
+}
+
 fn draw_stagehand(edit canvas: Picture, game: Game) {
-  (left, feet) = (column_of(game.stagehand), row_of(game.stagehand))
+  (left, feet) = (column_of(game.stagehand.at), row_of(game.stagehand.at))
   canvas.write(left - 1, feet - 1, "(  )", :crew)
   canvas.write(left, feet - 1, "••", :black, :skin)
   canvas.write(left, feet, "▛▜", :crew)

@@ -17,6 +17,13 @@ pub table Direction | dx: Int | dy: Int {
   downstage         | 0       | 1
 }
 
+pub table Direction.opposite(self) -> Direction {
+  :left      => :right
+  :right     => :left
+  :upstage   => :downstage
+  :downstage => :upstage
+}
+
 pub table PropKind | width: Int {
   plant            | 2
   banner           | 3

@@ -1,7 +1,7 @@
 // What the screen shows, and what each key does.
 import extra/term_ui as ui
 import extra/tui { Key }
-import ./game { Game }
+import ./game { Game, tick_time }
 import ./picture { Picture }
 import ./scene
 import ./stage { Direction }
@@ -21,6 +21,7 @@ pub fn show(edit game: Game) {
     }
   }
 
+  if ui.every("tick", tick_time) { game.tick() }
   if ui.is_pressed(:char('q')) { ui.quit() }
 
   ui.canvas((edit frame) => {

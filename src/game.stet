@@ -1,14 +1,22 @@
 // One keynote, from start to finish. It knows nothing of the screen or the clock.
 import random { Rng }
-import ./paper { Paper, Sheet }
+import ./paper { Outcome, Paper, Sheet }
 import ./speaker { Speaker, entrance }
 import ./stage { Direction, Spot }
 
 pub const tick_time = 100ms
 
+// These are in ticks.
+const news_time = 25
+const flutter_time = 2
+
+// The latest thing that the player should be told of. A number is a piece's size.
+pub type News = missed | tugged | tore(Size) | pocketed(Size)
+
 // He takes one step in each tick, however fast the keyboard repeats. One more can wait its turn.
 pub data Stagehand {
   at: Spot = Spot { x: 4, y: 8 },
+  is_pinning: Bool = false,
   has_stepped: Bool = false,
   next_step: Direction? = none,
 }
@@ -17,6 +25,10 @@ pub type Game {
   pub readonly paper: Paper,
   pub readonly speaker: Speaker,
   pub readonly stagehand: Stagehand = Stagehand {},
+  pub readonly now: Size = 0,
+  pub readonly news: News? = none,
+  news_since: Size = 0,
+  draft: Direction = :left,
   rng: Rng,
 }
 
@@ -31,24 +43,72 @@ pub fn Game.new(seed: Int) -> Game {
   Game { paper: Paper.new(ribbon), speaker, rng }
 }
 
+pub fn Game.sheet_underfoot(self) -> Size? { @paper.sheet_at(@stagehand.at) }
+
+// What a pin would do where the stagehand is standing, or none if he isn't on the ribbon.
+pub fn Game.forecast(self) -> Outcome? { @paper.forecast(try @sheet_underfoot()) }
+
+// A step lifts the foot off the ribbon.
 pub fn Game.creep(edit self, direction: Direction) {
   if @stagehand.has_stepped {
     @stagehand.next_step = direction
   } else if @stagehand.at.step(direction) is some(next) and next != @speaker.at {
     @stagehand = Stagehand { at: next, has_stepped: true }
+    @pick_up()
   }
 }
 
+// Puts a foot down on the ribbon. Pressing again changes nothing, since a held key repeats.
+pub fn Game.pin(edit self) {
+  if @sheet_underfoot() is none { return @announce(:missed) }
+  @stagehand.is_pinning = true
+  @stagehand.next_step = none
+}
+
 pub fn Game.tick(edit self) {
+  @now += 1
+  if @now - @news_since > news_time { @news = none }
+
   @stagehand.has_stepped = false
   if @stagehand.next_step.take() is some(direction) { @creep(direction) }
   @move_speaker()
+  if @now % flutter_time == 0 { @blow() }
+  @pick_up()
 }
+
+fn Game.announce(edit self, news: News) { (@news, @news_since) = (news, @now) }
 
 fn Game.move_speaker(edit self) {
   next = @speaker.tick() else return
   if next == @stagehand.at { return }
 
+  if @stagehand.is_pinning and @sheet_underfoot() is some(foot) {
+    @stagehand.is_pinning = false
+    :tear(sheets) = @paper.pull_against(foot) else return @feel_tug()
+    @hear_rip(sheets)
+  }
+
   @paper.follow(@speaker.at)
   @speaker.step_to(next, edit @rng)
+}
+
+fn Game.feel_tug(edit self) {
+  @announce(:tugged)
+  @speaker.startle(@speaker.at.direction_to(@stagehand.at))
+}
+
+fn Game.hear_rip(edit self, sheets: Size) {
+  @announce(:tore(sheets))
+  @draft = if @rng.chance(0.5) { :left } else { :right }
+}
+
+// The draft blows one way for each piece, with gusts across it.
+fn Game.blow(edit self) {
+  if @paper.pieces.all(piece => piece.has_landed()) { return }
+  gusts: [Direction; 4] = [@draft, @draft, :upstage, :downstage]
+  @paper.flutter(gusts[@rng.below(gusts.size)])
+}
+
+fn Game.pick_up(edit self) {
+  if @paper.pocket(@stagehand.at) is some(sheets) { @announce(:pocketed(sheets)) }
 }

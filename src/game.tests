@@ -28,3 +28,55 @@ test "the speaker and the stagehand can't walk through each other" {
   game.wait(60)
   expect game.speaker.at == entrance and game.stagehand.at != entrance
 }
+
+// The stagehand has pinned this sheet of a ribbon whose perforations are all alike.
+fn pinned_at(foot: Size) -> Game {
+  var game = Game.new(1)
+  game.paper = Paper.new(game.paper.ribbon.map(sheet => Sheet { ..sheet, grade: 5 }))
+  game.stagehand.at = game.paper.ribbon[foot].at
+  game.pin()
+  game
+}
+
+// The speaker's opening pause, and one stride.
+const first_step = 53
+
+test "pinned paper holds until he walks, and then tears" {
+  var game = pinned_at(17)
+  expect game.forecast() == :tear(3)
+  game.wait(first_step - 1)
+  expect game.paper.ribbon.size == 20
+  game.tick()
+  expect game.news == :tore(3) and game.speaker.at != entrance
+  expect (game.paper.ribbon.size, game.paper.loose()) == (17, 3)
+}
+
+test "a pin beside the shoe stops him, and he turns to look" {
+  var game = pinned_at(each(0, 1))
+  game.wait(first_step)
+  expect game.news == :tugged and game.paper.ribbon.size == 20
+  expect game.speaker.at == entrance and game.speaker.pose == :hesitating(:left)
+}
+
+test "stepping along the ribbon lets go of it" {
+  var game = pinned_at(17)
+  game.creep(:right)
+  game.wait(first_step + 10)
+  expect game.paper.ribbon.size == 20
+}
+
+test "a pin on bare floor doesn't catch paper that comes by later" {
+  var game = Game.new(1)
+  game.pin()
+  expect game.news == :missed and not game.stagehand.is_pinning
+}
+
+test "walking onto a piece pockets all of it" {
+  var game = pinned_at(17)
+  game.wait(first_step)
+  game.stagehand.at = Spot { x: 39, y: 0 }
+  game.wait(12)
+  game.stagehand.at = game.paper.pieces[0].sheets[0].step(:right) else panic("it's open")
+  game.creep(:left)
+  expect game.news == :pocketed(3) and game.paper.pocketed == 3
+}

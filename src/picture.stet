@@ -16,6 +16,7 @@ pub table Ink | code: u8 {
   suit        | 27
   hair        | 94
   red         | 196
+  green       | 83
   curtain     | 52
   fold        | 88
   skin        | 223
@@ -46,6 +47,10 @@ pub fn Picture.write(edit self, left: Int, row: Int, text: Str, ink: Ink, backgr
       @cells[at] = Cell { glyph, ink, background: background else @cells[at].background }
     }
   }
+}
+
+pub fn Picture.write_centered(edit self, row: Int, text: Str, ink: Ink) {
+  @write((columns - text.char_count()) / 2, row, text, ink)
 }
 
 pub fn Picture.fill(edit self, left: Int, top: Int, width: Size, height: Size, background: Ink) {

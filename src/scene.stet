@@ -36,6 +36,18 @@ fn draw_paper(edit canvas: Picture, paper: Paper) {
     ink: Ink = if index % 2 == 0 { :white } else { :tissue }
     canvas.write(column_of(sheet.at), row_of(sheet.at), "▇▇", ink)
   }
+
+  for piece in paper.pieces {
+    for index, spot in piece.sheets {
+      flapping = if (index + piece.flutters_left) % 2 == 0 { "▀▄" } else { "▄▀" }
+      canvas.write(
+        column_of(spot),
+        row_of(spot),
+        if piece.has_landed() { "▅▅" } else { flapping },
+        :gold,
+      )
+    }
+  }
 }
 
 fn draw_prop(edit canvas: Picture, prop: Prop) {
@@ -79,5 +91,6 @@ fn draw_stagehand(edit canvas: Picture, game: Game) {
   (left, feet) = (column_of(game.stagehand.at), row_of(game.stagehand.at))
   canvas.write(left - 1, feet - 1, "(  )", :crew)
   canvas.write(left, feet - 1, "••", :black, :skin)
-  canvas.write(left, feet, "▛▜", :crew)
+  background: Ink? = if game.sheet_underfoot() is none { none } else { :white }
+  canvas.write(left, feet, if game.stagehand.is_pinning { "██" } else { "▛▜" }, :crew, background)
 }

@@ -59,6 +59,16 @@ pub fn Spot.step(self, direction: Direction) -> Spot? {
   if next.is_open() { next } else { none }
 }
 
+// Returns the direction that points most nearly at `target`.
+pub fn Spot.direction_to(self, target: Spot) -> Direction {
+  (dx, dy) = (target.x - @x, target.y - @y)
+  if dx.abs() >= dy.abs() {
+    return if dx < 0 { :left } else { :right }
+  }
+
+  if dy < 0 { :upstage } else { :downstage }
+}
+
 // Every spot, row by row from the back wall.
 pub fn all_spots() -> List<Spot> {
   var spots = List<Spot>()

@@ -1,6 +1,7 @@
 // What the screen shows, and what each key does.
 import extra/term_ui as ui
 import extra/tui { Key }
+import ./dashboard
 import ./game { Game, tick_time }
 import ./picture { Picture }
 import ./scene
@@ -21,12 +22,14 @@ pub fn show(edit game: Game) {
     }
   }
 
+  if ui.is_pressed(:char(' ')) { game.pin() }
   if ui.every("tick", tick_time) { game.tick() }
   if ui.is_pressed(:char('q')) { ui.quit() }
 
   ui.canvas((edit frame) => {
     var canvas = Picture.new()
     scene.draw(edit canvas, game)
+    dashboard.draw(edit canvas, game)
     canvas.paint(edit frame)
   })
 }

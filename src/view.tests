@@ -34,3 +34,20 @@ test "the speaker has walked on trailing twenty sheets" {
   var player = Player {}
   expect player.screen().lines()[11].contains(" {"▇▇".repeat(20)}▌▐")
 }
+
+fn Player.walk(edit self, keys: Str) {
+  for key in keys.chars {
+    @press("{key}")
+    @wait(1)
+  }
+}
+
+test "the screen says what a pin will do, and then it does that" {
+  var player = Player {}
+  player.walk("wwa")
+  expect player.screen().contains("Space pins it here: 1 sheet will tear off")
+  player.press(" ")
+  expect player.screen().contains("Pinned: 1 sheet")
+  player.wait(50)
+  expect player.screen().contains("Shoe 19  Floor 1  Pocket 0")
+}

@@ -1,0 +1,85 @@
+// Draws what's above and below the stage: the count of sheets, a close-up of the ribbon and advice.
+import ./game { Game, News }
+import ./paper { Outcome }
+import ./picture { Ink, Picture }
+import ./tearing { Strength, too_close }
+
+const close_up_row = 20
+const advice_row = 22
+const keys_row = 23
+
+pub fn draw(edit canvas: Picture, game: Game) {
+  paper = game.paper
+  canvas.write(
+    1,
+    0,
+    "Shoe {paper.ribbon.size}  Floor {paper.loose()}  Pocket {paper.pocketed}",
+    :white,
+  )
+  draw_close_up(edit canvas, game)
+
+  (advice, ink) = advice_for(game)
+  canvas.write_centered(advice_row, advice, ink)
+  canvas.write_centered(keys_row, "arrows/WASD creep   Space pin   q quit", :gray)
+}
+
+// A perforation is drawn as a notch, which is deeper where it's weaker.
+table notch(strength: Strength) -> Str {
+  3    => "▁"
+  4    => "▂"
+  5    => "▃"
+  6    => "▅"
+  7    => "▆"
+  else => "▇"
+}
+
+table outcome_ink(outcome: Outcome) -> Ink {
+  :tug     => :red
+  :tear(_) => :green
+}
+
+// The ribbon laid out straight, with the sheets that would come away in color.
+fn draw_close_up(edit canvas: Picture, game: Game) {
+  canvas.write(3, close_up_row, "shoe ▄▄█", :clay)
+  perforations = game.paper.perforations()
+  forecast = game.forecast()
+  for index in 0..perforations.size {
+    is_affected = match forecast {
+      some(:tear(sheets)) => index >= perforations.size - sheets
+      some(:tug) => index < too_close
+      none => false
+    }
+
+    ink = if is_affected and forecast is some(outcome) { outcome_ink(outcome) } else { Ink.white }
+    left = 11 + index * 3
+    canvas.write(left, close_up_row, "{notch(tearing.strength(perforations, index))}██", ink)
+    if game.sheet_underfoot() == index { canvas.write(left + 1, close_up_row + 1, "▲ you", :crew) }
+  }
+}
+
+fn sheets_text(count: Int) -> Text { count.with_noun("sheet", "sheets") }
+
+fn advice_for(game: Game) -> (Text, Ink) {
+  if game.forecast() is some(outcome) {
+    what = match outcome {
+      :tug => "too close! It will tug his shoe."
+      :tear(sheets) => "{sheets_text(sheets)} will tear off when he walks."
+    }
+
+    lead = if game.stagehand.is_pinning { "Pinned" } else { "Space pins it here" }
+    return ("{lead}: {what}", outcome_ink(outcome))
+  }
+
+  if game.news is some(news) { return report(news) }
+  if game.paper.loose() > 0 { return ("Walk onto a loose piece to pocket it.", :gold) }
+  ("Creep onto the ribbon, near its far end.", :tissue)
+}
+
+fn report(news: News) -> (Text, Ink) {
+  match news {
+    :missed => ("There's no ribbon under your foot.", :tissue)
+    :tugged => ("You tugged his shoe! Hide!", :red)
+    :tore(sheets) => ("rrip. Off goes a piece of {sheets_text(sheets)}. After it!", :green)
+    :pocketed(sheets) => ("You pocket {sheets_text(sheets)}.", :green)
+  }
+}

@@ -1,14 +1,17 @@
 // One keynote, from start to finish. It knows nothing of the screen or the clock.
 import random { Rng }
 import ./paper { Outcome, Paper, Sheet }
+import ./sight { Watcher }
 import ./speaker { Speaker, entrance }
-import ./stage { Direction, Spot }
+import ./stage { Across, Direction, Spot }
 
 pub const tick_time = 100ms
 
 // These are in ticks.
 const news_time = 25
 const flutter_time = 2
+const slide_time = 60
+const camera_stride_time = 3
 
 // The latest thing that the player should be told of. A number is a piece's size.
 pub type News = missed | tugged | tore(Size) | pocketed(Size)
@@ -27,6 +30,9 @@ pub type Game {
   pub readonly stagehand: Stagehand = Stagehand {},
   pub readonly now: Size = 0,
   pub readonly news: News? = none,
+  pub readonly slides_shown: Size = 0,
+  // The audience reads each new slide for a while, and doesn't watch the stage.
+  pub readonly reading_left: Size = 0,
   news_since: Size = 0,
   draft: Direction = :left,
   rng: Rng,
@@ -48,6 +54,23 @@ pub fn Game.sheet_underfoot(self) -> Size? { @paper.sheet_at(@stagehand.at) }
 // What a pin would do where the stagehand is standing, or none if he isn't on the ribbon.
 pub fn Game.forecast(self) -> Outcome? { @paper.forecast(try @sheet_underfoot()) }
 
+// The camera runs to and fro on a rail along the front of the stage, starting from the right.
+pub fn Game.camera(self) -> Across {
+  span = stage.width - 1
+  (@now / camera_stride_time % (2 * span) - span).abs()
+}
+
+pub fn Game.watchers(self) -> List<Watcher> {
+  var watchers: List<Watcher> = [:speaker(@speaker.at, @speaker.facing()), :camera(@camera())]
+  if @reading_left == 0 { watchers.push(:audience(@speaker.at.x)) }
+  watchers
+}
+
+// Returns someone who can see this spot, and the speaker if he can.
+pub fn Game.witness(self, spot: Spot) -> Watcher? {
+  @watchers().first_where(watcher => watcher.sees(spot))
+}
+
 // A step lifts the foot off the ribbon.
 pub fn Game.creep(edit self, direction: Direction) {
   if @stagehand.has_stepped {
@@ -68,6 +91,7 @@ pub fn Game.pin(edit self) {
 pub fn Game.tick(edit self) {
   @now += 1
   if @now - @news_since > news_time { @news = none }
+  if @reading_left > 0 { @reading_left -= 1 }
 
   @stagehand.has_stepped = false
   if @stagehand.next_step.take() is some(direction) { @creep(direction) }
@@ -90,6 +114,9 @@ fn Game.move_speaker(edit self) {
 
   @paper.follow(@speaker.at)
   @speaker.step_to(next, edit @rng)
+  if @speaker.pose is :presenting {
+    (@slides_shown, @reading_left) = (@slides_shown + 1, slide_time)
+  }
 }
 
 fn Game.feel_tug(edit self) {

@@ -80,3 +80,25 @@ test "walking onto a piece pockets all of it" {
   game.creep(:left)
   expect game.news == :pocketed(3) and game.paper.pocketed == 3
 }
+
+test "the camera crosses the whole stage and comes back" {
+  var game = Game.new(1)
+  for (now, x) in [(0, 39), (3, 38), (117, 0), (120, 1), (234, 39)] {
+    game.now = now
+    expect game.camera() == x
+  }
+}
+
+test "a new slide takes the audience's eyes off the stage for six seconds" {
+  var game = Game.new(1)
+  game.stagehand.at = Spot { x: 11, y: 0 }
+  var latest_slide = -60
+  for _ in 0..600 {
+    slides = game.slides_shown
+    game.tick()
+    if game.slides_shown > slides { latest_slide = game.now }
+    expect game.watchers().has(:audience(game.speaker.at.x)) == (game.now - latest_slide >= 60)
+  }
+
+  expect game.slides_shown > 1
+}

@@ -17,6 +17,10 @@ pub table Ink | code: u8 {
   hair        | 94
   red         | 196
   green       | 83
+  light       | 101
+  gaze        | 131
+  lens        | 24
+  screen      | 153
   curtain     | 52
   fold        | 88
   skin        | 223

@@ -2,22 +2,23 @@
 import ./game { Game }
 import ./paper { Paper }
 import ./picture { Ink, Picture, columns }
+import ./sight { Watcher }
 import ./speaker { Speaker }
+import ./script
 import ./stage { Direction, Prop, Spot, scenery }
 
 const wall_top = 1
 const floor_top = 5
+const house_top = floor_top + stage.depth
 
 // A spot is two characters wide, which makes it about square.
 fn column_of(spot: Spot) -> Int { spot.x * 2 }
 fn row_of(spot: Spot) -> Int { floor_top + spot.y }
 
 pub fn draw(edit canvas: Picture, game: Game) {
-  for row in wall_top..floor_top {
-    canvas.write(0, row, "▌ ▐ ".repeat(columns / 4), :fold, :curtain)
-  }
-
-  canvas.fill(0, floor_top, columns, stage.depth, :boards)
+  draw_wall(edit canvas, game)
+  draw_floor(edit canvas, game)
+  draw_house(edit canvas, game)
   canvas.write(column_of(game.speaker.mark), row_of(game.speaker.mark), "><", :gray)
   draw_paper(edit canvas, game.paper)
 
@@ -29,6 +30,50 @@ pub fn draw(edit canvas: Picture, game: Game) {
       if prop.corner.y == y { draw_prop(edit canvas, prop) }
     }
   }
+}
+
+fn draw_wall(edit canvas: Picture, game: Game) {
+  for row in wall_top..floor_top {
+    canvas.write(0, row, "▌ ▐ ".repeat(columns / 4), :fold, :curtain)
+  }
+
+  is_fresh = game.reading_left > 0
+  (title, subtitle) = script.slide(game.slides_shown)
+  canvas.fill(22, wall_top, 36, 3, if is_fresh { :screen } else { :dark })
+  canvas.write_centered(wall_top, title, if is_fresh { :black } else { :screen })
+  canvas.write_centered(wall_top + 1, subtitle, if is_fresh { :suit } else { :gray })
+
+  // This bar runs out as the audience finishes reading.
+  canvas.write_centered(wall_top + 2, "▄▄".repeat(game.reading_left.ceil_div(4)), :suit)
+}
+
+table glow(watcher: Watcher) -> Ink {
+  :speaker(_, _) => :gaze
+  :audience(_)   => :light
+  :camera(_)     => :lens
+}
+
+// A spot is lit just when the rules say that someone can see it. The dots are for terminals that
+// have no color.
+fn draw_floor(edit canvas: Picture, game: Game) {
+  canvas.fill(0, floor_top, columns, stage.depth, :boards)
+  for spot in stage.all_spots() {
+    if game.witness(spot) is some(watcher) {
+      canvas.write(column_of(spot), row_of(spot), "· ", :tissue, glow(watcher))
+    }
+  }
+}
+
+fn draw_house(edit canvas: Picture, game: Game) {
+  canvas.write(0, house_top, "▀".repeat(columns), :wood)
+  canvas.write(game.camera() * 2 - 1, house_top, "▐", :lens)
+  canvas.write(game.camera() * 2, house_top, "()", :white, :lens)
+  canvas.write(game.camera() * 2 + 2, house_top, "▌", :lens)
+  for left in 0..columns by 5 {
+    canvas.write(left, house_top + 1, "▗▟▙▖", if game.reading_left > 0 { :lens } else { :gray })
+  }
+
+  canvas.write_centered(house_top + 2, "“{script.line(game.now)}”", :gray)
 }
 
 fn draw_paper(edit canvas: Picture, paper: Paper) {

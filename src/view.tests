@@ -51,3 +51,17 @@ test "the screen says what a pin will do, and then it does that" {
   player.wait(50)
   expect player.screen().contains("Shoe 19  Floor 1  Pocket 0")
 }
+
+test "the floor is marked just where someone can see it" {
+  var player = Player {}
+  for _ in 0..6 {
+    player.wait(25)
+    row = player.screen().lines()[5].pad_end(80).char_list()
+    for x in 0..40 {
+      // The speaker's body may be in the way.
+      if (x - player.game.speaker.at.x).abs() > 1 {
+        expect (row[x * 2] == '·') == (player.game.witness(Spot { x, y: 0 }) is not none)
+      }
+    }
+  }
+}

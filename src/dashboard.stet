@@ -2,6 +2,8 @@
 import ./game { Game, News }
 import ./paper { Outcome }
 import ./picture { Ink, Picture }
+import ./sight { Watcher }
+import ./suspicion { Level, is_noticeable }
 import ./tearing { Strength, too_close }
 
 const close_up_row = 20
@@ -16,11 +18,18 @@ pub fn draw(edit canvas: Picture, game: Game) {
     "Shoe {paper.ribbon.size}  Floor {paper.loose()}  Pocket {paper.pocketed}",
     :white,
   )
+  draw_meter(edit canvas, game.suspicion)
   draw_close_up(edit canvas, game)
 
   (advice, ink) = advice_for(game)
   canvas.write_centered(advice_row, advice, ink)
   canvas.write_centered(keys_row, "arrows/WASD creep   Space pin   q quit", :gray)
+}
+
+fn draw_meter(edit canvas: Picture, level: Level) {
+  ink: Ink = if level < 35 { :green } else if level < 70 { :gold } else { :red }
+  canvas.write(44, 0, "Suspicion {"░".repeat(20)} {level}%", :gray)
+  canvas.write(54, 0, "█".repeat(level.ceil_div(5)), ink)
 }
 
 // A perforation is drawn as a notch, which is deeper where it's weaker.
@@ -34,8 +43,8 @@ table notch(strength: Strength) -> Str {
 }
 
 table outcome_ink(outcome: Outcome) -> Ink {
-  :tug     => :red
-  :tear(_) => :green
+  :tug          => :red
+  :tear(sheets) => if is_noticeable(sheets) { :red } else { :green }
 }
 
 // The ribbon laid out straight, with the sheets that would come away in color.
@@ -59,10 +68,27 @@ fn draw_close_up(edit canvas: Picture, game: Game) {
 
 fn sheets_text(count: Int) -> Text { count.with_noun("sheet", "sheets") }
 
+table watcher_name(watcher: Watcher) -> Str {
+  :speaker(_, _) => "speaker"
+  :audience(_)   => "audience"
+  :camera(_)     => "camera"
+}
+
+// Returns whatever is most urgent.
 fn advice_for(game: Game) -> (Text, Ink) {
+  // He's still on the ribbon after a tug, and needs to hear of that first.
+  if game.news is some(:tugged) { return report(:tugged) }
+  if game.witness(game.stagehand.at) is some(watcher) and game.forecast() is none {
+    return ("The {watcher_name(watcher)} can see you! Get out of the light.", :red)
+  }
+
   if game.forecast() is some(outcome) {
     what = match outcome {
       :tug => "too close! It will tug his shoe."
+      :tear(sheets) if is_noticeable(sheets) => "{sheets} sheets will tear off. That's too big!"
+      :tear(_) if game.listening_left > 0 => {
+        return ("Not yet! He's still listening after that last rip.", :gold)
+      }
       :tear(sheets) => "{sheets_text(sheets)} will tear off when he walks."
     }
 
@@ -71,6 +97,10 @@ fn advice_for(game: Game) -> (Text, Ink) {
   }
 
   if game.news is some(news) { return report(news) }
+  if game.has_litter_in_view() {
+    return ("People are staring at that big piece. Fetch it!", :red)
+  }
+
   if game.paper.loose() > 0 { return ("Walk onto a loose piece to pocket it.", :gold) }
   ("Creep onto the ribbon, near its far end.", :tissue)
 }
@@ -79,6 +109,9 @@ fn report(news: News) -> (Text, Ink) {
   match news {
     :missed => ("There's no ribbon under your foot.", :tissue)
     :tugged => ("You tugged his shoe! Hide!", :red)
+    :tore_too_soon => ("Another rip so soon? He heard that. Hide!", :red)
+    :tore(sheets) if is_noticeable(sheets) =>
+      ("RRRIP! Everyone heard those {sheets} sheets go. Hide!", :red)
     :tore(sheets) => ("rrip. Off goes a piece of {sheets_text(sheets)}. After it!", :green)
     :pocketed(sheets) => ("You pocket {sheets_text(sheets)}.", :green)
   }

@@ -4,17 +4,20 @@ import ./paper { Outcome, Paper, Sheet }
 import ./sight { Watcher }
 import ./speaker { Speaker, entrance }
 import ./stage { Across, Direction, Spot }
+import ./suspicion { Level, is_noticeable }
 
 pub const tick_time = 100ms
 
 // These are in ticks.
 const news_time = 25
 const flutter_time = 2
+const listening_time = 50
+const litter_time = 5
 const slide_time = 60
 const camera_stride_time = 3
 
 // The latest thing that the player should be told of. A number is a piece's size.
-pub type News = missed | tugged | tore(Size) | pocketed(Size)
+pub type News = missed | tugged | tore(Size) | tore_too_soon | pocketed(Size)
 
 // He takes one step in each tick, however fast the keyboard repeats. One more can wait its turn.
 pub data Stagehand {
@@ -33,6 +36,9 @@ pub type Game {
   pub readonly slides_shown: Size = 0,
   // The audience reads each new slide for a while, and doesn't watch the stage.
   pub readonly reading_left: Size = 0,
+  // The speaker listens for a while after each rip, and will notice another.
+  pub readonly listening_left: Size = 0,
+  pub readonly suspicion: Level = 0,
   news_since: Size = 0,
   draft: Direction = :left,
   rng: Rng,
@@ -88,16 +94,46 @@ pub fn Game.pin(edit self) {
   @stagehand.next_step = none
 }
 
+// Any pin is clear of the shoe, and the speaker has stopped listening.
+spec fn Game.is_careful(self) -> Bool {
+  if @stagehand.is_pinning and @sheet_underfoot() is some(foot) {
+    foot >= 2 and @listening_left == 0
+  }
+}
+
 pub fn Game.tick(edit self) {
+  // A stagehand who's out of sight, makes only small pieces, doesn't hurry and doesn't tug is never
+  // suspected.
+  claim if (old self).is_careful()
+      and @witness(@stagehand.at) is none
+      and @paper.pieces.all(piece => piece.sheets.size <= 3) {
+    @suspicion == old @suspicion
+  }
+
   @now += 1
   if @now - @news_since > news_time { @news = none }
   if @reading_left > 0 { @reading_left -= 1 }
+  if @listening_left > 0 { @listening_left -= 1 }
 
   @stagehand.has_stepped = false
   if @stagehand.next_step.take() is some(direction) { @creep(direction) }
-  @move_speaker()
   if @now % flutter_time == 0 { @blow() }
   @pick_up()
+  @move_speaker()
+  @count_sightings()
+}
+
+fn Game.suspect(edit self, cost: Size) { @suspicion = suspicion.raised(@suspicion, cost) }
+
+pub fn Game.has_litter_in_view(self) -> Bool {
+  @paper.pieces.any(piece => {
+    is_noticeable(piece.sheets.size) and piece.sheets.any(spot => @witness(spot) is not none)
+  })
+}
+
+fn Game.count_sightings(edit self) {
+  if @witness(@stagehand.at) is some(watcher) { @suspect(suspicion.sighting_cost(watcher)) }
+  if @now % litter_time == 0 and @has_litter_in_view() { @suspect(suspicion.litter_cost) }
 }
 
 fn Game.announce(edit self, news: News) { (@news, @news_since) = (news, @now) }
@@ -110,6 +146,7 @@ fn Game.move_speaker(edit self) {
     @stagehand.is_pinning = false
     :tear(sheets) = @paper.pull_against(foot) else return @feel_tug()
     @hear_rip(sheets)
+    if @speaker.pose is :hesitating(_) { return }
   }
 
   @paper.follow(@speaker.at)
@@ -121,11 +158,19 @@ fn Game.move_speaker(edit self) {
 
 fn Game.feel_tug(edit self) {
   @announce(:tugged)
-  @speaker.startle(@speaker.at.direction_to(@stagehand.at))
+  @suspect(suspicion.tug_cost)
+  @startle_speaker()
 }
 
+fn Game.startle_speaker(edit self) { @speaker.startle(@speaker.at.direction_to(@stagehand.at)) }
+
 fn Game.hear_rip(edit self, sheets: Size) {
-  @announce(:tore(sheets))
+  is_too_soon = @listening_left > 0
+  @announce(if is_too_soon and not is_noticeable(sheets) { :tore_too_soon } else { :tore(sheets) })
+  @suspect(suspicion.rip_cost(sheets))
+  if is_too_soon { @suspect(suspicion.haste_cost) }
+  if is_too_soon or is_noticeable(sheets) { @startle_speaker() }
+  @listening_left = listening_time
   @draft = if @rng.chance(0.5) { :left } else { :right }
 }
 

@@ -102,3 +102,53 @@ test "a new slide takes the audience's eyes off the stage for six seconds" {
 
   expect game.slides_shown > 1
 }
+
+// Runs up to the speaker's first step, and returns the suspicion that this one tick adds.
+fn Game.cost_of_first_step(edit self) -> Int {
+  @wait(first_step - 1 - @now)
+  before = @suspicion
+  @tick()
+  @suspicion - before
+}
+
+test "three sheets go unnoticed, and each one more costs ten" {
+  (foot, cost) = each((19, 0), (17, 0), (16, 10), (14, 30))
+  var game = pinned_at(foot)
+  expect game.cost_of_first_step() == cost
+  expect (game.speaker.pose is :hesitating(_)) == (cost > 0)
+}
+
+test "a tug costs twenty, even from behind the podium" {
+  var game = pinned_at(1)
+  expect game.cost_of_first_step() == 20
+}
+
+test "he notices a second rip within five seconds of the first" {
+  var game = pinned_at(19)
+  game.wait(first_step)
+  game.stagehand.at = game.paper.ribbon[18].at
+  game.pin()
+  game.wait(3)
+  expect game.news == :tore_too_soon and game.suspicion == 10
+  game.wait(50)
+  expect game.listening_left == 0
+}
+
+test "standing in view costs each tick, and standing behind scenery costs nothing" {
+  (x, y, cost) = each((23, 8, 20), (23, 2, 10), (20, 2, 0), (28, 2, 0), (28, 7, 10), (38, 2, 10))
+  var game = Game.new(1)
+  game.stagehand.at = Spot { x, y }
+  game.wait(10)
+  expect game.suspicion == cost
+}
+
+test "a large piece draws attention only while it's in view" {
+  // The first piece reaches x = 17, and the second only x = 9.
+  (foot, cost) = each((4, 1), (12, 0))
+  var game = pinned_at(19)
+  game.stagehand.at = Spot { x: 0, y: 0 }
+  _ = game.paper.pull_against(foot)
+  game.now = 69  // The camera is passing x = 16.
+  game.tick()
+  expect game.suspicion == cost
+}

@@ -21,6 +21,7 @@ pub table Ink | code: u8 {
   gaze        | 131
   lens        | 24
   screen      | 153
+  cream       | 229
   curtain     | 52
   fold        | 88
   skin        | 223

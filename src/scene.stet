@@ -24,7 +24,10 @@ pub fn draw(edit canvas: Picture, game: Game) {
 
   // Whatever is nearer the audience is drawn later, and so in front.
   for y in 0..stage.depth {
-    if game.speaker.at.y == y { draw_speaker(edit canvas, game.speaker) }
+    if game.speaker.at.y == y {
+      draw_speaker(edit canvas, game.speaker, game.listening_left > 0)
+    }
+
     if game.stagehand.at.y == y { draw_stagehand(edit canvas, game) }
     for prop in scenery {
       if prop.corner.y == y { draw_prop(edit canvas, prop) }
@@ -88,8 +91,8 @@ fn draw_paper(edit canvas: Picture, paper: Paper) {
       canvas.write(
         column_of(spot),
         row_of(spot),
-        if piece.has_landed() { "▅▅" } else { flapping },
-        :gold,
+        if piece.has_landed() { "▆▄" } else { flapping },
+        :cream,
       )
     }
   }
@@ -123,12 +126,13 @@ table face(facing: Direction) -> Str {
   :upstage   => "██"
 }
 
-fn draw_speaker(edit canvas: Picture, speaker: Speaker) {
+fn draw_speaker(edit canvas: Picture, speaker: Speaker, is_listening: Bool) {
   (left, feet) = (column_of(speaker.at), row_of(speaker.at))
   is_mid_stride = speaker.pose is :walking and (speaker.at.x + speaker.at.y) % 2 == 0
   canvas.write(left, feet - 2, face(speaker.facing()), :hair, :skin)
   canvas.write(left - 1, feet - 1, if speaker.pose is :presenting { "▟██▀" } else { "▟██▙" }, :suit)
   canvas.write(left, feet, if is_mid_stride { "▞▚" } else { "▌▐" }, :suit)
+  if is_listening { canvas.write(left - 2, feet - 2, "((", :gold) }
   if speaker.pose is :hesitating(_) { canvas.write(left + 2, feet - 2, "??", :black, :gold) }
 }
 
@@ -136,6 +140,10 @@ fn draw_stagehand(edit canvas: Picture, game: Game) {
   (left, feet) = (column_of(game.stagehand.at), row_of(game.stagehand.at))
   canvas.write(left - 1, feet - 1, "(  )", :crew)
   canvas.write(left, feet - 1, "••", :black, :skin)
+  if game.witness(game.stagehand.at) is not none {
+    canvas.write(left, feet - 2, "!!", :white, :red)
+  }
+
   background: Ink? = if game.sheet_underfoot() is none { none } else { :white }
   canvas.write(left, feet, if game.stagehand.is_pinning { "██" } else { "▛▜" }, :crew, background)
 }

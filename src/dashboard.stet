@@ -1,5 +1,5 @@
 // Draws what's above and below the stage: the count of sheets, a close-up of the ribbon and advice.
-import ./game { Game, News }
+import ./game { Game, News, talk_time, tick_time }
 import ./paper { Outcome }
 import ./picture { Ink, Picture }
 import ./sight { Watcher }
@@ -18,12 +18,19 @@ pub fn draw(edit canvas: Picture, game: Game) {
     "Shoe {paper.ribbon.size}  Floor {paper.loose()}  Pocket {paper.pocketed}",
     :white,
   )
+  draw_clock(edit canvas, talk_time - game.now)
   draw_meter(edit canvas, game.suspicion)
   draw_close_up(edit canvas, game)
 
   (advice, ink) = advice_for(game)
   canvas.write_centered(advice_row, advice, ink)
   canvas.write_centered(keys_row, "arrows/WASD creep   Space pin   q quit", :gray)
+}
+
+fn draw_clock(edit canvas: Picture, ticks_left: Int) {
+  seconds = (tick_time * ticks_left).ms().ceil_div(1000)
+  ink: Ink = if seconds <= 15 { :red } else { :gold }
+  canvas.write(31, 0, "Photo {seconds / 60}:{(seconds % 60).zero_pad(2)}", ink)
 }
 
 fn draw_meter(edit canvas: Picture, level: Level) {

@@ -9,6 +9,7 @@ import ./suspicion { Level, is_noticeable }
 pub const tick_time = 100ms
 
 // These are in ticks.
+pub const talk_time = 1200
 const news_time = 25
 const flutter_time = 2
 const listening_time = 50
@@ -18,6 +19,8 @@ const camera_stride_time = 3
 
 // The latest thing that the player should be told of. A number is a piece's size.
 pub type News = missed | tugged | tore(Size) | tore_too_soon | pocketed(Size)
+
+pub type Ending = spotless | caught | out_of_time
 
 // He takes one step in each tick, however fast the keyboard repeats. One more can wait its turn.
 pub data Stagehand {
@@ -55,6 +58,22 @@ pub fn Game.new(seed: Int) -> Game {
   Game { paper: Paper.new(ribbon), speaker, rng }
 }
 
+// Returns none while the talk is still going on. Once it has ended, nothing changes the game.
+pub fn Game.ending(self) -> Ending? {
+  if @suspicion == suspicion.limit { return :caught }
+  if @paper.pocketed == paper.length { return :spotless }
+  if @now >= talk_time { :out_of_time } else { none }
+}
+
+// Out of three, for a talk that has ended.
+pub fn Game.stars(self) -> Size {
+  match @ending() {
+    some(:spotless) => if @suspicion <= 20 { 3 } else { 2 }
+    some(:out_of_time) => if @paper.pocketed >= 15 { 1 } else { 0 }
+    some(:caught) | none => 0
+  }
+}
+
 pub fn Game.sheet_underfoot(self) -> Size? { @paper.sheet_at(@stagehand.at) }
 
 // What a pin would do where the stagehand is standing, or none if he isn't on the ribbon.
@@ -79,6 +98,7 @@ pub fn Game.witness(self, spot: Spot) -> Watcher? {
 
 // A step lifts the foot off the ribbon.
 pub fn Game.creep(edit self, direction: Direction) {
+  if @ending() is not none { return }
   if @stagehand.has_stepped {
     @stagehand.next_step = direction
   } else if @stagehand.at.step(direction) is some(next) and next != @speaker.at {
@@ -89,6 +109,7 @@ pub fn Game.creep(edit self, direction: Direction) {
 
 // Puts a foot down on the ribbon. Pressing again changes nothing, since a held key repeats.
 pub fn Game.pin(edit self) {
+  if @ending() is not none { return }
   if @sheet_underfoot() is none { return @announce(:missed) }
   @stagehand.is_pinning = true
   @stagehand.next_step = none
@@ -110,6 +131,7 @@ pub fn Game.tick(edit self) {
     @suspicion == old @suspicion
   }
 
+  if @ending() is not none { return }
   @now += 1
   if @now - @news_since > news_time { @news = none }
   if @reading_left > 0 { @reading_left -= 1 }

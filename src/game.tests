@@ -2,6 +2,12 @@ fn Game.wait(edit self, ticks: Int) {
   for _ in 0..ticks { @tick() }
 }
 
+// Anyone who stands still for long gets caught, which would end a test about the clock too soon.
+fn Game.tick_unsuspected(edit self) {
+  @suspicion = 0
+  @tick()
+}
+
 test "a burst of keys moves the stagehand one spot in each tick" {
   var game = Game.new(1)
   for _ in 0..9 { game.creep(:right) }
@@ -95,7 +101,7 @@ test "a new slide takes the audience's eyes off the stage for six seconds" {
   var latest_slide = -60
   for _ in 0..600 {
     slides = game.slides_shown
-    game.tick()
+    game.tick_unsuspected()
     if game.slides_shown > slides { latest_slide = game.now }
     expect game.watchers().has(:audience(game.speaker.at.x)) == (game.now - latest_slide >= 60)
   }
@@ -151,4 +157,35 @@ test "a large piece draws attention only while it's in view" {
   game.now = 69  // The camera is passing x = 16.
   game.tick()
   expect game.suspicion == cost
+}
+
+test "the talk ends after two minutes, and then nothing moves" {
+  var game = Game.new(1)
+  for _ in 0..1199 { game.tick_unsuspected() }
+  expect game.ending() is none
+  game.tick()
+  expect game.ending() == :out_of_time and game.stars() == 0
+
+  ended = game
+  game.creep(:right)
+  game.pin()
+  game.tick()
+  expect (game.stagehand, game.now, game.news) == (ended.stagehand, ended.now, ended.news)
+}
+
+test "ripping off the whole ribbon at once gets you caught" {
+  var game = pinned_at(2)
+  game.wait(first_step)
+  expect game.paper.ribbon.is_empty() and game.ending() == :caught and game.stars() == 0
+}
+
+test "a clean shoe isn't a win until the floor is clean too" {
+  (level, stars) = each((20, 3), (21, 2))
+  var game = Game.new(1)
+  game.suspicion = level
+  _ = game.paper.pull_against(2)
+  for _ in 0..5 { game.paper.flutter(:right) }
+  expect game.ending() is none
+  _ = game.paper.pocket(game.paper.pieces[0].sheets[0])
+  expect game.ending() == :spotless and game.stars() == stars
 }

@@ -3,6 +3,7 @@ import extra/term_ui as ui
 import extra/tui { Key }
 import ./dashboard
 import ./game { Game, tick_time }
+import ./photograph
 import ./picture { Picture }
 import ./scene
 import ./stage { Direction }
@@ -28,8 +29,13 @@ pub fn show(edit game: Game) {
 
   ui.canvas((edit frame) => {
     var canvas = Picture.new()
-    scene.draw(edit canvas, game)
-    dashboard.draw(edit canvas, game)
+    if game.ending() is some(ending) {
+      photograph.draw(edit canvas, game, ending)
+    } else {
+      scene.draw(edit canvas, game)
+      dashboard.draw(edit canvas, game)
+    }
+
     canvas.paint(edit frame)
   })
 }

@@ -65,3 +65,15 @@ test "the floor is marked just where someone can see it" {
     }
   }
 }
+
+test "the talk ends with the photograph" {
+  var player = Player {}
+  expect player.screen().contains("Photo 2:00")
+  player.wait(10)
+  expect player.screen().contains("Photo 1:59")
+
+  // He stands where he is until he's caught.
+  while player.game.ending() is none { player.game.tick() }
+  expect player.screen().contains("STAGEHAND STEALS THE SHOW")
+  expect player.screen().contains("20 on the shoe, 0 on the floor, 0 in your pocket")
+}

@@ -2,13 +2,11 @@
 import ./game { Game, News, talk_time, tick_time }
 import ./paper { Outcome }
 import ./picture { Ink, Picture }
-import ./sight { Watcher }
 import ./suspicion { Level, is_noticeable }
 import ./tearing { Strength, too_close }
 
 const close_up_row = 20
 const advice_row = 22
-const keys_row = 23
 
 pub fn draw(edit canvas: Picture, game: Game) {
   paper = game.paper
@@ -24,7 +22,6 @@ pub fn draw(edit canvas: Picture, game: Game) {
 
   (advice, ink) = advice_for(game)
   canvas.write_centered(advice_row, advice, ink)
-  canvas.write_centered(keys_row, "arrows/WASD creep   Space pin   q quit", :gray)
 }
 
 fn draw_clock(edit canvas: Picture, ticks_left: Int) {
@@ -75,18 +72,12 @@ fn draw_close_up(edit canvas: Picture, game: Game) {
 
 fn sheets_text(count: Int) -> Text { count.with_noun("sheet", "sheets") }
 
-table watcher_name(watcher: Watcher) -> Str {
-  :speaker(_, _) => "speaker"
-  :audience(_)   => "audience"
-  :camera(_)     => "camera"
-}
-
 // Returns whatever is most urgent.
 fn advice_for(game: Game) -> (Text, Ink) {
   // He's still on the ribbon after a tug, and needs to hear of that first.
   if game.news is some(:tugged) { return report(:tugged) }
   if game.witness(game.stagehand.at) is some(watcher) and game.forecast() is none {
-    return ("The {watcher_name(watcher)} can see you! Get out of the light.", :red)
+    return ("The {watcher.name()} can see you! Get out of the light.", :red)
   }
 
   if game.forecast() is some(outcome) {

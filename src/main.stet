@@ -6,7 +6,7 @@ import io
 import screen_io { ScreenIo }
 import terminal
 import extra/term_ui as ui
-import ./game { Game }
+import ./app { App }
 import ./view
 
 // Get the toilet paper off the keynote speaker's shoe before anyone notices.
@@ -20,11 +20,13 @@ Options is cli.Cli { seed as "--seed N" }
 const time_to_stop = 5s
 
 // Takes over the terminal, runs the view until it ends, and then puts the terminal back.
-fn run_on_screen(edit game: Game) -> ui.Ending {
+fn run_on_screen(edit app: App) -> ui.Ending {
   (ending, received) = terminal.full_screen(time_to_stop, screen => with ScreenIo = screen.io() {
-    ui.run(edit game, (edit draft, edit provider) => with ui.View = edit provider {
-      view.show(edit draft)
-    })
+    ui.run(
+      edit app,
+      ui.Options { uses_mouse: false, uses_alt: false },
+      (edit draft, edit provider) => with ui.View = edit provider { view.show(edit draft) },
+    )
   })
 
   // If a signal stopped the program, it exits by that signal once main has returned.
@@ -34,8 +36,8 @@ fn run_on_screen(edit game: Game) -> ui.Ending {
 
 fn main() -> u8 {
   options = cli.read<Options>("shoe") catch e { return cli.report(e) }
-  var game = Game.new(options.seed else Random.below(1 << 32))
-  ending = run_on_screen(edit game) catch e {
+  var app = App.new(options.seed else u32(Random.below(1_000_000)))
+  ending = run_on_screen(edit app) catch e {
     return io.report(1, "shoe: can't use the terminal: {e}")
   }
 

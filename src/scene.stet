@@ -50,7 +50,7 @@ fn draw_wall(edit canvas: Picture, game: Game) {
   canvas.write_centered(wall_top + 2, "▄▄".repeat(game.reading_left.ceil_div(4)), :suit)
 }
 
-table glow(watcher: Watcher) -> Ink {
+pub table glow(watcher: Watcher) -> Ink {
   :speaker(_, _) => :gaze
   :audience(_)   => :light
   :camera(_)     => :lens

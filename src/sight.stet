@@ -11,6 +11,12 @@ const camera_reach = 2
 // at a strip of the stage around one column.
 pub type Watcher = speaker(Spot, Direction) | audience(Across) | camera(Across)
 
+pub table Watcher.name(self) -> Str {
+  :speaker(_, _) => "speaker"
+  :audience(_)   => "audience"
+  :camera(_)     => "camera"
+}
+
 // An eye is at the center of a spot, or one row in front of the stage.
 type EyeRow = Int where 0 <= it <= stage.depth
 data Eye { x: Across, y: EyeRow }

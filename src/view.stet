@@ -1,8 +1,10 @@
-// What the screen shows, and what each key does.
+// Which screen is shown, and what each key does.
 import extra/term_ui as ui
 import extra/tui { Key }
+import ./app { App }
+import ./briefing
 import ./dashboard
-import ./game { Game, tick_time }
+import ./game { tick_time }
 import ./photograph
 import ./picture { Picture }
 import ./scene
@@ -16,26 +18,65 @@ table keys_for(direction: Direction) -> [Key; 3] {
 }
 
 // This runs again after every key or timer, so the state changes only inside a handler.
-pub fn show(edit game: Game) {
+pub fn show(edit app: App) {
+  if ui.is_pressed(:char('q')) { ui.quit() }
+
+  ui.with_size((columns, rows) => {
+    if columns < picture.columns or rows < picture.rows {
+      // There's no timer here, so the talk waits until it can be seen.
+      ui.text("Make the terminal at least {picture.columns} by {picture.rows}, or press q to quit.")
+    } else {
+      handle_events(edit app)
+      ui.canvas((edit frame) => picture_of(app).paint(edit frame))
+    }
+  })
+}
+
+fn handle_events(edit app: App) {
+  if app.mode is not :playing {
+    if ui.is_pressed(:char(' ')) or ui.is_pressed(:enter) or ui.is_pressed(:char('p')) {
+      app.resume()
+    }
+  } else if app.game.ending() is none {
+    play(edit app)
+  } else {
+    // These aren't keys of the game, so one that's still held can't dismiss the photograph.
+    if ui.is_pressed(:enter) { app.next_keynote() }
+    if ui.is_pressed(:char('r')) { app.retry() }
+  }
+}
+
+fn play(edit app: App) {
   for direction in Direction.all {
     for key in keys_for(direction) {
-      if ui.is_pressed(key) { game.creep(direction) }
+      if ui.is_pressed(key) { app.game.creep(direction) }
     }
   }
 
-  if ui.is_pressed(:char(' ')) { game.pin() }
-  if ui.every("tick", tick_time) { game.tick() }
-  if ui.is_pressed(:char('q')) { ui.quit() }
+  if ui.is_pressed(:char(' ')) { app.game.pin() }
+  if ui.is_pressed(:char('p')) or ui.is_pressed(:escape) { app.pause() }
+  if ui.every("tick", tick_time) { app.game.tick() }
+}
 
-  ui.canvas((edit frame) => {
-    var canvas = Picture.new()
-    if game.ending() is some(ending) {
-      photograph.draw(edit canvas, game, ending)
-    } else {
-      scene.draw(edit canvas, game)
-      dashboard.draw(edit canvas, game)
+fn picture_of(app: App) -> Picture {
+  var canvas = Picture.new()
+  match (app.mode, app.game.ending()) {
+    (:briefing, _) => briefing.draw(edit canvas, "Space start   q quit")
+    (:paused, _) => briefing.draw(edit canvas, "Paused.   Space carry on   q quit")
+    (:playing, none) => {
+      scene.draw(edit canvas, app.game)
+      dashboard.draw(edit canvas, app.game)
+      canvas.write_centered(23, "arrows/WASD creep   Space pin   p pause and help   q quit", :gray)
     }
+    (:playing, some(ending)) => {
+      photograph.draw(edit canvas, app.game, ending)
+      canvas.write_centered(
+        23,
+        "Enter next keynote   r retry this one (seed {app.seed})   q quit",
+        :gray,
+      )
+    }
+  }
 
-    canvas.paint(edit frame)
-  })
+  canvas
 }

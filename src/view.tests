@@ -1,16 +1,22 @@
 // A Session runs the view with no terminal.
 import ./stage { Spot }
 
-type Player { game: Game = Game.new(1), session: ui.Session = ui.Session.new((80, 24)) }
+type Player { app: App = App.new(1), session: ui.Session = ui.Session.new((80, 24)) }
 
 fn Player.screen(edit self) -> Text {
-  frame = @session.render((edit provider) => with ui.View = edit provider { show(edit @game) })
+  frame = @session.render((edit provider) => with ui.View = edit provider { show(edit @app) })
   frame.text()
 }
 
 fn Player.press(edit self, keys: Str) {
   @session.send_keys(keys)
   _ = @screen()
+}
+
+fn started() -> Player {
+  var player = Player {}
+  player.press(" ")
+  player
 }
 
 fn Player.wait(edit self, ticks: Int) {
@@ -21,17 +27,17 @@ fn Player.wait(edit self, ticks: Int) {
 }
 
 test "the arrows, WASD and HJKL all move the stagehand" {
-  var player = Player {}
+  var player = started()
   (right, up) = each(("\x1b[C", "\x1b[A"), ("d", "w"), ("l", "k"))
   player.press(right)
   player.press(up)
   player.wait(1)
-  expect player.game.stagehand.at == Spot { x: 5, y: 7 }
+  expect player.app.game.stagehand.at == Spot { x: 5, y: 7 }
   expect player.screen().lines()[11].contains("(••)")
 }
 
 test "the speaker has walked on trailing twenty sheets" {
-  var player = Player {}
+  var player = started()
   expect player.screen().lines()[11].contains(" {"▇▇".repeat(20)}▌▐")
 }
 
@@ -43,7 +49,7 @@ fn Player.walk(edit self, keys: Str) {
 }
 
 test "the screen says what a pin will do, and then it does that" {
-  var player = Player {}
+  var player = started()
   player.walk("wwa")
   expect player.screen().contains("Space pins it here: 1 sheet will tear off")
   player.press(" ")
@@ -53,27 +59,73 @@ test "the screen says what a pin will do, and then it does that" {
 }
 
 test "the floor is marked just where someone can see it" {
-  var player = Player {}
+  var player = started()
   for _ in 0..6 {
     player.wait(25)
     row = player.screen().lines()[5].pad_end(80).char_list()
     for x in 0..40 {
       // The speaker's body may be in the way.
-      if (x - player.game.speaker.at.x).abs() > 1 {
-        expect (row[x * 2] == '·') == (player.game.witness(Spot { x, y: 0 }) is not none)
+      if (x - player.app.game.speaker.at.x).abs() > 1 {
+        expect (row[x * 2] == '·') == (player.app.game.witness(Spot { x, y: 0 }) is not none)
       }
     }
   }
 }
 
 test "the talk ends with the photograph" {
-  var player = Player {}
+  var player = started()
   expect player.screen().contains("Photo 2:00")
   player.wait(10)
   expect player.screen().contains("Photo 1:59")
 
   // He stands where he is until he's caught.
-  while player.game.ending() is none { player.game.tick() }
+  while player.app.game.ending() is none { player.app.game.tick() }
   expect player.screen().contains("STAGEHAND STEALS THE SHOW")
   expect player.screen().contains("20 on the shoe, 0 on the floor, 0 in your pocket")
+}
+
+test "the talk doesn't begin until the briefing has been read" {
+  var player = Player {}
+  player.wait(20)
+  expect player.screen().contains("You are the stagehand") and player.app.game.now == 0
+}
+
+test "a pause stops the talk and the stagehand" {
+  var player = started()
+  player.press("p")
+  player.walk("ddd")
+  expect player.screen().contains("Paused")
+  expect player.app.game.now == 0 and player.app.game.stagehand.at.x == 4
+  player.press(" ")
+  player.wait(3)
+  expect player.app.game.now == 3
+}
+
+test "the talk waits while the terminal is too small" {
+  var player = started()
+  player.session.resize(each((79, 24), (80, 23)))
+  expect player.screen().contains("at least 80 by 24")
+  player.wait(5)
+  expect player.app.game.now == 0
+  player.session.resize((120, 40))
+  expect player.screen().contains("Shoe 20")
+  player.wait(2)
+  expect player.app.game.now == 2
+}
+
+test "the photograph stays up until Enter or r starts another talk" {
+  (key, seed) = each(("\r", 2), ("r", 1))
+  var player = started()
+  while player.app.game.ending() is none { player.app.game.tick() }
+  player.press(" wasdp")
+  expect player.screen().contains("(seed 1)")
+  player.press(key)
+  expect player.app.seed == seed and player.screen().contains("Photo 2:00")
+}
+
+test "a screen of any size can be drawn, and q quits it" (columns: u8, rows: u8) {
+  var player = started()
+  player.session.resize((Int(columns), Int(rows)))
+  player.press("q")
+  expect player.session.has_quit()
 }

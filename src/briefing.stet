@@ -1,0 +1,49 @@
+// Draws the page of instructions, which is shown at the start and during a pause.
+import ./picture { Picture }
+import ./scene
+import ./sight { Watcher }
+import ./stage { Spot }
+import ./suspicion { small_piece }
+
+const steps: List<(Text, Text)> = [
+  ("Creep", "onto the ribbon with the arrows, WASD or HJKL."),
+  ("Pin", "it with Space. When he walks on, the most strained perforation"),
+  ("", "between your foot and his shoe tears. The close-up shows which."),
+  ("Keep", "each piece to {small_piece} sheets, and let him stop listening between rips."),
+  ("Don't", "pin the two sheets at his heel, or you'll tug his shoe."),
+  ("Pocket", "each loose piece by walking onto it."),
+  ("Hide", "behind the scenery. You can be seen only where the floor is lit:"),
+]
+
+fn draw_legend(edit canvas: Picture, column: Int, watcher: Watcher) {
+  canvas.write(column, 17, "· · ", :tissue, scene.glow(watcher))
+  canvas.write(column + 5, 17, "the {watcher.name()}", :tissue)
+}
+
+pub fn draw(edit canvas: Picture, prompt: Str) {
+  canvas.write_centered(1, "S O M E T H I N G   O N   Y O U R   S H O E", :gold)
+  canvas.write(6, 4, "▇▇▃".repeat(20), :white)
+  canvas.write(66, 3, "███", :suit)
+  canvas.write(66, 4, "████▆▄▖", :clay)
+  canvas.write_centered(
+    6,
+    "The keynote speaker has walked on trailing twenty sheets of toilet paper.",
+    :white,
+  )
+  canvas.write_centered(7, "You are the stagehand. The photograph is in two minutes.", :white)
+
+  for index, (verb, rest) in steps {
+    canvas.write(4, 9 + index, verb.pad_start(6), :crew)
+    canvas.write(11, 9 + index, rest, :tissue)
+  }
+
+  draw_legend(edit canvas, 11, :speaker(Spot { x: 0, y: 0 }, :right))
+  draw_legend(edit canvas, 32, :audience(0))
+  draw_legend(edit canvas, 54, :camera(0))
+  canvas.write_centered(
+    19,
+    "He's heading for the ><. The audience looks away at each new slide.",
+    :gray,
+  )
+  canvas.write_centered(22, prompt, :gold)
+}

@@ -42,6 +42,8 @@ pub type Game {
   // The speaker listens for a while after each rip, and will notice another.
   pub readonly listening_left: Size = 0,
   pub readonly suspicion: Level = 0,
+  // This builds up while the stagehand is in view, to `glimpse_time`, and fades while he's hidden.
+  pub readonly exposure: Size = 0,
   news_since: Size = 0,
   draft: Direction = :left,
   rng: Rng,
@@ -153,8 +155,15 @@ pub fn Game.has_litter_in_view(self) -> Bool {
   })
 }
 
+pub fn Game.is_made_out(self) -> Bool { @exposure >= suspicion.glimpse_time }
+
 fn Game.count_sightings(edit self) {
-  if @witness(@stagehand.at) is some(watcher) { @suspect(suspicion.sighting_cost(watcher)) }
+  match @witness(@stagehand.at) {
+    some(watcher) if @is_made_out() => @suspect(suspicion.sighting_cost(watcher))
+    some(_) => @exposure += 1
+    none => if @exposure > 0 { @exposure -= 1 }
+  }
+
   if @now % litter_time == 0 and @has_litter_in_view() { @suspect(suspicion.litter_cost) }
 }
 

@@ -140,10 +140,13 @@ test "he notices a second rip within five seconds of the first" {
   expect game.listening_left == 0
 }
 
-test "standing in view costs each tick, and standing behind scenery costs nothing" {
-  (x, y, cost) = each((23, 8, 20), (23, 2, 10), (20, 2, 0), (28, 2, 0), (28, 7, 10), (38, 2, 10))
+test "after a glimpse, standing in view costs each tick, and standing behind scenery costs nothing" {
+  // The last of these is the camera's, which reaches it two ticks late.
+  (x, y, cost) = each((23, 8, 20), (23, 2, 10), (20, 2, 0), (28, 2, 0), (28, 7, 10), (36, 2, 8))
   var game = Game.new(1)
   game.stagehand.at = Spot { x, y }
+  game.wait(7)
+  expect game.suspicion == 0
   game.wait(10)
   expect game.suspicion == cost
 }
@@ -188,4 +191,15 @@ test "a clean shoe isn't a win until the floor is clean too" {
   expect game.ending() is none
   _ = game.paper.pocket(game.paper.pieces[0].sheets[0])
   expect game.ending() == :spotless and game.stars() == stars
+}
+
+test "ducking out of the light for an instant doesn't earn a whole new glimpse" {
+  var game = Game.new(1)
+  game.stagehand.at = Spot { x: 22, y: 2 }
+  game.wait(7)
+  game.creep(:left)
+  game.tick()
+  game.creep(:right)
+  game.wait(3)
+  expect game.suspicion == 2
 }

@@ -141,7 +141,7 @@ fn draw_stagehand(edit canvas: Picture, game: Game) {
   canvas.write(left - 1, feet - 1, "(  )", :crew)
   canvas.write(left, feet - 1, "••", :black, :skin)
   if game.witness(game.stagehand.at) is not none {
-    canvas.write(left, feet - 2, "!!", :white, :red)
+    canvas.write(left, feet - 2, "!!", :black, if game.is_made_out() { :red } else { :gold })
   }
 
   background: Ink? = if game.sheet_underfoot() is none { none } else { :white }

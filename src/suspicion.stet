@@ -21,7 +21,10 @@ pub fn rip_cost(sheets: Size) -> Size {
   if is_noticeable(sheets) { 10 * (sheets - small_piece) } else { 0 }
 }
 
-// For each tick that the stagehand is in view.
+// It takes this many ticks to make out a stagehand, so he can dash from cover to cover.
+pub const glimpse_time = 7
+
+// For each tick after that in which he's in view.
 pub table sighting_cost(watcher: Watcher) -> Size {
   :speaker(_, _)             => 2
   :audience(_) or :camera(_) => 1

@@ -1,0 +1,104 @@
+// Whole talks, played through the game's public calls by a stagehand who uses only what's on
+// screen.
+import ./game { Game }
+import ./stage { Direction, Spot }
+
+// How many spots of detour he'll make to avoid one that's lit.
+const detour = 8
+
+fn is_good_pin(game: Game, spot: Spot) -> Bool {
+  foot = game.paper.sheet_at(spot) else return false
+  game.listening_left == 0 and game.paper.forecast(foot) is :tear(sheets) and sheets <= 3
+}
+
+fn is_worth_reaching(game: Game, spot: Spot) -> Bool {
+  game.paper.pieces.any(piece => piece.has_landed() and piece.sheets.has(spot))
+    or is_good_pin(game, spot)
+}
+
+data Route { cost: Int, end: Spot, first_step: Direction? }
+
+fn is_cheaper(a: Route, b: Route) -> Bool { a.cost < b.cost }
+
+// Returns the cheapest way to an unlit spot that `is_wanted`.
+fn route_to(game: Game, is_wanted: fn(Spot) -> Bool) -> Route? {
+  var routes = Heap<Route>(), reached = Set.of([game.stagehand.at, game.speaker.at])
+  routes.push(Route { cost: 0, end: game.stagehand.at, first_step: none }, is_cheaper)
+  while routes.pop(is_cheaper) is some(route) {
+    if is_wanted(route.end) and game.witness(route.end) is none { return route }
+    for direction in Direction.all {
+      if route.end.step(direction) is some(end) and not reached.has(end) {
+        reached.add(end)
+        cost = route.cost + if game.witness(end) is none { 1 } else { detour }
+        routes.push(Route { cost, end, first_step: route.first_step else direction }, is_cheaper)
+      }
+    }
+  }
+
+  none
+}
+
+// He goes for paper if it's near, and otherwise keeps out of the light.
+fn take_turn(edit game: Game) {
+  errand = route_to(game, spot => is_worth_reaching(game, spot))
+  route = if errand is some(found) and found.cost < 30 {
+    found
+  } else {
+    route_to(game, _ => true) else panic("the whole stage is lit")
+  }
+
+  if route.first_step is some(direction) { game.creep(direction) }
+  if is_good_pin(game, game.stagehand.at) { game.pin() }
+}
+
+// He presses a key once in every `reaction` ticks.
+fn played(seed: Int, reaction: Int) -> Game {
+  var game = Game.new(seed)
+  while game.ending() is none {
+    if game.now % reaction == 0 { take_turn(edit game) }
+    game.tick()
+  }
+
+  game
+}
+
+test "a quick and careful stagehand earns three stars" { expect played(each(0..4), 1).stars() == 3 }
+
+test "it can be won at five keys a second" { expect played(each(0, 1), 2).ending() == :spotless }
+
+type Move = creep(Direction) | pin | dawdle(u8) | play_well(u8)
+
+fn check_paper(game: Game) {
+  paper = game.paper
+  expect paper.ribbon.size + paper.pieces.flat_map(piece => piece.sheets).size + paper.pocketed
+    == 20
+  expect game.stagehand.at.is_open() and game.stagehand.at != game.speaker.at
+}
+
+// Checks that the paper tears only under a pin, and just as the screen said that it would.
+fn checked_tick(edit game: Game) {
+  before = game
+  game.tick()
+  check_paper(game)
+  torn = before.paper.ribbon.size - game.paper.ribbon.size
+  if torn != 0 {
+    expect before.stagehand.is_pinning and before.forecast() == :tear(torn)
+  }
+}
+
+test "the paper behaves, whatever the stagehand does" (seed: u32, moves: List<Move>) {
+  var game = Game.new(seed)
+  for move in moves {
+    match move {
+      :creep(direction) => game.creep(direction)
+      :pin => game.pin()
+      :dawdle(ticks) => for _ in 0..ticks { checked_tick(edit game) }
+      :play_well(ticks) => for _ in 0..ticks % 16 {
+        take_turn(edit game)
+        checked_tick(edit game)
+      }
+    }
+
+    check_paper(game)
+  }
+}

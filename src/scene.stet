@@ -19,7 +19,7 @@ pub fn draw(edit canvas: Picture, game: Game) {
   draw_wall(edit canvas, game)
   draw_floor(edit canvas, game)
   draw_house(edit canvas, game)
-  canvas.write(column_of(game.speaker.mark), row_of(game.speaker.mark), "><", :gray)
+  canvas.write(column_of(game.speaker.mark), row_of(game.speaker.mark), "><", :gold)
   draw_paper(edit canvas, game.paper)
 
   // Whatever is nearer the audience is drawn later, and so in front.

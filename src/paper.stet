@@ -79,9 +79,10 @@ pub fn Paper.pull_against(edit self, foot: Size) -> Outcome {
   claim (result is :tug) == (foot < too_close)
   claim if result is :tug { identical(self, old self) }
 
-  // The ribbon parts between the foot and the shoe, and all that's beyond comes loose.
+  // The ribbon parts at the most strained perforation, and all that's beyond it comes loose.
   claim if result is :tear(sheets) {
     @ribbon.size <= foot
+      and tearing.tear_point((old self).perforations(), foot) == @ribbon.size
       and @ribbon == (old @ribbon)[..old @ribbon.size - sheets]
       and @pocketed == old @pocketed
   }

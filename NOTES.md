@@ -12,3 +12,19 @@
 5. Nobody sees me, or a piece of paper, through scenery.
 6. If I stay out of sight and tear small pieces, without hurrying, nobody gets suspicious.
 7. The closing photograph shows every sheet that I didn't pocket, and no others.
+
+## Other rules
+- The stagehand takes at most ten steps a second, however fast the keyboard repeats.
+- Where the ribbon crosses itself, a foot pins the sheet nearer the shoe.
+- Of equally strained perforations, the one nearest the foot tears.
+- The heel's perforation is weak and the next two are tough, so a pin on the third sheet takes the whole ribbon off.
+- A torn piece blows about for a second, and can't be pocketed until it lands. Touching any sheet pockets all of it.
+- Only the spot under the stagehand's feet counts for being seen.
+- The first 0.7 seconds in view are free, and that allowance comes back as fast in hiding. After it, being seen costs 10% a second, or 20% by the speaker.
+- A piece costs 10% for each sheet beyond three, and such a piece costs 2% a second while it's in view.
+- A tug costs 20%, and a rip within five seconds of the last costs 10%. Scenery doesn't muffle these or a big rip, and after each the speaker turns to look.
+- Suspicion never falls.
+- The audience reads each new slide for six seconds.
+- The speaker waits if the stagehand is in his way.
+- The talk ends as soon as all twenty sheets are pocketed, for at least two stars. Running out of time with fifteen or more pocketed earns one.
+- The talk waits while the terminal is too small.

@@ -52,12 +52,6 @@ spec fn passes_through(prop: Prop, eye: Eye, target: Spot, part: Int, whole: Int
     and (2 * prop.corner.y - 1) * whole <= y <= (2 * (prop.corner.y + prop_depth) - 1) * whole
 }
 
-proof fn stays_between(factor: Int, low: Int, high: Int, value: Int, whole: Int) {
-  require low * whole <= value <= high * whole, whole > 0
-  claim min(factor * low, factor * high) * whole <= factor * value
-  claim factor * value <= max(factor * low, factor * high) * whole
-}
-
 // If a line from the origin has a point in a box, the box's corners aren't all on one side of it.
 proof fn corners_straddle(
   dx: Int,
@@ -73,9 +67,6 @@ proof fn corners_straddle(
   require left * whole <= dx * part <= right * whole, top * whole <= dy * part <= bottom * whole
   claim min(dx * top, dx * bottom) <= max(dy * left, dy * right)
   claim min(dy * left, dy * right) <= max(dx * top, dx * bottom)
-
-  stays_between(dx, top, bottom, dy * part, whole)
-  stays_between(dy, left, right, dx * part, whole)
 }
 
 // This is exact, so a line of sight can't slip through a corner as one that's traced by cells can.

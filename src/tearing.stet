@@ -75,7 +75,6 @@ pub fn tear_point(ribbon: [Perforation], foot: Size) -> Size? {
   if foot < too_close { return none }
   var worst = 0
   for at in 1..foot + 1 {
-    invariant worst < at
     invariant every other in 0..at { strain(ribbon, foot, other) <= strain(ribbon, foot, worst) }
 
     if strain(ribbon, foot, at) >= strain(ribbon, foot, worst) { worst = at }

@@ -100,6 +100,8 @@ pub fn Game.witness(self, spot: Spot) -> Watcher? {
 
 // A step lifts the foot off the ribbon.
 pub fn Game.creep(edit self, direction: Direction) {
+  claim @suspicion == old @suspicion
+
   if @ending() is not none { return }
   if @stagehand.has_stepped {
     @stagehand.next_step = direction
@@ -111,6 +113,8 @@ pub fn Game.creep(edit self, direction: Direction) {
 
 // Puts a foot down on the ribbon. Pressing again changes nothing, since a held key repeats.
 pub fn Game.pin(edit self) {
+  claim @suspicion == old @suspicion
+
   if @ending() is not none { return }
   if @sheet_underfoot() is none { return @announce(:missed) }
   @stagehand.is_pinning = true

@@ -55,7 +55,7 @@ fn strain(ribbon: [Perforation], foot: Size, at: Size) -> Int {
 // if the paper holds and tugs the shoe. Of equally strained ones, that nearest the foot tears.
 pub fn tear_point(ribbon: [Perforation], foot: Size) -> Size? {
   require foot < ribbon.size
-  claim (result is none) == (foot < too_close)
+  claim (result is none) == (foot == 0 or foot == 1)
   claim if result is some(torn) { torn <= foot }
 
   // No other perforation between the foot and the shoe has more pull for its strength.

@@ -137,6 +137,9 @@ pub fn Game.tick(edit self) {
     @suspicion == old @suspicion
   }
 
+  // Nothing can spoil a win once the last sheet is pocketed.
+  claim if @paper.pocketed == 20 { @suspicion == old @suspicion }
+
   if @ending() is not none { return }
   @now += 1
   if @now - @news_since > news_time { @news = none }
@@ -147,6 +150,8 @@ pub fn Game.tick(edit self) {
   if @stagehand.next_step.take() is some(direction) { @creep(direction) }
   if @now % flutter_time == 0 { @blow() }
   @pick_up()
+  if @paper.pocketed == paper.length { return }
+
   @move_speaker()
   @count_sightings()
 }

@@ -184,10 +184,8 @@ test "ripping off the whole ribbon at once gets you caught" {
 
 test "a clean shoe isn't a win until the floor is clean too" {
   (level, stars) = each((20, 3), (21, 2))
-  var game = Game.new(1)
+  var game = with_clean_shoe()
   game.suspicion = level
-  _ = game.paper.pull_against(2)
-  for _ in 0..5 { game.paper.flutter(:right) }
   expect game.ending() is none
   _ = game.paper.pocket(game.paper.pieces[0].sheets[0])
   expect game.ending() == :spotless and game.stars() == stars
@@ -202,4 +200,24 @@ test "ducking out of the light for an instant doesn't earn a whole new glimpse" 
   game.creep(:right)
   game.wait(3)
   expect game.suspicion == 2
+}
+
+// The whole ribbon lies on the floor as one piece, which has landed.
+fn with_clean_shoe() -> Game {
+  var game = Game.new(1)
+  _ = game.paper.pull_against(2)
+  for _ in 0..5 { game.paper.flutter(:right) }
+  game
+}
+
+test "the step that pockets the last sheet ends the talk, even if it's into the light" {
+  (level, stars) = each((20, 3), (99, 2))
+  var game = with_clean_shoe()
+  game.suspicion = level
+  game.exposure = 7
+  game.stagehand = Stagehand { at: Spot { x: 22, y: 7 }, has_stepped: true }
+  game.creep(:upstage)
+  game.tick()
+  expect game.witness(game.stagehand.at) is not none
+  expect game.ending() == :spotless and game.stars() == stars
 }

@@ -18,7 +18,7 @@
 - Where the ribbon crosses itself, a foot pins the sheet nearer the shoe.
 - Of equally strained perforations, the one nearest the foot tears.
 - The heel's perforation is weak and the next two are tough, so a pin on the third sheet takes the whole ribbon off.
-- A torn piece blows about for a second, and can't be pocketed until it lands. Touching any sheet pockets all of it.
+- A torn piece blows about for a second, and can't be pocketed until it lands. Touching any sheet pockets all of it, and every other piece that has landed on that spot.
 - Only the spot under the stagehand's feet counts for being seen.
 - The first 0.7 seconds in view are free, and that allowance comes back as fast in hiding. After it, being seen costs 10% a second, or 20% by the speaker.
 - A piece costs 10% for each sheet beyond three, and such a piece costs 2% a second while it's in view.

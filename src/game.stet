@@ -17,7 +17,7 @@ const litter_time = 5
 const slide_time = 60
 const camera_stride_time = 3
 
-// The latest thing that the player should be told of. A number is a piece's size.
+// The latest thing that the player should be told of. A number counts sheets.
 pub type News = missed | tugged | tore(Size) | tore_too_soon | pocketed(Size)
 
 pub type Ending = spotless | caught | out_of_time

@@ -221,3 +221,21 @@ test "the step that pockets the last sheet ends the talk, even if it's into the 
   expect game.witness(game.stagehand.at) is not none
   expect game.ending() == :spotless and game.stars() == stars
 }
+
+test "running over two pieces that lie on one spot pockets both" {
+  var game = pinned_at(19)
+  for foot in [19, 18] {
+    _ = game.paper.pull_against(foot)
+    game.paper.flutter(:right)
+  }
+
+  for _ in 0..5 { game.paper.flutter(:downstage) }
+  heap = Spot { x: 5, y: 8 }
+  expect game.paper.pieces.map(piece => piece.sheets) == [[heap], [heap]]
+
+  game.stagehand = Stagehand { at: Spot { x: 4, y: 8 } }
+  game.creep(:right)
+  game.creep(:right)
+  game.tick()
+  expect game.paper.pocketed == 2 and game.news == :pocketed(2)
+}

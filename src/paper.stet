@@ -14,6 +14,8 @@ pub data Piece { sheets: List<Spot>, flutters_left: Size }
 
 pub fn Piece.has_landed(self) -> Bool { @flutters_left == 0 }
 
+fn Piece.lies_on(self, spot: Spot) -> Bool { @has_landed() and @sheets.has(spot) }
+
 pub type Paper {
   pub readonly ribbon: List<Sheet>,  // The first sheet is the one at the shoe.
   pub readonly pieces: List<Piece> = [],
@@ -118,14 +120,18 @@ pub fn Paper.flutter(edit self, wind: Direction) {
   }
 }
 
-// Pockets a piece that has landed with a sheet on this spot, and returns its size.
+// Pockets every piece that has landed with a sheet on this spot, and returns the number of sheets.
 pub fn Paper.pocket(edit self, spot: Spot) -> Size? {
   claim (result is not none)
     == (old @pieces).any(piece => piece.has_landed() and piece.sheets.has(spot))
   claim @ribbon == old @ribbon and @pocketed == old @pocketed + (result else 0)
+  claim @pieces
+    == (old @pieces).filter(piece => piece.flutters_left > 0 or not piece.sheets.has(spot))
 
-  index = try @pieces.find_where(piece => piece.has_landed() and piece.sheets.has(spot))
-  sheets = @pieces.remove(index).sheets.size
+  if not @pieces.any(piece => piece.lies_on(spot)) { return none }
+  was_loose = @loose()
+  @pieces.retain(piece => not piece.lies_on(spot))
+  sheets = was_loose - @pieces.sum(piece => piece.sheets.size)
   @pocketed += sheets
   sheets
 }

@@ -16,8 +16,9 @@
 ## Other rules
 - The stagehand takes at most ten steps a second, however fast the keyboard repeats.
 - Where the ribbon crosses itself, a foot pins the sheet nearer the shoe.
+- The pull is 24 at the foot, then 18, 14, 10, 8 and 6 toward the shoe, and 4 beyond that. It's half as much again at a corner. A perforation's strength is from 3 to 7.
 - Of equally strained perforations, the one nearest the foot tears.
-- The heel's perforation is weak and the next two are tough, so a pin on the third sheet takes the whole ribbon off.
+- The heel's perforation is weak (3) and the next two are tough (9), so a pin on the third sheet takes the whole ribbon off.
 - A torn piece blows about for a second, and can't be pocketed until it lands. Touching any sheet pockets all of it, and every other piece that has landed on that spot.
 - Only the spot under the stagehand's feet counts for being seen.
 - The first 0.7 seconds in view are free, and that allowance comes back as fast in hiding. After it, being seen costs 10% a second, or 20% by the speaker.

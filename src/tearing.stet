@@ -19,6 +19,7 @@ pub data Perforation { grade: Grade, is_creased: Bool = false }
 // So the ribbon comes away whole before it leaves a stub that's too short to pin.
 pub fn strength(ribbon: [Perforation], at: Size) -> Strength {
   require at < ribbon.size
+  claim if at >= 3 { result == ribbon[at].grade }
 
   if at == 0 { 3 } else if at <= too_close { 9 } else { ribbon[at].grade }
 }
@@ -40,6 +41,16 @@ pub fn pull(ribbon: [Perforation], foot: Size, at: Size) -> Int {
 
   straight = pull_at(foot - at)
   if ribbon[at].is_creased { straight * 3 / 2 } else { straight }
+}
+
+// Every perforation between the foot and the shoe is pulled on. One that's farther from the foot
+// never takes more than a nearer one, unless only the farther one is creased.
+pub proof fn pull_fades_from_foot(ribbon: [Perforation], foot: Size, near: Size, far: Size) {
+  require far <= near <= foot < ribbon.size
+  claim pull(ribbon, foot, far) > 0
+  claim if ribbon[near].is_creased or not ribbon[far].is_creased {
+    pull(ribbon, foot, far) <= pull(ribbon, foot, near)
+  }
 }
 
 // Every strength divides this, so strains are whole numbers and compare exactly.
@@ -66,16 +77,28 @@ pub fn tear_point(ribbon: [Perforation], foot: Size) -> Size? {
     }
   }
 
+  // Those that are nearer the foot have less, so it's the nearest of any that tie.
+  claim if result is some(torn) {
+    every nearer in torn + 1..=foot {
+      pull(ribbon, foot, nearer) * strength(ribbon, torn)
+        < pull(ribbon, foot, torn) * strength(ribbon, nearer)
+    }
+  }
+
   // If anything stays on the shoe, it has a sheet that's far enough away to pin.
   claim if result is some(torn) { torn == 0 or torn > too_close }
 
-  // Without a crease, the tear is never more than two sheets from the foot.
+  // The tear is never more than four sheets from the foot, or two if there's no crease.
+  claim if result is some(torn) { foot - torn <= 4 }
   claim if result is some(torn) and ribbon.all(each => not each.is_creased) { foot - torn <= 2 }
 
   if foot < too_close { return none }
   var worst = 0
   for at in 1..foot + 1 {
     invariant every other in 0..at { strain(ribbon, foot, other) <= strain(ribbon, foot, worst) }
+    invariant every other in worst + 1..at {
+      strain(ribbon, foot, other) < strain(ribbon, foot, worst)
+    }
 
     if strain(ribbon, foot, at) >= strain(ribbon, foot, worst) { worst = at }
   }

@@ -1,6 +1,6 @@
 // All of the paper: the ribbon on the shoe, the pieces on the floor and the sheets in the pocket.
 import ./stage { Direction, Spot }
-import ./tearing { Grade, Perforation, too_close }
+import ./tearing { Grade, Perforation }
 
 pub const length = 20
 
@@ -22,13 +22,15 @@ pub type Paper {
   pub readonly pocketed: Size = 0,
 }
   // No paper appears or vanishes.
-  claim @ribbon.size + @pieces.sum(piece => piece.sheets.size) + @pocketed == length
+  claim @ribbon.size + @pieces.sum(piece => piece.sheets.size) + @pocketed == 20
   // What's on the shoe is long enough to pin, and no sheet is under the scenery.
-  claim @ribbon.size == 0 or @ribbon.size > too_close
+  claim @ribbon.size == 0 or @ribbon.size >= 3
   claim every sheet in @ribbon { sheet.at.is_open() }
   claim every piece in @pieces {
     every spot in piece.sheets { spot.is_open() }
   }
+  // Each piece has a sheet to step on, and is at most five gusts from landing.
+  claim every piece in @pieces { piece.sheets.size > 0 and piece.flutters_left <= 5 }
 
 pub fn Paper.new(take ribbon: List<Sheet>) -> Paper {
   require ribbon.size == length, ribbon.all(sheet => sheet.at.is_open())
@@ -39,7 +41,16 @@ pub fn Paper.new(take ribbon: List<Sheet>) -> Paper {
 pub fn Paper.loose(self) -> Int { @pieces.sum(piece => piece.sheets.size) }
 
 // Where the ribbon crosses itself, a foot holds the sheet that's nearest the shoe.
-pub fn Paper.sheet_at(self, spot: Spot) -> Size? { @ribbon.find_where(sheet => sheet.at == spot) }
+pub fn Paper.sheet_at(self, spot: Spot) -> Size? {
+  claim (result is none) == every sheet in @ribbon { sheet.at != spot }
+  claim if result is some(foot) {
+    foot < @ribbon.size
+      and @ribbon[foot].at == spot
+      and every at in 0..foot { @ribbon[at].at != spot }
+  }
+
+  @ribbon.find_where(sheet => sheet.at == spot)
+}
 
 fn turns_at(ribbon: [Sheet], index: Size) -> Bool {
   if index == 0 or index + 1 >= ribbon.size { return false }
@@ -49,6 +60,7 @@ fn turns_at(ribbon: [Sheet], index: Size) -> Bool {
 
 pub fn Paper.perforations(self) -> List<Perforation> {
   claim result.size == @ribbon.size
+  claim every at, sheet in @ribbon { result[at].grade == sheet.grade }
 
   List.filled_by(@ribbon.size, index => {
     Perforation { grade: @ribbon[index].grade, is_creased: turns_at(@ribbon, index) }
@@ -59,6 +71,13 @@ pub fn Paper.perforations(self) -> List<Perforation> {
 pub fn Paper.follow(edit self, vacated: Spot) {
   require vacated.is_open()
   claim @ribbon.size == old @ribbon.size and @pocketed == old @pocketed
+  claim @pieces == old @pieces
+
+  // Each sheet takes the place of the one ahead of it, and keeps its own perforation.
+  claim every index, sheet in @ribbon {
+    sheet.at == (if index == 0 { vacated } else { (old @ribbon)[index - 1].at })
+      and sheet.grade == (old @ribbon)[index].grade
+  }
 
   var ahead = vacated
   for edit sheet in @ribbon { ahead = replace(edit sheet.at, ahead) }
@@ -78,7 +97,7 @@ pub fn Paper.forecast(self, foot: Size) -> Outcome {
 pub fn Paper.pull_against(edit self, foot: Size) -> Outcome {
   require foot < @ribbon.size
   claim result == (old self).forecast(foot)
-  claim (result is :tug) == (foot < too_close)
+  claim (result is :tug) == (foot < 2)
   claim if result is :tug { identical(self, old self) }
 
   // The ribbon parts at the most strained perforation, and all that's beyond it comes loose.
@@ -87,6 +106,12 @@ pub fn Paper.pull_against(edit self, foot: Size) -> Outcome {
       and tearing.tear_point((old self).perforations(), foot) == @ribbon.size
       and @ribbon == (old @ribbon)[..old @ribbon.size - sheets]
       and @pocketed == old @pocketed
+  }
+
+  claim if result is :tear(_) {
+    @pieces
+      == old @pieces
+        + [Piece { sheets: (old @ribbon)[@ribbon.size..].map(sheet => sheet.at), flutters_left: 5 }]
   }
 
   outcome = @forecast(foot)
@@ -112,6 +137,14 @@ fn blown(sheets: [Spot], wind: Direction) -> List<Spot> {
 // Blows each piece that's still in the air along by one spot.
 pub fn Paper.flutter(edit self, wind: Direction) {
   claim @ribbon == old @ribbon and @pocketed == old @pocketed
+
+  // Each piece stays whole and comes nearer to landing, and one that has landed stays put.
+  claim @pieces.size == old @pieces.size
+  claim every index, was in old @pieces {
+    @pieces[index].sheets.size == was.sheets.size
+      and @pieces[index].flutters_left == max(was.flutters_left - 1, 0)
+      and (was.flutters_left > 0 or @pieces[index] == was)
+  }
 
   for edit piece in @pieces {
     if not piece.has_landed() {

@@ -37,3 +37,20 @@ test "scenery stops a piece, even if it's in the way of only one sheet" {
   for _ in 0..5 { paper.flutter(:downstage) }
   expect paper.pieces[0].has_landed() and paper.pieces[0].sheets.all(spot => spot.y == 8)
 }
+
+test "the ribbon is creased at each corner and nowhere else" (steps: List<Direction>) {
+  // The latest heading is first.
+  var paper = even_paper(), shoe = Spot { x: 22, y: 7 }, headings = List.filled(20, Direction.right)
+  for heading in steps {
+    if heading != headings[0].opposite() and shoe.step(heading) is some(next) {
+      paper.follow(shoe)
+      shoe = next
+      headings.insert(0, heading)
+    }
+
+    // He came onto sheet n's spot by headings[n + 1], and left it by headings[n].
+    for index, perforation in paper.perforations() {
+      expect perforation.is_creased == (0 < index < 19 and headings[index] != headings[index + 1])
+    }
+  }
+}

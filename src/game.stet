@@ -5,6 +5,7 @@ import ./sight { Watcher }
 import ./speaker { Speaker, entrance }
 import ./stage { Across, Direction, Spot }
 import ./suspicion { Level, is_noticeable }
+import ./tearing
 
 pub const tick_time = 100ms
 
@@ -48,6 +49,12 @@ pub type Game {
   draft: Direction = :left,
   rng: Rng,
 }
+  // The paper tears only under a pin, whichever method is called.
+  claim every pub method {
+    if @paper.ribbon.size != old @paper.ribbon.size {
+      old @stagehand.is_pinning and @stagehand.at == old @stagehand.at
+    }
+  }
 
 // The speaker has just walked on from the left. The seed decides his route and the perforations.
 pub fn Game.new(seed: Int) -> Game {
@@ -128,7 +135,33 @@ spec fn Game.is_careful(self) -> Bool {
   }
 }
 
+// The sheet that the speaker walks against in the tick that leads to `after`, if any. It's pinned,
+// the foot stays on it, and he's due to take a step that the stagehand isn't in the way of.
+spec fn Game.strained_sheet(self, after: Game) -> Size? {
+  next = try @speaker.due_step()
+  is_held = @stagehand.is_pinning and after.stagehand.at == @stagehand.at
+  if @ending() is none and is_held and next != @stagehand.at { @sheet_underfoot() } else { none }
+}
+
 pub fn Game.tick(edit self) {
+  // When he walks against a pin, it tugs or tears just as was forecast, at the perforation that's
+  // most strained by a foot on that sheet. At any other time, nothing tears.
+  claim match (old self).strained_sheet(self) {
+    none => @paper.ribbon.size == old @paper.ribbon.size
+    some(foot) if foot < 2 =>
+      @paper.ribbon == old @paper.ribbon and @speaker.at == old @speaker.at and @news == :tugged
+    some(foot) => @paper.ribbon.size <= foot
+      and tearing.tear_point((old @paper).perforations(), foot) == @paper.ribbon.size
+      and (old self).forecast() == :tear(old @paper.ribbon.size - @paper.ribbon.size)
+  }
+
+  // He never drags the ribbon out from under a pin without tearing it.
+  claim if old @stagehand.is_pinning
+      and @stagehand.at == old @stagehand.at
+      and (old self).sheet_underfoot() is some(foot) {
+    @paper.ribbon == old @paper.ribbon or @paper.ribbon.size <= foot
+  }
+
   // A stagehand who's out of sight, makes only small pieces, doesn't hurry and doesn't tug is never
   // suspected.
   claim if (old self).is_careful()

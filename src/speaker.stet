@@ -64,8 +64,15 @@ fn way_to(mark: Spot, from: Spot) -> Direction {
   if mark.x < from.x { :left } else { :right }
 }
 
+// The spot that he'll try to step to in the next tick, if any.
+pub spec fn Speaker.due_step(self) -> Spot? {
+  if @pose is :walking and @wait <= 1 { @at.step(way_to(@mark, @at)) } else { none }
+}
+
 // Lets one tick pass, and returns the spot that he's now trying to step to, if any.
 pub fn Speaker.tick(edit self) -> Spot? {
+  claim result == (old self).due_step() and @at == old @at
+
   if @wait > 1 {
     @wait -= 1
     return none

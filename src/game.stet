@@ -49,6 +49,20 @@ pub type Game {
   draft: Direction = :left,
   rng: Rng,
 }
+  // The stagehand stands on open floor, and never where the speaker does.
+  claim @stagehand.at.is_open() and @stagehand.at != @speaker.at
+  // A foot that's pinning is on the ribbon.
+  claim if @stagehand.is_pinning { @paper.sheet_at(@stagehand.at) is not none }
+  // The ribbon runs from the shoe without a gap, so its sheets are in order from there.
+  claim every index, sheet in @paper.ribbon {
+    sheet.at.is_beside(if index == 0 { @speaker.at } else { @paper.ribbon[index - 1].at })
+  }
+  // He never doubles back, so the third sheet is never under the first or under his feet.
+  claim if @paper.ribbon.size > 0 {
+    @speaker.spot_ahead() != @paper.ribbon[0].at
+      and @speaker.at != @paper.ribbon[1].at
+      and @paper.ribbon[0].at != @paper.ribbon[2].at
+  }
   // The paper tears only under a pin, whichever method is called.
   claim every pub method {
     if @paper.ribbon.size != old @paper.ribbon.size {
@@ -62,6 +76,9 @@ pub fn Game.new(seed: Int) -> Game {
   ribbon = List.filled_by(paper.length, index => {
     Sheet { at: Spot { x: entrance.x - 1 - index, y: entrance.y }, grade: rng.between(3, 7) }
   })
+
+  // It lies in a straight line. Saying so makes the proof of Game's claims much quicker.
+  prove every index, sheet in ribbon { sheet.at.x == 22 - index and sheet.at.y == 6 }
 
   speaker = Speaker.new(edit rng)
   Game { paper: Paper.new(ribbon), speaker, rng }
@@ -87,6 +104,15 @@ pub fn Game.sheet_underfoot(self) -> Size? { @paper.sheet_at(@stagehand.at) }
 
 // What a pin would do where the stagehand is standing, or none if he isn't on the ribbon.
 pub fn Game.forecast(self) -> Outcome? { @paper.forecast(try @sheet_underfoot()) }
+
+// While any paper is on the shoe, there's a free spot where a pin tears it and doesn't tug.
+pub proof fn ribbon_can_be_torn(game: Game) {
+  require game.paper.ribbon.size > 0
+
+  spec spot = game.paper.ribbon[2].at
+  claim spot.is_open() and spot != game.speaker.at
+  claim game.paper.sheet_at(spot) == 2 and game.paper.forecast(2) is :tear(_)
+}
 
 // The camera runs to and fro on a rail along the front of the stage, starting from the right.
 pub fn Game.camera(self) -> Across {

@@ -34,11 +34,22 @@ pub type Speaker {
   // The time until the pose ends, or until his next step.
   pub readonly wait: Size = opening_pause,
 }
+  // He's on his way to a mark, along an aisle or in the mark's own lane.
+  claim aisles.has(@mark.x) and lanes.has(@mark.y) and @at != @mark
+  claim @at.y == @mark.y or (aisles.has(@at.x) and @at.x != @mark.x and 1 <= @at.y <= 8)
 
-pub fn Speaker.new(edit rng: Rng) -> Speaker { Speaker { mark: next_mark(entrance, edit rng) } }
+pub fn Speaker.new(edit rng: Rng) -> Speaker {
+  claim result.at == entrance and result.mark.y != entrance.y
+
+  Speaker { mark: next_mark(entrance, edit rng) }
+}
 
 // He changes lane on each walk, so he never doubles back along his own ribbon.
 fn next_mark(from: Spot, edit rng: Rng) -> Spot {
+  require aisles.has(from.x)
+  claim never panics
+  claim aisles.has(result.x) and lanes.has(result.y) and result.x != from.x and result.y != from.y
+
   in_reach = aisles.filter(x => shortest_walk <= (x - from.x).abs() <= longest_walk)
   Spot {
     x: rng.choice(in_reach) else panic("every mark has an aisle within reach"),
@@ -64,14 +75,18 @@ fn way_to(mark: Spot, from: Spot) -> Direction {
   if mark.x < from.x { :left } else { :right }
 }
 
+// The next spot on his route.
+pub spec fn Speaker.spot_ahead(self) -> Spot? { @at.step(way_to(@mark, @at)) }
+
 // The spot that he'll try to step to in the next tick, if any.
 pub spec fn Speaker.due_step(self) -> Spot? {
-  if @pose is :walking and @wait <= 1 { @at.step(way_to(@mark, @at)) } else { none }
+  if @pose is :walking and @wait <= 1 { @spot_ahead() } else { none }
 }
 
 // Lets one tick pass, and returns the spot that he's now trying to step to, if any.
 pub fn Speaker.tick(edit self) -> Spot? {
   claim result == (old self).due_step() and @at == old @at
+  claim never panics
 
   if @wait > 1 {
     @wait -= 1
@@ -95,6 +110,10 @@ pub fn Speaker.tick(edit self) -> Spot? {
 
 // Takes the step that `tick` returned.
 pub fn Speaker.step_to(edit self, next: Spot, edit rng: Rng) {
+  proved require @due_step() == next
+  claim never panics
+  claim @at == next and @spot_ahead() != old @at
+
   (@at, @wait) = (next, stride_time)
   if @at != @mark { return }
 

@@ -51,9 +51,13 @@ pub fn Prop.covers(self, spot: Spot) -> Bool {
 
 pub fn Spot.is_open(self) -> Bool { not scenery.any(prop => prop.covers(self)) }
 
+pub spec fn Spot.is_beside(self, other: Spot) -> Bool {
+  (@x - other.x).abs() + (@y - other.y).abs() == 1
+}
+
 // Returns the next spot in that direction, or none if scenery or the stage's edge is in the way.
 pub fn Spot.step(self, direction: Direction) -> Spot? {
-  claim if result is some(next) { next.is_open() }
+  claim if result is some(next) { next.is_open() and next.is_beside(self) }
 
   next = Spot { x: try Across.of(@x + direction.dx), y: try Down.of(@y + direction.dy) }
   if next.is_open() { next } else { none }

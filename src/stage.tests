@@ -5,16 +5,28 @@ test "a step stops at scenery and at the edges" {
   expect Spot { x: 39, y: 11 }.step(each(Direction.right, Direction.downstage)) is none
 }
 
-test "every open spot can be walked to" {
-  var reached = Set.of([Spot { x: 0, y: 0 }]), waiting: List<Spot> = [Spot { x: 0, y: 0 }]
+fn reachable(from: Spot, blocked: Spot?) -> Set<Spot> {
+  var reached = Set.of([from]), waiting: List<Spot> = [from]
   while waiting.pop() is some(spot) {
     for direction in Direction.all {
-      if spot.step(direction) is some(next) and not reached.has(next) {
+      if spot.step(direction) is some(next) and next != blocked and not reached.has(next) {
         reached.add(next)
         waiting.push(next)
       }
     }
   }
 
-  expect reached == Set.of(all_spots().filter(spot => spot.is_open()))
+  reached
+}
+
+test "every open spot can be walked to" {
+  expect reachable(Spot { x: 0, y: 0 }, none) == Set.of(all_spots().filter(spot => spot.is_open()))
+}
+
+test "nobody can stand where he cuts off part of the floor" {
+  floor = all_spots().filter(spot => spot.is_open())
+  for blocked in floor {
+    from = if blocked == floor[0] { floor[1] } else { floor[0] }
+    expect reachable(from, blocked).size == floor.size - 1
+  }
 }

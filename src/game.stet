@@ -126,8 +126,35 @@ pub fn Game.watchers(self) -> List<Watcher> {
   watchers
 }
 
+spec fn Game.speaker_sees(self, spot: Spot) -> Bool {
+  Watcher.speaker(@speaker.at, @speaker.facing()).sees(spot)
+}
+
+spec fn Game.is_in_view(self, spot: Spot) -> Bool {
+  @speaker_sees(spot)
+    or Watcher.camera(@camera()).sees(spot)
+    or (@reading_left == 0 and Watcher.audience(@speaker.at.x).sees(spot))
+}
+
+// Scenery stands between this spot and everyone who's watching, wherever they're looking.
+spec fn Game.is_behind_scenery(self, spot: Spot) -> Bool {
+  Watcher.speaker(@speaker.at, @speaker.facing()).is_screened_from(spot)
+    and Watcher.camera(@camera()).is_screened_from(spot)
+    and Watcher.audience(@speaker.at.x).is_screened_from(spot)
+}
+
+spec fn Game.shows_large_piece(self) -> Bool {
+  any piece in @paper.pieces {
+    piece.sheets.size > 3 and any spot in piece.sheets { @is_in_view(spot) }
+  }
+}
+
 // Returns someone who can see this spot, and the speaker if he can.
 pub fn Game.witness(self, spot: Spot) -> Watcher? {
+  claim (result is not none) == @is_in_view(spot)
+  claim (result is some(:speaker(_, _))) == @speaker_sees(spot)
+  claim if result is some(watcher) { not watcher.is_screened_from(spot) }
+
   @watchers().first_where(watcher => watcher.sees(spot))
 }
 
@@ -196,6 +223,15 @@ pub fn Game.tick(edit self) {
     @suspicion == old @suspicion
   }
 
+  // Whatever is behind scenery raises no suspicion, whether it's the stagehand or a large piece.
+  claim if (old self).strained_sheet(self) is none
+      and @is_behind_scenery(@stagehand.at)
+      and every piece in @paper.pieces {
+        every spot in piece.sheets { @is_behind_scenery(spot) }
+      } {
+    @suspicion == old @suspicion
+  }
+
   // Nothing can spoil a win once the last sheet is pocketed.
   claim if @paper.pocketed == 20 { @suspicion == old @suspicion }
 
@@ -218,6 +254,8 @@ pub fn Game.tick(edit self) {
 fn Game.suspect(edit self, cost: Size) { @suspicion = suspicion.raised(@suspicion, cost) }
 
 pub fn Game.has_litter_in_view(self) -> Bool {
+  claim result == @shows_large_piece()
+
   @paper.pieces.any(piece => {
     is_noticeable(piece.sheets.size) and piece.sheets.any(spot => @witness(spot) is not none)
   })

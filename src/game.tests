@@ -239,3 +239,13 @@ test "running over two pieces that lie on one spot pockets both" {
   game.tick()
   expect game.paper.pocketed == 2 and game.news == :pocketed(2)
 }
+
+test "the audience doesn't see a large piece through the podium" {
+  // The audience is watching x = 18 to 28, and the podium hides 18 to 21.
+  (gusts, is_seen) = each((0, false), (2, false), (3, true))
+  var game = pinned_at(19)
+  expect game.paper.pull_against(3) == :tear(17)
+  for _ in 0..gusts { game.paper.flutter(:right) }
+  expect game.paper.pieces[0].sheets[0] == Spot { x: 19 + gusts, y: 6 }
+  expect game.has_litter_in_view() == is_seen
+}

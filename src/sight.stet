@@ -97,13 +97,18 @@ fn blocks(prop: Prop, eye: Eye, target: Spot) -> Bool {
     and min(dy * left, dy * right) <= max(dx * top, dx * bottom)
 }
 
-pub fn Watcher.sees(self, target: Spot) -> Bool {
-  // Nobody sees through scenery, at any point along the line of sight.
-  claim every prop in scenery {
-    every part: Int, whole: Int {
-      if passes_through(prop, @eye_for(target), target, part, whole) { not result }
-    }
+// Whether scenery stands at any point along the line of sight. This places the eye for itself, so
+// that a slip in `eye_for` can't get into the claims too.
+pub spec fn Watcher.is_screened_from(self, target: Spot) -> Bool {
+  eye = if self is :speaker(at, _) { Eye { x: at.x, y: at.y } } else { Eye { x: target.x, y: 12 } }
+  any prop in scenery {
+    any part: Int, whole: Int { passes_through(prop, eye, target, part, whole) }
   }
+}
+
+pub fn Watcher.sees(self, target: Spot) -> Bool {
+  // Nobody sees through scenery.
+  claim if @is_screened_from(target) { not result }
 
   // Whatever is directly upstage of scenery is hidden from the house.
   claim every prop in scenery {

@@ -39,3 +39,28 @@ test "the house sees its strip of the stage, apart from what's behind the scener
   expect Watcher.camera(30).sees(Spot { x: 32, y: 0 })
   expect not Watcher.camera(30).sees(Spot { x: 33, y: 0 })
 }
+
+test "the speaker's gaze is a quarter circle of eight spots, whichever way he faces" {
+  // How far he sees to each side, at each distance ahead.
+  half_widths = [-1, 1, 2, 3, 4, 5, 5, 3, 0]
+  (x, y, facing) =
+    each((9, 5, Direction.left), (9, 5, :right), (20, 11, :upstage), (20, 0, :downstage))
+  for target in stage.all_spots() {
+    (ahead, aside) = match facing {
+      :left => (x - target.x, target.y - y)
+      :right => (target.x - x, target.y - y)
+      :upstage => (y - target.y, target.x - x)
+      :downstage => (target.y - y, target.x - x)
+    }
+
+    expect Watcher.speaker(Spot { x, y }, facing).is_looking_toward(target)
+      == (aside.abs() <= (half_widths.get(ahead) else -1))
+  }
+}
+
+test "the audience takes in eleven columns, and the camera five" {
+  (watcher, first, last) = each((Watcher.audience(20), 15, 25), (Watcher.camera(20), 18, 22))
+  for target in stage.all_spots() {
+    expect watcher.is_looking_toward(target) == (first <= target.x <= last)
+  }
+}

@@ -22,7 +22,7 @@
 - A torn piece blows about for a second, and can't be pocketed until it lands. Touching any sheet pockets all of it, and every other piece that has landed on that spot.
 - Only the spot under the stagehand's feet counts for being seen.
 - The first 0.7 seconds in view are free, and that allowance comes back as fast in hiding. After it, being seen costs 10% a second, or 20% by the speaker.
-- A piece costs 10% for each sheet beyond three, and such a piece costs 2% a second while it's in view.
+- A piece costs 10% for each sheet beyond three, and having any such pieces in view costs 2% a second, however many there are.
 - A tug costs 20%, and a rip within five seconds of the last costs 10%. Scenery doesn't muffle these or a big rip, and after each the speaker turns to look.
 - Suspicion never falls.
 - The audience reads each new slide for six seconds.

@@ -63,11 +63,18 @@ pub type Game {
       and @speaker.at != @paper.ribbon[1].at
       and @paper.ribbon[0].at != @paper.ribbon[2].at
   }
+  claim @exposure <= suspicion.glimpse_time
   // The paper tears only under a pin, whichever method is called.
   claim every pub method {
     if @paper.ribbon.size != old @paper.ribbon.size {
       old @stagehand.is_pinning and @stagehand.at == old @stagehand.at
     }
+  }
+  // Suspicion never falls, nothing leaves the pocket, and a talk that has ended stays as it is.
+  claim every pub method {
+    @suspicion >= old @suspicion
+      and @paper.pocketed >= old @paper.pocketed
+      and ((old self).ending() is none or identical(self, old self))
   }
 
 // The speaker has just walked on from the left. The seed decides his route and the perforations.
@@ -93,6 +100,10 @@ pub fn Game.ending(self) -> Ending? {
 
 // Out of three, for a talk that has ended.
 pub fn Game.stars(self) -> Size {
+  claim (result >= 2) == (@paper.pocketed == 20 and @suspicion < 100)
+  claim (result == 3) == (@paper.pocketed == 20 and @suspicion <= 20)
+  claim (result == 1) == (@now >= 1200 and 15 <= @paper.pocketed < 20 and @suspicion < 100)
+
   match @ending() {
     some(:spotless) => if @suspicion <= 20 { 3 } else { 2 }
     some(:out_of_time) => if @paper.pocketed >= 15 { 1 } else { 0 }
@@ -160,7 +171,7 @@ pub fn Game.witness(self, spot: Spot) -> Watcher? {
 
 // A step lifts the foot off the ribbon.
 pub fn Game.creep(edit self, direction: Direction) {
-  claim @suspicion == old @suspicion
+  claim @suspicion == old @suspicion and @listening_left == old @listening_left
 
   if @ending() is not none { return }
   if @stagehand.has_stepped {
@@ -173,7 +184,7 @@ pub fn Game.creep(edit self, direction: Direction) {
 
 // Puts a foot down on the ribbon. Pressing again changes nothing, since a held key repeats.
 pub fn Game.pin(edit self) {
-  claim @suspicion == old @suspicion
+  claim @suspicion == old @suspicion and @listening_left == old @listening_left
 
   if @ending() is not none { return }
   if @sheet_underfoot() is none { return @announce(:missed) }
@@ -194,6 +205,24 @@ spec fn Game.strained_sheet(self, after: Game) -> Size? {
   next = try @speaker.due_step()
   is_held = @stagehand.is_pinning and after.stagehand.at == @stagehand.at
   if @ending() is none and is_held and next != @stagehand.at { @sheet_underfoot() } else { none }
+}
+
+// What NOTES.md says that the tick leading to `after` costs. The amounts are written out again
+// here, so that a slip in the code's constants can't change them too.
+spec fn Game.cost_of_tick(self, after: Game) -> Int {
+  torn = @paper.ribbon.size - after.paper.ribbon.size
+  tug = if @strained_sheet(after) is some(foot) and foot < 2 { 20 } else { 0 }
+  haste = if torn > 0 and @listening_left > 1 { 10 } else { 0 }
+  litter = if after.now % 5 == 0 and after.shows_large_piece() { 1 } else { 0 }
+  sighting = if @exposure < 7 or not after.is_in_view(after.stagehand.at) {
+    0
+  } else if after.speaker_sees(after.stagehand.at) {
+    2
+  } else {
+    1
+  }
+
+  tug + 10 * max(torn - 3, 0) + haste + litter + sighting
 }
 
 pub fn Game.tick(edit self) {
@@ -230,6 +259,19 @@ pub fn Game.tick(edit self) {
         every spot in piece.sheets { @is_behind_scenery(spot) }
       } {
     @suspicion == old @suspicion
+  }
+
+  // Each slip costs just what it should. He listens for five seconds after a rip, and the allowance
+  // for being seen comes back as fast as it's spent.
+  claim if (old self).ending() is none and @paper.pocketed < 20 {
+    @suspicion == min(old @suspicion + (old self).cost_of_tick(self), 100)
+      and @listening_left
+        == (if @paper.ribbon.size < old @paper.ribbon.size {
+          50
+        } else {
+          max(old @listening_left - 1, 0)
+        })
+      and @exposure == (old @exposure + if @is_in_view(@stagehand.at) { 1 } else { -1 }).clamp(0, 7)
   }
 
   // Nothing can spoil a win once the last sheet is pocketed.

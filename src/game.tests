@@ -35,10 +35,15 @@ test "the speaker and the stagehand can't walk through each other" {
   expect game.speaker.at == entrance and game.stagehand.at != entrance
 }
 
-// The stagehand has pinned this sheet of a ribbon whose perforations are all alike.
-fn pinned_at(foot: Size) -> Game {
+// The ribbon's perforations are all alike, so it tears right at the foot.
+fn even_game() -> Game {
   var game = Game.new(1)
   game.paper = Paper.new(game.paper.ribbon.map(sheet => Sheet { ..sheet, grade: 5 }))
+  game
+}
+
+fn pinned_at(foot: Size) -> Game {
+  var game = even_game()
   game.stagehand.at = game.paper.ribbon[foot].at
   game.pin()
   game
@@ -154,7 +159,7 @@ test "after a glimpse, standing in view costs each tick, and standing behind sce
 test "a large piece draws attention only while it's in view" {
   // The first piece reaches x = 17, and the second only x = 9.
   (foot, cost) = each((4, 1), (12, 0))
-  var game = pinned_at(19)
+  var game = even_game()
   game.stagehand.at = Spot { x: 0, y: 0 }
   _ = game.paper.pull_against(foot)
   game.now = 69  // The camera is passing x = 16.
@@ -223,7 +228,7 @@ test "the step that pockets the last sheet ends the talk, even if it's into the 
 }
 
 test "running over two pieces that lie on one spot pockets both" {
-  var game = pinned_at(19)
+  var game = even_game()
   for foot in [19, 18] {
     _ = game.paper.pull_against(foot)
     game.paper.flutter(:right)
@@ -233,7 +238,6 @@ test "running over two pieces that lie on one spot pockets both" {
   heap = Spot { x: 5, y: 8 }
   expect game.paper.pieces.map(piece => piece.sheets) == [[heap], [heap]]
 
-  game.stagehand = Stagehand { at: Spot { x: 4, y: 8 } }
   game.creep(:right)
   game.creep(:right)
   game.tick()
@@ -243,9 +247,47 @@ test "running over two pieces that lie on one spot pockets both" {
 test "the audience doesn't see a large piece through the podium" {
   // The audience is watching x = 18 to 28, and the podium hides 18 to 21.
   (gusts, is_seen) = each((0, false), (2, false), (3, true))
-  var game = pinned_at(19)
+  var game = even_game()
   expect game.paper.pull_against(3) == :tear(17)
   for _ in 0..gusts { game.paper.flutter(:right) }
   expect game.paper.pieces[0].sheets[0] == Spot { x: 19 + gusts, y: 6 }
   expect game.has_litter_in_view() == is_seen
+}
+
+test "a second rip is too soon until exactly five seconds have passed" {
+  (ticks, news) = each((49, News.tore_too_soon), (50, News.tore(1)))
+  var game = pinned_at(19)
+  game.wait(first_step)
+  walking = game.speaker
+
+  // He's put back each time, so that he takes his next step just when it's wanted.
+  for _ in 0..ticks - 3 {
+    game.tick()
+    game.speaker = walking
+  }
+
+  game.stagehand.at = game.paper.ribbon[18].at
+  game.pin()
+  game.wait(3)
+  expect game.now == first_step + ticks and game.news == news
+}
+
+test "running out of time earns a star with fifteen sheets pocketed, and not with fourteen" {
+  (sheets, stars) = each((14, 0), (15, 1), (17, 1))
+  var game = even_game()
+  expect game.paper.pull_against(20 - sheets) == :tear(sheets)
+  for _ in 0..5 { game.paper.flutter(:right) }
+  expect game.paper.pocket(game.paper.pieces[0].sheets[0]) == sheets
+  game.now = 1199
+  game.tick()
+  expect game.ending() == :out_of_time and game.stars() == stars
+}
+
+test "after a tug, a big rip or a hasty one, he turns to the stagehand" {
+  (foot, listening_left) = each((1, 0), (16, 0), (19, 2))
+  var game = pinned_at(foot)
+  game.wait(first_step - 1)
+  game.listening_left = listening_left
+  game.tick()
+  expect game.speaker.at == entrance and game.speaker.pose == :hesitating(:left)
 }

@@ -30,3 +30,14 @@ test "nobody can stand where he cuts off part of the floor" {
     expect reachable(from, blocked).size == floor.size - 1
   }
 }
+
+test "the direction to a spot is along its longer side" {
+  (x, y, direction) =
+    each((2, 7, Direction.left), (9, 2, :right), (7, 1, :upstage), (3, 9, :downstage))
+  expect Spot { x: 5, y: 5 }.direction_to(Spot { x, y }) == direction
+}
+
+test "each direction undoes its opposite" {
+  direction = each(Direction.all)
+  expect (direction.opposite().dx, direction.opposite().dy) == (-direction.dx, -direction.dy)
+}

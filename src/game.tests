@@ -291,3 +291,20 @@ test "after a tug, a big rip or a hasty one, he turns to the stagehand" {
   game.tick()
   expect game.speaker.at == entrance and game.speaker.pose == :hesitating(:left)
 }
+
+// For the tests of the screens. Each tear is a pin that many sheets from the ribbon's end, and
+// whether its piece is then fetched.
+pub fn after_tears(tears: [(Int, Bool)]) -> Game {
+  var game = even_game()
+  for (from_end, is_fetched) in tears {
+    attached = game.paper.ribbon.size
+    if attached == 0 { break }
+    _ = game.paper.pull_against(attached - 1 - from_end.floor_mod(attached))
+    for _ in 0..5 { game.paper.flutter(:upstage) }
+    if is_fetched and game.paper.pieces.last() is some(piece) {
+      _ = game.paper.pocket(piece.sheets[0])
+    }
+  }
+
+  game
+}

@@ -114,16 +114,51 @@ pub fn draw(edit canvas: Picture, game: Game, ending: Ending) {
 
 fn strip(sheets: Size) -> Text { List.filled(sheets, "▇▇").join("▃") }
 
-// The loose pieces are spaced out so that none can cover another.
+// Returns the column at which each loose piece begins.
+fn piece_columns(paper: Paper) -> List<Int> {
+  // Every piece has a place inside the print, and none covers another.
+  claim result.size == paper.pieces.size
+  claim every index, piece in paper.pieces {
+    left <= result[index]
+      and result[index] + piece.sheets.size * sheet_width <= left + width
+      and every later in index + 1..result.size {
+        result[index] + piece.sheets.size * sheet_width <= result[later]
+      }
+  }
+
+  gap = (width - paper.loose() * sheet_width) / (paper.pieces.size + 1)
+  var columns = List<Int>(), column = left + gap
+  for index, piece in paper.pieces {
+    invariant columns.size == index
+    invariant column
+      == left
+        + gap * (index + 1)
+        + sheet_width * paper.pieces[..index].sum(each => each.sheets.size)
+    invariant every done in 0..index {
+      left <= columns[done]
+        and columns[done] + paper.pieces[done].sheets.size * sheet_width <= column - gap
+    }
+
+    invariant every done in 0..index {
+      every later in done + 1..index {
+        columns[done] + paper.pieces[done].sheets.size * sheet_width <= columns[later]
+      }
+    }
+
+    columns.push(column)
+    column += piece.sheets.size * sheet_width + gap
+  }
+
+  columns
+}
+
 fn draw_paper(edit canvas: Picture, paper: Paper) {
   attached = paper.ribbon.size
   canvas.write(shoe_column - attached * sheet_width, shoe_row, "▇▇▃".repeat(attached), :white)
 
-  gap = (width - paper.loose() * sheet_width) / (paper.pieces.size + 1)
-  var column = left + gap
+  columns = piece_columns(paper)
   for index, piece in paper.pieces {
-    canvas.write(column, shoe_row + 2 + index % 2, strip(piece.sheets.size), :cream)
-    column += piece.sheets.size * sheet_width + gap
+    canvas.write(columns[index], shoe_row + 2 + index % 2, strip(piece.sheets.size), :cream)
   }
 }
 

@@ -1,4 +1,6 @@
 import extra/tui { Frame }
+import ./cells
+import ./game { after_tears }
 
 fn text_of(canvas: Picture) -> Text {
   var frame = Frame.new((80, 24))
@@ -41,4 +43,67 @@ test "nobody in the picture stands in front of the paper" {
 
 test "the headline says what's on the shoe" {
   expect headline(Game.new(1), :out_of_time) == "KEYNOTE SPEAKER ON A ROLL"
+}
+
+// Reads the paper off a whole photograph: the sheets on the shoe, and each loose piece's size.
+fn paper_shown(game: Game, ending: Ending) -> (Int, List<Int>) {
+  var canvas = Picture.new()
+  draw(edit canvas, game, ending)
+  photo = cells.of(canvas)
+  var attached = 0, pieces = List<Int>()
+  for row in 0..24 {
+    for word in photo.legible(row).words() {
+      sheets = word.count("▇▇")
+      if word.contains("▇▇▃█") { attached += sheets } else if sheets > 0 { pieces.push(sheets) }
+    }
+  }
+
+  (attached, pieces.sorted())
+}
+
+fn expect_all_paper_shown(game: Game) {
+  sizes = game.paper.pieces.map(piece => piece.sheets.size).sorted()
+  for ending in Ending.all {
+    (attached, pieces) = paper_shown(game, ending)
+    expect attached == game.paper.ribbon.size and pieces == sizes
+    expect attached + pieces.sum() == 20 - game.paper.pocketed
+  }
+}
+
+test "the finished photograph shows each piece at its own size" (tears: List<(Int, Bool)>) {
+  expect_all_paper_shown(after_tears(tears))
+}
+
+test "the finished photograph has room for every stage of shredding the ribbon" {
+  (from_end, is_fetched) = (each(0, 2, 17), each(false, true))
+  for tears in 0..=18 {
+    expect_all_paper_shown(after_tears(List.filled(tears, (from_end, is_fetched))))
+  }
+}
+
+test "the caption counts the paper, and the headline fits it" {
+  (tears, title, counts) = each(
+    (
+      [(0, true), (16, true)],
+      "VISIONARY DOESN'T PUT A FOOT WRONG",
+      "0 on the shoe, 0 on the floor, 20 in",
+    ),
+    (
+      [(0, true), (16, false)],
+      "KEYNOTE LEAVES A PAPER TRAIL",
+      "0 on the shoe, 19 on the floor, 1 in",
+    ),
+    ([(0, true), (12, false)], "WHAT'S THAT ON HIS SHOE?", "6 on the shoe, 13 on the floor, 1 in"),
+    (
+      [(0, true), (4, false)],
+      "CHIEF EXECUTIVE DRAGS IT OUT",
+      "14 on the shoe, 5 on the floor, 1 in",
+    ),
+  )
+  game = after_tears(tears)
+  var canvas = Picture.new()
+  draw(edit canvas, game, game.ending() else :out_of_time)
+  photo = cells.of(canvas)
+  expect photo.legible(18).contains(title) and photo.legible(21).contains(counts)
+  expect photo.legible(19).trim() == if game.paper.pocketed == 20 { "★ ★ ★" } else { "☆ ☆ ☆" }
 }

@@ -1,0 +1,115 @@
+import extra/tui { Color }
+import ./cells { Cell, Cells }
+import ./game { after_tears }
+
+fn drawn(game: Game) -> Cells {
+  var canvas = Picture.new()
+  draw(edit canvas, game)
+  cells.of(canvas)
+}
+
+// The two cells that make up a spot.
+fn Cells.halves(self, spot: Spot) -> [Cell; 2] {
+  [@at(2 * spot.x, 5 + spot.y), @at(2 * spot.x + 1, 5 + spot.y)]
+}
+
+// Whether a person standing at `feet` may be drawn over this spot.
+fn is_covered_by(spot: Spot, feet: Spot) -> Bool {
+  (spot.x - feet.x).abs() <= 1 and 0 <= feet.y - spot.y <= 2
+}
+
+fn is_in_plain_sight(game: Game, spot: Spot) -> Bool {
+  not is_covered_by(spot, game.speaker.at) and not is_covered_by(spot, game.stagehand.at)
+}
+
+// These are the terminal's own numbers, so that a slip in the palette shows too.
+table floor_color(witness: Watcher?) -> Color {
+  some(:speaker(_, _)) => :numbered(131)  // red
+  some(:audience(_))   => :numbered(101)  // yellow
+  some(:camera(_))     => :numbered(24)   // blue
+  none                 => :numbered(237)  // dark gray
+}
+
+test "each spot is lit in the color of whoever sees it, and is otherwise dark" {
+  var game = Game.new(each(0..3)), colors_seen = List<Color>()
+  while game.ending() is none {
+    screen = drawn(game)
+    for spot in stage.all_spots() {
+      if spot.is_open() and is_in_plain_sight(game, spot) {
+        color = floor_color(game.witness(spot))
+        expect screen.halves(spot).all(cell => cell.background == color)
+        colors_seen.push_unique(color)
+
+        // Without color, a dot marks it.
+        if game.paper.sheet_at(spot) is none and spot != game.speaker.mark {
+          expect (screen.halves(spot)[0].glyph == '·') == (game.witness(spot) is not none)
+        }
+      }
+    }
+
+    for _ in 0..23 { game.tick() }
+  }
+
+  expect colors_seen.size == 4
+}
+
+test "scenery is drawn on just the spots where it stands" {
+  var canvas = Picture.new()
+  prop = scenery[each(0..scenery.size)]
+  draw_prop(edit canvas, prop)
+  (screen, blank) = (cells.of(canvas), cells.of(Picture.new()))
+  for spot in stage.all_spots() {
+    for half in 0..2 {
+      expect (screen.halves(spot)[half] != blank.halves(spot)[half]) == prop.covers(spot)
+    }
+  }
+}
+
+test "the stage shows the ribbon and the loose pieces where they lie" (tears: List<(Int, Bool)>) {
+  game = after_tears(tears)
+  screen = drawn(game)
+  for spot in stage.all_spots() {
+    if is_in_plain_sight(game, spot) {
+      shown = screen.legible(5 + spot.y).char_list()[2 * spot.x]
+      is_loose = game.paper.pieces.any(piece => piece.sheets.has(spot))
+      expect (shown == '▆') == is_loose
+      expect (shown == '▇') == (game.paper.sheet_at(spot) is not none and not is_loose)
+    }
+  }
+}
+
+fn Cells.shows(self, text: Str, feet: Spot, rows_up: Int) -> Bool {
+  near = @legible(5 + feet.y - rows_up).char_list()[max(2 * feet.x - 2, 0)..2 * feet.x + 4]
+  near.map(glyph => "{glyph}").join("").contains(text)
+}
+
+test "the signs show where he's heading, when he listens and when he'll look round" {
+  var game = Game.new(1), signs_seen = Set<Text>()
+  for key in [Direction.upstage, :upstage] {
+    game.creep(key)
+    game.tick()
+  }
+
+  // The stagehand tears off a little, and then stays where he is.
+  game.pin()
+  while game.ending() is none {
+    screen = drawn(game)
+    speaker = game.speaker
+    for (sign, feet, is_due) in [
+      ("((", speaker.at, game.listening_left > 0),
+      ("??", speaker.at, speaker.pose is :hesitating(_)),
+      ("!!", game.stagehand.at, game.witness(game.stagehand.at) is not none),
+    ] {
+      expect screen.shows(sign, feet, 2) == is_due
+      if is_due { signs_seen.add(sign) }
+    }
+
+    if is_in_plain_sight(game, speaker.mark) and game.paper.sheet_at(speaker.mark) is none {
+      expect screen.shows("><", speaker.mark, 0)
+    }
+
+    for _ in 0..5 { game.tick() }
+  }
+
+  expect signs_seen.size == 3
+}

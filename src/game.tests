@@ -42,15 +42,16 @@ fn even_game() -> Game {
   game
 }
 
-fn pinned_at(foot: Size) -> Game {
-  var game = even_game()
+pub fn pinned_at(foot: Size) -> Game { pinned_in(even_game(), foot) }
+
+pub fn pinned_in(take game: Game, foot: Size) -> Game {
   game.stagehand.at = game.paper.ribbon[foot].at
   game.pin()
   game
 }
 
 // The speaker's opening pause, and one stride.
-const first_step = 53
+pub const first_step = 53
 
 test "pinned paper holds until he walks, and then tears" {
   var game = pinned_at(17)

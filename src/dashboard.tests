@@ -1,0 +1,113 @@
+import extra/tui { Color }
+import ./cells { Cells }
+import ./game { after_tears, first_step, pinned_at, pinned_in }
+
+// These are the terminal's own numbers, so that a slip in the palette shows too.
+const white = Color.numbered(231)
+const green = Color.numbered(83)
+const red = Color.numbered(196)
+
+fn drawn(game: Game) -> Cells {
+  var canvas = Picture.new()
+  draw(edit canvas, game)
+  cells.of(canvas)
+}
+
+// A sheet in the close-up is its perforation's notch, and then two full blocks.
+fn notch_column(sheet: Int) -> Int { 11 + 3 * sheet }
+
+fn eighths_high(glyph: Char) -> Int? { "▁▂▃▄▅▆▇█".char_list().find(glyph).map(index => index + 1) }
+
+test "a weaker perforation has a deeper notch" {
+  game = Game.new(each(0..8))
+  screen = drawn(game)
+  strengths = [3, 9, 9] + game.paper.ribbon[3..].map(sheet => Int(sheet.grade))
+  heights = List.filled_by(20, sheet => {
+    eighths_high(screen.at(notch_column(sheet), close_up_row).glyph) else panic("it isn't a notch")
+  })
+
+  for a in 0..20 {
+    expect heights[a] < 8
+    for b in 0..20 {
+      expect (heights[a] < heights[b]) == (strengths[a] < strengths[b])
+    }
+  }
+}
+
+test "the close-up colors just the sheets that then come away, and points at the foot" {
+  foot = each(2..20)
+  var game = pinned_in(Game.new(each(0..3)), foot)
+  screen = drawn(game)
+  for _ in 0..first_step { game.tick() }
+  kept = game.paper.ribbon.size
+  for sheet in 0..20 {
+    color = if sheet < kept { white } else if kept >= 17 { green } else { red }
+    for part in 0..3 {
+      expect screen.at(notch_column(sheet) + part, close_up_row).color == color
+    }
+
+    expect (screen.at(notch_column(sheet) + 1, close_up_row + 1).glyph == '▲') == (sheet == foot)
+  }
+}
+
+test "the close-up warns of a tug in red" {
+  screen = drawn(pinned_at(each(0, 1)))
+  for sheet in 0..20 {
+    expect screen.at(notch_column(sheet), close_up_row).color == if sheet < 2 { red } else { white }
+  }
+}
+
+fn advice(game: Game) -> Text { drawn(game).legible(advice_row).trim() }
+
+test "the advice says what a pin will do, and then what it did" {
+  (foot, before, after) = each(
+    (17, "3 sheets will tear off when he walks.", "rrip. Off goes a piece of 3 sheets. After it!"),
+    (
+      16,
+      "4 sheets will tear off. That's too big!",
+      "RRRIP! Everyone heard those 4 sheets go. Hide!",
+    ),
+    (1, "too close! It will tug his shoe.", "You tugged his shoe! Hide!"),
+  )
+  var game = pinned_at(foot)
+  expect advice(game) == "Pinned: {before}"
+  for _ in 0..first_step { game.tick() }
+  expect advice(game) == after
+}
+
+test "the advice is to wait while he's listening" {
+  var game = pinned_at(19)
+  for _ in 0..first_step { game.tick() }
+  game.creep(:right)
+  game.tick()
+  game.creep(:right)
+  expect advice(game) == "Not yet! He's still listening after that last rip."
+}
+
+test "the advice points to loose paper, and says if it's been noticed" {
+  expect advice(after_tears([(0, false)])) == "Walk onto a loose piece to pocket it."
+  expect advice(after_tears([(17, false)])) == "People are staring at that big piece. Fetch it!"
+}
+
+test "the advice names whoever can see the stagehand" {
+  var game = Game.new(1)
+  for _ in 0..19 {
+    game.creep(:right)
+    game.tick()
+  }
+
+  expect advice(game) == "The speaker can see you! Get out of the light."
+}
+
+test "the top line counts the sheets" {
+  screen = drawn(after_tears([(1, true), (2, false)]))
+  expect screen.legible(0).contains("Shoe 15  Floor 3  Pocket 2")
+}
+
+test "the meter fills as suspicion rises" {
+  (foot, level, blocks) = each((17, 0, 0), (16, 10, 2), (9, 80, 16))
+  var game = pinned_at(foot)
+  for _ in 0..first_step { game.tick() }
+  meter = "{"█".repeat(blocks)}{"░".repeat(20 - blocks)}"
+  expect drawn(game).legible(0).contains("Suspicion {meter} {level}%")
+}

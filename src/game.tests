@@ -309,3 +309,36 @@ pub fn after_tears(tears: [(Int, Bool)]) -> Game {
 
   game
 }
+
+test "a piece lands a second after it's torn, and is pocketed if it lands underfoot" {
+  var game = pinned_at(19)
+  game.wait(first_step)
+  game.stagehand.at = Spot { x: 39, y: 0 }
+  game.wait(8)
+  expect not game.paper.pieces[0].has_landed()
+
+  // The gusts don't depend on where he stands, so a copy of the game shows where it will land.
+  var preview = copy game
+  preview.tick()
+  game.stagehand.at = preview.paper.pieces[0].sheets[0]
+  game.tick()
+  expect game.paper.pocketed == 1
+}
+
+test "a pin cancels a step that was waiting its turn" {
+  var game = pinned_at(19)
+  game.creep(:right)
+  game.creep(:right)
+  game.pin()
+  game.wait(2)
+  expect game.stagehand.is_pinning and game.sheet_underfoot() == 18
+}
+
+test "news stays up for two and a half seconds" {
+  var game = Game.new(1)
+  game.pin()
+  game.wait(25)
+  expect game.news == :missed
+  game.tick()
+  expect game.news is none
+}

@@ -37,6 +37,10 @@ pub type Speaker {
   // He's on his way to a mark, along an aisle or in the mark's own lane.
   claim aisles.has(@mark.x) and lanes.has(@mark.y) and @at != @mark
   claim @at.y == @mark.y or (aisles.has(@at.x) and @at.x != @mark.x and 1 <= @at.y <= 8)
+  // He never looks round without hesitating first.
+  claim every method {
+    if @pose is :looking(way) { old @pose == :looking(way) or old @pose == :hesitating(way) }
+  }
 
 pub fn Speaker.new(edit rng: Rng) -> Speaker {
   claim result.at == entrance and result.mark.y != entrance.y

@@ -21,3 +21,23 @@ test "he gives a second's warning before he looks round, and then walks on" {
   for _ in 0..14 { expect speaker.facing() == :left and speaker.tick() is none }
   expect speaker.pose == :walking
 }
+
+test "he faces the way that he walks, the audience as he talks, and the screen as he presents" {
+  var rng = random.new(each(0..4))
+  var speaker = Speaker.new(edit rng), last_step = Direction.right
+  for _ in 0..1200 {
+    if speaker.tick() is some(next) {
+      last_step = speaker.at.direction_to(next)
+      expect speaker.facing() == last_step
+      speaker.step_to(next, edit rng)
+    }
+
+    match speaker.pose {
+      :talking => expect speaker.facing() == :downstage
+      :presenting => expect speaker.facing() == :upstage
+      :hesitating(_) => expect speaker.facing() == last_step
+      :looking(_) => expect speaker.facing() == last_step.opposite()
+      :walking => {}
+    }
+  }
+}

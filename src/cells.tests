@@ -5,7 +5,7 @@ import ./picture { Picture }
 pub data Cell { glyph: Char, color: Color, background: Color }
 
 // One list for each row of the screen.
-pub type Cells { rows: List<List<Cell>> }
+pub type Cells { pub readonly rows: List<List<Cell>> }
 
 pub fn of_frame(frame: Frame) -> Cells {
   rows = frame.runs().map(runs => {

@@ -36,3 +36,11 @@ test "it says so if there's no terminal" {
   Terminal.attached = false
   expect main() == 1 and Log.lines.any(line => line.contains("can't use the terminal"))
 }
+
+test "--seed chooses the keynote" {
+  run_as_written()
+  Env.arguments = ["--seed", "7"]
+  Stdin.after(1s, " ")
+  Stdin.after(130s, "q")
+  expect main() == 0 and Stdout.out.contains("(seed 7)")
+}

@@ -1,6 +1,6 @@
 import extra/tui { Color }
 import ./cells { Cell, Cells }
-import ./game { after_tears }
+import ./game { after_tears, first_step, pinned_at }
 
 fn drawn(game: Game) -> Cells {
   var canvas = Picture.new()
@@ -112,4 +112,41 @@ test "the signs show where he's heading, when he listens and when he'll look rou
   }
 
   expect signs_seen.size == 3
+}
+
+test "the speaker's face, the camera and the slide show who is looking where" {
+  var game = Game.new(1), facings_seen = Set<Direction>()
+  while game.ending() is none {
+    screen = drawn(game)
+    facing = game.speaker.facing()
+    eyes = match facing {
+      :left => "• "
+      :right => " •"
+      :downstage => "••"
+      :upstage => "██"
+    }
+
+    feet = game.speaker.at
+    shown = [0, 1].map(half => "{screen.at(2 * feet.x + half, 3 + feet.y).glyph}")
+    expect shown.join("") == eyes
+    facings_seen.add(facing)
+
+    expect screen.at(2 * game.camera(), 17).glyph == '('
+    expect (screen.at(22, 1).background == :numbered(153)) == (game.reading_left > 0)
+    for _ in 0..7 { game.tick() }
+  }
+
+  expect facings_seen.size == 4
+}
+
+test "a pinning foot looks different, and a piece can be seen while it blows about" {
+  var game = pinned_at(17)
+  foot = game.stagehand.at
+  expect drawn(game).halves(foot)[0].glyph == '█'
+  for _ in 0..first_step { game.tick() }
+  expect drawn(game).halves(foot)[0].glyph == '▛'
+
+  piece = game.paper.pieces[0]
+  expect not piece.has_landed()
+  expect drawn(game).halves(piece.sheets[2]).all(cell => cell.glyph is '▀' | '▄')
 }

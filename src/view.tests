@@ -1,12 +1,16 @@
 // A Session runs the view with no terminal.
+import extra/tui { Frame }
+import ./cells
+import ./game { after_tears }
 import ./stage { Spot }
 
 type Player { app: App = App.new(1), session: ui.Session = ui.Session.new((80, 24)) }
 
-fn Player.screen(edit self) -> Text {
-  frame = @session.render((edit provider) => with ui.View = edit provider { show(edit @app) })
-  frame.text()
+fn Player.frame(edit self) -> Frame {
+  @session.render((edit provider) => with ui.View = edit provider { show(edit @app) })
 }
+
+fn Player.screen(edit self) -> Text { @frame().text() }
 
 fn Player.press(edit self, keys: Str) {
   @session.send_keys(keys)
@@ -128,4 +132,44 @@ test "a screen of any size can be drawn, and q quits it" (columns: u8, rows: u8)
   player.session.resize((Int(columns), Int(rows)))
   player.press("q")
   expect player.session.has_quit()
+}
+
+test "the keys for left and down move the stagehand too" {
+  var player = started()
+  (left, down) = each(("\x1b[D", "\x1b[B"), ("a", "s"), ("h", "j"))
+  player.press(left)
+  player.press(down)
+  player.wait(1)
+  expect player.app.game.stagehand.at == Spot { x: 3, y: 9 }
+}
+
+test "Esc pauses too" {
+  var player = started()
+  player.press("\x1b")
+  player.wait(5)
+  expect player.screen().contains("Paused")
+}
+
+// The tests of the scene and the photograph say what these hold. Here, nothing may cover them.
+test "the terminal gets the stage and the photograph just as they were drawn" {
+  var player = started(), stage_alone = Picture.new(), photo_alone = Picture.new()
+  player.app.game = after_tears([(0, false), (2, true), (1, false), (4, false)])
+  scene.draw(edit stage_alone, player.app.game)
+  expect cells.of_frame(player.frame()).rows[1..20] == cells.of(stage_alone).rows[1..20]
+
+  while player.app.game.ending() is none { player.app.game.tick() }
+  photograph.draw(
+    edit photo_alone,
+    player.app.game,
+    player.app.game.ending() else panic("it's over"),
+  )
+  expect cells.of_frame(player.frame()).rows[..22] == cells.of(photo_alone).rows[..22]
+}
+
+test "the briefing shows each watcher's color beside his name" {
+  var player = Player {}
+  (name, color) = each(("the speaker", 131), ("the audience", 101), ("the camera", 24))
+  screen = cells.of_frame(player.frame())
+  (before, _) = screen.legible(17).cut_text(name)
+  expect screen.at(before.char_count() - 2, 17).background == :numbered(u8(color))
 }

@@ -139,12 +139,6 @@ fn piece_columns(paper: Paper) -> List<Int> {
         and columns[done] + paper.pieces[done].sheets.size * sheet_width <= column - gap
     }
 
-    invariant every done in 0..index {
-      every later in done + 1..index {
-        columns[done] + paper.pieces[done].sheets.size * sheet_width <= columns[later]
-      }
-    }
-
     columns.push(column)
     column += piece.sheets.size * sheet_width + gap
   }

@@ -63,12 +63,21 @@ pub type Game {
       and @speaker.at != @paper.ribbon[1].at
       and @paper.ribbon[0].at != @paper.ribbon[2].at
   }
-  claim @exposure <= suspicion.glimpse_time
+  // The counters are bounded.
+  claim @exposure <= suspicion.glimpse_time and @slides_shown <= @now
   // The paper tears only under a pin, whichever method is called.
   claim every pub method {
     if @paper.ribbon.size != old @paper.ribbon.size {
       old @stagehand.is_pinning and @stagehand.at == old @stagehand.at
     }
+  }
+  // A key by itself tears nothing and costs nothing, so the claims on `tick` cover the whole talk.
+  claim every pub method except [tick] {
+    @paper.ribbon == old @paper.ribbon
+      and @suspicion == old @suspicion
+      and @now == old @now
+      and @listening_left == old @listening_left
+      and @exposure == old @exposure
   }
   // Suspicion never falls, nothing leaves the pocket, and a talk that has ended stays as it is.
   claim every pub method {
@@ -79,6 +88,8 @@ pub type Game {
 
 // The speaker has just walked on from the left. The seed decides his route and the perforations.
 pub fn Game.new(seed: Int) -> Game {
+  claim never panics
+
   var rng = random.new(seed)
   ribbon = List.filled_by(paper.length, index => {
     Sheet { at: Spot { x: entrance.x - 1 - index, y: entrance.y }, grade: rng.between(3, 7) }
@@ -171,7 +182,7 @@ pub fn Game.witness(self, spot: Spot) -> Watcher? {
 
 // A step lifts the foot off the ribbon.
 pub fn Game.creep(edit self, direction: Direction) {
-  claim @suspicion == old @suspicion and @listening_left == old @listening_left
+  claim never panics
 
   if @ending() is not none { return }
   if @stagehand.has_stepped {
@@ -184,7 +195,7 @@ pub fn Game.creep(edit self, direction: Direction) {
 
 // Puts a foot down on the ribbon. Pressing again changes nothing, since a held key repeats.
 pub fn Game.pin(edit self) {
-  claim @suspicion == old @suspicion and @listening_left == old @listening_left
+  claim never panics
 
   if @ending() is not none { return }
   if @sheet_underfoot() is none { return @announce(:missed) }
@@ -276,6 +287,7 @@ pub fn Game.tick(edit self) {
 
   // Nothing can spoil a win once the last sheet is pocketed.
   claim if @paper.pocketed == 20 { @suspicion == old @suspicion }
+  claim never panics
 
   if @ending() is not none { return }
   @now += 1
@@ -318,6 +330,8 @@ fn Game.count_sightings(edit self) {
 fn Game.announce(edit self, news: News) { (@news, @news_since) = (news, @now) }
 
 fn Game.move_speaker(edit self) {
+  proved require @slides_shown < @now
+
   next = @speaker.tick() else return
   if next == @stagehand.at { return }
 
@@ -344,6 +358,8 @@ fn Game.feel_tug(edit self) {
 fn Game.startle_speaker(edit self) { @speaker.startle(@speaker.at.direction_to(@stagehand.at)) }
 
 fn Game.hear_rip(edit self, sheets: Size) {
+  proved require sheets <= paper.length
+
   is_too_soon = @listening_left > 0
   @announce(if is_too_soon and not is_noticeable(sheets) { :tore_too_soon } else { :tore(sheets) })
   @suspect(suspicion.rip_cost(sheets))

@@ -24,16 +24,37 @@ You can be seen only where the floor is lit: red by the speaker, yellow by the a
 Suspicion rises if you linger in the light, tear off more than three sheets, tear again while he's still listening (`((`), or pin one of the two sheets at his heel, which tugs his shoe. At 100% you're in the photograph too. Pocket all twenty with no more than 20% for three stars.
 
 ## What's proved
-- The sheets on the shoe, on the floor and in your pocket always total twenty.
-- Pinned paper tears only between the foot and the shoe, and no perforation there has more pull for its strength. It tugs, and nothing tears, exactly when the foot is on one of the first two sheets.
-- A tear never leaves a stub that's too short to pin, and no sheet ends up under the scenery.
-- On a ribbon without corners, the tear is within two sheets of the foot. So pinning its last sheet never makes a big piece.
-- No watcher sees a spot if the straight line to it touches scenery. Nothing directly behind scenery is seen by the audience or the camera.
-- Suspicion doesn't rise at a moment when you're unseen, every loose piece is small, and you aren't pinning at the heel or while he listens.
+These hold for every seed and any keys. They're about the game's state from one tick to the next, and stop short of the keyboard, the timer and the drawing. A tick is a tenth of a second.
+
+**The paper**
+- The sheets on the shoe, on the floor and in your pocket always total twenty. None leaves your pocket.
+- When he walks against a pin, it tugs if the foot is on one of the first two sheets, and otherwise it tears. Nothing tears at any other time.
+- It tears between the foot and the shoe, and no perforation there has more pull for its strength. Of any that tie, it's the one nearest the foot. The amounts of pull and strength, and finding the corners, are only tested.
+- The tear is within four sheets of the foot, or two on a ribbon without corners.
+- The ribbon runs from the shoe without a gap. While any is left, its third sheet is on a free spot, where a pin tears it. No sheet ends up under the scenery. That you can walk to every spot, and that pieces land in a second, is only tested.
+
+**Being seen**
+- Nobody sees a spot if the straight line to it touches scenery. Nothing directly behind scenery is seen by the audience or the camera.
+- You and the large pieces are noticed only by that sight. Where each watcher looks, and that scenery hides no more than it should, is only tested.
+- He never looks round without hesitating first.
+
+**Suspicion**
+- It doesn't rise at a moment when you're unseen, every loose piece is small, and you aren't pinning at the heel or while he listens.
+- It rises by exactly the costs in NOTES.md, up to 100%, and never falls. He listens for fifty ticks after each rip. Pocketing the last sheet ends the talk before anything more is added.
+- The stars go by the marks given here and in NOTES.md, and nothing changes once the talk has ended.
+
+**The rest**
+- The photograph's layout gives every loose piece a place inside the print, clear of the others. Drawing them there is only tested.
+- Starting a talk, creeping, pinning and each tick never crash.
 
 ## What's only tested
-- The amounts of pull and strength, finding the corners, and finding which sheet is under your foot.
-- That scenery hides no more than it should, who is watching where, and that the lit floor shows it.
-- That all of the open floor can be walked to, the speaker's route, and what each slip costs.
-- That the photograph shows every sheet that you didn't pocket, and the rest of the screens and keys.
+Besides what's named above:
+- That the finished photograph shows every sheet that you didn't pocket and no others, in each ending.
+- That the floor is lit just where you can be seen, in the watcher's color, and that the scenery and the paper are drawn where they are.
+- The close-up's notches and colors, the advice, the meter and the warning signs.
+- What each key does, that stepping on a piece pockets it, the stagehand's speed, pausing, and the length of a tick and of the talk.
+- That the speaker keeps pacing, how long he hesitates, and the timing of the slides and the camera.
 - That the game can be won. A simulated stagehand plays several whole talks.
+
+## What's checked as it runs
+The code that draws the screens isn't proved free of crashes. Its indexes and arithmetic are checked as it runs.

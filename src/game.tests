@@ -342,3 +342,10 @@ test "news stays up for two and a half seconds" {
   game.tick()
   expect game.news is none
 }
+
+test "tearing off a sheet doesn't change where he goes next" {
+  var untouched = Game.new(1), torn = pinned_in(Game.new(1), 19)
+  untouched.wait(100)
+  torn.wait(100)
+  expect torn.paper.ribbon.size < 20 and torn.speaker.mark == untouched.speaker.mark
+}

@@ -349,3 +349,36 @@ test "tearing off a sheet doesn't change where he goes next" {
   torn.wait(100)
   expect torn.paper.ribbon.size < 20 and torn.speaker.mark == untouched.speaker.mark
 }
+
+// A mark that the speaker reaches, what he does there and for how long, and where he goes next.
+data Stop { at: Spot, pose: speaker.Pose, ticks: Size, next: Spot }
+
+fn Game.stops_within(edit self, ticks: Int) -> List<Stop> {
+  var stops = List<Stop>()
+  for _ in 0..ticks {
+    mark = @speaker.mark
+    @tick_unsuspected()
+    if @speaker.mark != mark {
+      stops.push(Stop { at: mark, pose: @speaker.pose, ticks: @speaker.wait, next: @speaker.mark })
+    }
+  }
+
+  stops
+}
+
+test "the stagehand can delay a keynote, but never change it" (seed: u32, pins: List<(u8, u8)>) {
+  in_the_wings = Stagehand { at: Spot { x: 0, y: 0 } }
+  var undisturbed = Game.new(seed), game = Game.new(seed), stops = List<Stop>()
+  for (sheet, ticks) in pins {
+    if game.paper.ribbon.get(sheet % 20) is some(pinned) and pinned.at != game.speaker.at {
+      game.stagehand = Stagehand { at: pinned.at }
+      game.pin()
+    }
+
+    stops.append(game.stops_within(ticks))
+  }
+
+  (game.stagehand, undisturbed.stagehand) = (in_the_wings, in_the_wings)
+  stops.append(game.stops_within(talk_time))
+  expect stops == undisturbed.stops_within(talk_time).first_items(stops.size)
+}

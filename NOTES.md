@@ -27,6 +27,7 @@
 - A tug costs 20%, and a rip within five seconds of the last costs 10%. Scenery doesn't muffle these or a big rip, and after each the speaker turns to look.
 - Suspicion never falls.
 - The audience reads each new slide for six seconds.
+- A seed fixes the perforations, the speaker's route and what he does at each mark. The stagehand can only delay him.
 - The speaker waits if the stagehand is in his way.
 - The talk ends as soon as all twenty sheets are pocketed, for at least two stars. Running out of time with fifteen or more pocketed earns one.
 - The talk waits while the terminal is too small.

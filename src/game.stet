@@ -47,7 +47,7 @@ pub type Game {
   pub readonly exposure: Size = 0,
   news_since: Size = 0,
   draft: Direction = :left,
-  rng: Rng,
+  wind_rng: Rng,
 }
   // The stagehand stands on open floor, and never where the speaker does.
   claim @stagehand.at.is_open() and @stagehand.at != @speaker.at
@@ -98,8 +98,7 @@ pub fn Game.new(seed: Int) -> Game {
   // It lies in a straight line. Saying so makes the proof of Game's claims much quicker.
   prove every index, sheet in ribbon { sheet.at.x == 22 - index and sheet.at.y == 6 }
 
-  speaker = Speaker.new(edit rng)
-  Game { paper: Paper.new(ribbon), speaker, rng }
+  Game { paper: Paper.new(ribbon), speaker: Speaker.new(rng), wind_rng: random.stream(seed, 1) }
 }
 
 // Returns none while the talk is still going on. Once it has ended, nothing changes the game.
@@ -343,7 +342,7 @@ fn Game.move_speaker(edit self) {
   }
 
   @paper.follow(@speaker.at)
-  @speaker.step_to(next, edit @rng)
+  @speaker.step_to(next)
   if @speaker.pose is :presenting {
     (@slides_shown, @reading_left) = (@slides_shown + 1, slide_time)
   }
@@ -366,14 +365,14 @@ fn Game.hear_rip(edit self, sheets: Size) {
   if is_too_soon { @suspect(suspicion.haste_cost) }
   if is_too_soon or is_noticeable(sheets) { @startle_speaker() }
   @listening_left = listening_time
-  @draft = if @rng.chance(0.5) { :left } else { :right }
+  @draft = if @wind_rng.chance(0.5) { :left } else { :right }
 }
 
 // The draft blows one way for each piece, with gusts across it.
 fn Game.blow(edit self) {
   if @paper.pieces.all(piece => piece.has_landed()) { return }
   gusts: [Direction; 4] = [@draft, @draft, :upstage, :downstage]
-  @paper.flutter(gusts[@rng.below(gusts.size)])
+  @paper.flutter(gusts[@wind_rng.below(gusts.size)])
 }
 
 fn Game.pick_up(edit self) {

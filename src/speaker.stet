@@ -33,6 +33,8 @@ pub type Speaker {
   pub readonly pose: Pose = :talking,
   // The time until the pose ends, or until his next step.
   pub readonly wait: Size = opening_pause,
+  // Only he draws from this, so nothing else that happens can change his route.
+  rng: Rng,
 }
   // He's on his way to a mark, along an aisle or in the mark's own lane.
   claim aisles.has(@mark.x) and lanes.has(@mark.y) and @at != @mark
@@ -42,10 +44,11 @@ pub type Speaker {
     if @pose is :looking(way) { old @pose == :looking(way) or old @pose == :hesitating(way) }
   }
 
-pub fn Speaker.new(edit rng: Rng) -> Speaker {
+pub fn Speaker.new(take rng: Rng) -> Speaker {
   claim result.at == entrance and result.mark.y != entrance.y
 
-  Speaker { mark: next_mark(entrance, edit rng) }
+  mark = next_mark(entrance, edit rng)
+  Speaker { mark, rng }
 }
 
 // He changes lane on each walk, so he never doubles back along his own ribbon.
@@ -113,7 +116,7 @@ pub fn Speaker.tick(edit self) -> Spot? {
 }
 
 // Takes the step that `tick` returned.
-pub fn Speaker.step_to(edit self, next: Spot, edit rng: Rng) {
+pub fn Speaker.step_to(edit self, next: Spot) {
   proved require @due_step() == next
   claim never panics
   claim @at == next and @spot_ahead() != old @at
@@ -121,9 +124,9 @@ pub fn Speaker.step_to(edit self, next: Spot, edit rng: Rng) {
   (@at, @wait) = (next, stride_time)
   if @at != @mark { return }
 
-  @mark = next_mark(@at, edit rng)
-  @wait = rng.between(shortest_pause, longest_pause)
-  match rng.below(5) {
+  @mark = next_mark(@at, edit @rng)
+  @wait = @rng.between(shortest_pause, longest_pause)
+  match @rng.below(5) {
     0 | 1 => @pose = :talking
     2 | 3 => @pose = :presenting
     else => @startle(@heading.opposite())

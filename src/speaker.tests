@@ -1,12 +1,11 @@
 test "he never stalls, walks into scenery or doubles back" (seed: u32) {
-  var rng = random.new(seed)
-  var speaker = Speaker.new(edit rng), previous = Spot { x: 22, y: 6 }, last_step = 0
+  var speaker = Speaker.new(random.new(seed)), previous = Spot { x: 22, y: 6 }, last_step = 0
   for now in 0..1500 {
     if speaker.tick() is some(next) {
       expect next.is_open() and next != previous
       expect (next.x - speaker.at.x).abs() + (next.y - speaker.at.y).abs() == 1
       (previous, last_step) = (speaker.at, now)
-      speaker.step_to(next, edit rng)
+      speaker.step_to(next)
     }
 
     expect now - last_step < 60
@@ -14,8 +13,7 @@ test "he never stalls, walks into scenery or doubles back" (seed: u32) {
 }
 
 test "he gives a second's warning before he looks round, and then walks on" {
-  var rng = random.new(1)
-  var speaker = Speaker.new(edit rng)
+  var speaker = Speaker.new(random.new(1))
   speaker.startle(:left)
   for _ in 0..10 { expect speaker.facing() == :right and speaker.tick() is none }
   for _ in 0..14 { expect speaker.facing() == :left and speaker.tick() is none }
@@ -23,13 +21,12 @@ test "he gives a second's warning before he looks round, and then walks on" {
 }
 
 test "he faces the way that he walks, the audience as he talks, and the screen as he presents" {
-  var rng = random.new(each(0..4))
-  var speaker = Speaker.new(edit rng), last_step = Direction.right
+  var speaker = Speaker.new(random.new(each(0..4))), last_step = Direction.right
   for _ in 0..1200 {
     if speaker.tick() is some(next) {
       last_step = speaker.at.direction_to(next)
       expect speaker.facing() == last_step
-      speaker.step_to(next, edit rng)
+      speaker.step_to(next)
     }
 
     match speaker.pose {

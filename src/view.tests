@@ -173,3 +173,11 @@ test "the briefing shows each watcher's color beside his name" {
   (before, _) = screen.legible(17).cut_text(name)
   expect screen.at(before.char_count() - 2, 17).background == :numbered(u8(color))
 }
+
+test "holding Space through a big rip doesn't wipe out the warning to hide" {
+  var player = started()
+  player.walk("wwddd")
+  while player.app.game.paper.pieces.is_empty() { player.walk(" ") }
+  player.walk(" ")
+  expect player.screen().lines()[22].trim() == "RRRIP! Everyone heard those 6 sheets go. Hide!"
+}

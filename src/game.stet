@@ -79,6 +79,10 @@ pub type Game {
       and @listening_left == old @listening_left
       and @exposure == old @exposure
   }
+  // No key wipes out news that the player may not have read, unless it pockets something.
+  claim every pub method except [tick] {
+    old @news is none or @news == old @news or @paper.pocketed > old @paper.pocketed
+  }
   // Suspicion never falls, nothing leaves the pocket, and a talk that has ended stays as it is.
   claim every pub method {
     @suspicion >= old @suspicion

@@ -201,7 +201,11 @@ pub fn Game.pin(edit self) {
   claim never panics
 
   if @ending() is not none { return }
-  if @sheet_underfoot() is none { return @announce(:missed) }
+  if @sheet_underfoot() is none {
+    if @news is none | some(:missed) { @announce(:missed) }
+    return
+  }
+
   @stagehand.is_pinning = true
   @stagehand.next_step = none
 }

@@ -1,6 +1,6 @@
 import extra/tui { Color }
 import ./cells { Cell, Cells }
-import ./game { after_tears, first_step, pinned_at }
+import ./game { after_tears, first_step, pinned_at, pinned_in }
 
 fn drawn(game: Game) -> Cells {
   var canvas = Picture.new()
@@ -149,4 +149,13 @@ test "a pinning foot looks different, and a piece can be seen while it blows abo
   piece = game.paper.pieces[0]
   expect not piece.has_landed()
   expect drawn(game).halves(piece.sheets[2]).all(cell => cell.glyph is '▀' | '▄')
+}
+
+test "his warning shows after a tug by a stagehand who's in the light" {
+  var game = Game.new(1)
+  while game.speaker.at != Spot { x: 21, y: 1 } { game.tick() }
+  game = pinned_in(game, 0)
+  for _ in 0..3 { game.tick() }
+  expect game.speaker.pose == :hesitating(:right) and game.witness(game.stagehand.at) is not none
+  expect drawn(game).shows("??", game.speaker.at, 2)
 }

@@ -382,3 +382,11 @@ test "the stagehand can delay a keynote, but never change it" (seed: u32, pins: 
   stops.append(game.stops_within(talk_time))
   expect stops == undisturbed.stops_within(talk_time).first_items(stops.size)
 }
+
+// For the tests of the screens. The speaker is listening, and about to look round at this spot.
+pub fn startled_from(take game: Game, spot: Spot) -> Game {
+  game.stagehand = Stagehand { at: spot }
+  game.listening_left = listening_time
+  game.startle_speaker()
+  game
+}

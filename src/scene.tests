@@ -1,6 +1,6 @@
 import extra/tui { Color }
 import ./cells { Cell, Cells }
-import ./game { after_tears, first_step, pinned_at, pinned_in }
+import ./game { after_tears, first_step, pinned_at, pinned_in, startled_from }
 
 fn drawn(game: Game) -> Cells {
   var canvas = Picture.new()
@@ -79,7 +79,7 @@ test "the stage shows the ribbon and the loose pieces where they lie" (tears: Li
 }
 
 fn Cells.shows(self, text: Str, feet: Spot, rows_up: Int) -> Bool {
-  near = @legible(5 + feet.y - rows_up).char_list()[max(2 * feet.x - 2, 0)..2 * feet.x + 4]
+  near = @legible(5 + feet.y - rows_up).char_list()[max(2 * feet.x - 2, 0)..min(2 * feet.x + 4, 80)]
   near.map(glyph => "{glyph}").join("").contains(text)
 }
 
@@ -158,4 +158,22 @@ test "his warning shows after a tug by a stagehand who's in the light" {
   for _ in 0..3 { game.tick() }
   expect game.speaker.pose == :hesitating(:right) and game.witness(game.stagehand.at) is not none
   expect drawn(game).shows("??", game.speaker.at, 2)
+}
+
+test "no warning sign is covered, wherever the two of them stand" (seed: u32, ticks: u8) {
+  var game = Game.new(seed)
+  for _ in 0..ticks { game.tick() }
+  feet = game.speaker.at
+  for spot in stage.all_spots() {
+    // Neither of them is drawn more than a spot to the side or three rows up.
+    is_near = (spot.x - feet.x).abs() <= 2 and (spot.y - feet.y).abs() <= 3
+    if is_near and spot.is_open() and spot != feet {
+      startled = startled_from(game, spot)
+      screen = drawn(startled)
+      expect screen.shows("((", feet, 2) and screen.shows("??", feet, 2)
+
+      is_flagged = screen.shows("!!", spot, 2) or screen.shows("!!", spot, 3)
+      expect is_flagged == (startled.witness(spot) is not none)
+    }
+  }
 }

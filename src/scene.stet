@@ -136,12 +136,20 @@ fn draw_speaker(edit canvas: Picture, speaker: Speaker, is_listening: Bool) {
   if speaker.pose is :hesitating(_) { canvas.write(left + 2, feet - 2, "??", :black, :gold) }
 }
 
+// The speaker's signs are beside his head, just where a neighbor's own sign would go.
+fn is_beside_speakers_signs(game: Game) -> Bool {
+  (at, speaker) = (game.stagehand.at, game.speaker)
+  has_signs = game.listening_left > 0 or speaker.pose is :hesitating(_)
+  has_signs and at.y == speaker.at.y and (at.x - speaker.at.x).abs() == 1
+}
+
 fn draw_stagehand(edit canvas: Picture, game: Game) {
   (left, feet) = (column_of(game.stagehand.at), row_of(game.stagehand.at))
   canvas.write(left - 1, feet - 1, "(  )", :crew)
   canvas.write(left, feet - 1, "••", :black, :skin)
   if game.witness(game.stagehand.at) is not none {
-    canvas.write(left, feet - 2, "!!", :black, if game.is_made_out() { :red } else { :gold })
+    row = if is_beside_speakers_signs(game) { feet - 3 } else { feet - 2 }
+    canvas.write(left, row, "!!", :black, if game.is_made_out() { :red } else { :gold })
   }
 
   background: Ink? = if game.sheet_underfoot() is none { none } else { :white }

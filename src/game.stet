@@ -79,6 +79,14 @@ pub type Game {
       and @listening_left == old @listening_left
       and @exposure == old @exposure
   }
+  // Paper has to be fetched. A piece that has landed stays there until the stagehand stands on it.
+  claim every pub method {
+    every piece in old @paper.pieces {
+      if piece.flutters_left == 0 and not piece.sheets.has(@stagehand.at) {
+        @paper.pieces.has(piece)
+      }
+    }
+  }
   // No key wipes out news that the player may not have read, unless it pockets something.
   claim every pub method except [tick] {
     old @news is none or @news == old @news or @paper.pocketed > old @paper.pocketed
@@ -114,6 +122,7 @@ pub fn Game.ending(self) -> Ending? {
 
 // Out of three, for a talk that has ended.
 pub fn Game.stars(self) -> Size {
+  claim result <= 3
   claim (result >= 2) == (@paper.pocketed == 20 and @suspicion < 100)
   claim (result == 3) == (@paper.pocketed == 20 and @suspicion <= 20)
   claim (result == 1) == (@now >= 1200 and 15 <= @paper.pocketed < 20 and @suspicion < 100)

@@ -16,6 +16,7 @@
 ## Other rules
 - The stagehand takes at most ten steps a second, however fast the keyboard repeats.
 - A step that comes too fast waits for its turn, and a pin cancels it.
+- A tug or a rip ends the pin. Holding Space down pins again at once, so it can tug again.
 - Space on bare floor is reported only when there's no other news, so holding it down can't wipe out a warning.
 - Where the ribbon crosses itself, a foot pins the sheet nearer the shoe.
 - The pull is 24 at the foot, then 18, 14, 10, 8 and 6 toward the shoe, and 4 beyond that. It's half as much again at a corner. A perforation's strength is from 3 to 7.

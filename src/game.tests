@@ -70,6 +70,12 @@ test "a pin beside the shoe stops him, and he turns to look" {
   expect game.speaker.at == entrance and game.speaker.pose == :hesitating(:left)
 }
 
+test "a tug shakes the foot loose, so one pin can't tug twice" {
+  var game = pinned_at(1)
+  game.wait(first_step)
+  expect game.news == :tugged and not game.stagehand.is_pinning
+}
+
 test "stepping along the ribbon lets go of it" {
   var game = pinned_at(17)
   game.creep(:right)

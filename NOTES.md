@@ -3,6 +3,10 @@
 ## Open questions
 - **Can scenery hide paper from the closing photograph?** The spec says that scenery hides whatever is behind it, and also that the photograph shows whatever remains. To keep both true, the crew clears the scenery away before the picture is taken. So a piece left behind a plant still counts against you.
 - **How does the last sheet come off?** Paper tears only at a perforation, and a pin beside the shoe only tugs. So the ribbon is taken to have a perforation at the heel, and a clean shoe is possible.
+- **Should each large piece in view cost something?** Now they cost 2% a second in all, so a second one can lie in the light for free. The alternative is 2% for each.
+- **Should he warn before every about-turn?** Now `??` comes only before he stops to look round. He turns without it to walk, talk or present, and that's about two of every three about-turns. The alternative is a warning before each, which would make the game easier.
+- **Must every keynote be winnable?** Nothing ensures it. A simulated stagehand who keeps out of the light wins about nine talks in ten at ten keys a second, and two in five at five keys a second. Mostly he runs out of time. The alternative is a longer talk.
+- **Should capital letters work as keys?** Now they don't, so Caps Lock turns off WASD, HJKL, p, r and q.
 
 ## Rules that must always hold
 1. No paper appears or vanishes: the sheets on the shoe, on the floor and in my pocket always total twenty.
@@ -14,8 +18,8 @@
 7. The closing photograph shows every sheet that I didn't pocket, and no others.
 
 ## Other rules
-- The stagehand takes at most ten steps a second, however fast the keyboard repeats.
-- A step that comes too fast waits for its turn, and a pin cancels it.
+- The stagehand takes at most one step in each tick, a tenth of a second, however fast the keyboard repeats.
+- A step that comes too fast waits for the next tick. A later step replaces it, and a pin on the ribbon cancels it.
 - A tug or a rip ends the pin. Holding Space down pins again at once, so it can tug again.
 - Space on bare floor is reported only when there's no other news, so holding it down can't wipe out a warning.
 - Where the ribbon crosses itself, a foot pins the sheet nearer the shoe.
@@ -23,7 +27,7 @@
 - Of equally strained perforations, the one nearest the foot tears.
 - The heel's perforation is weak (3) and the next two are tough (9), so a pin on the third sheet takes the whole ribbon off.
 - A torn piece blows about for a second, and can't be pocketed until it lands. Touching any sheet pockets all of it, and every other piece that has landed on that spot.
-- Only the spot under the stagehand's feet counts for being seen.
+- Only the spot under the stagehand's feet counts for being seen, and only at each tick. So a step into the light and straight back can go uncounted.
 - The first 0.7 seconds in view are free, and that allowance comes back as fast in hiding. After it, being seen costs 10% a second, or 20% by the speaker.
 - A piece costs 10% for each sheet beyond three, and having any such pieces in view costs 2% a second, however many there are.
 - A tug costs 20%, and a rip within five seconds of the last costs 10%. Scenery doesn't muffle these or a big rip, and after each the speaker turns to look.

@@ -19,7 +19,7 @@ It needs a terminal of at least 80 by 24, and looks best in 256 colors.
 
 When he walks on, pinned paper tears at the perforation with the most pull for its strength. The pull is greatest at your foot, and where the ribbon turns a corner. The close-up below the stage shows weak perforations as deep notches, and colors the piece that would come away.
 
-You can be seen only where the floor is lit: red by the speaker, yellow by the audience and blue by the camera. Scenery blocks all three, and the audience looks away at each new slide. The speaker is heading for the `><`, and shows `??` just before he looks round.
+You can be seen only where the floor is lit: red by the speaker, yellow by the audience and blue by the camera. Scenery blocks all three, and the audience looks away at each new slide. The speaker is heading for the `><`, and shows `??` just before he stops to look round. He gives no warning when he turns to walk, talk or show a slide.
 
 Suspicion rises if you linger in the light, tear off more than three sheets, tear again while he's still listening (`((`), or pin one of the two sheets at his heel, which tugs his shoe. At 100% you're in the photograph too. Pocket all twenty with no more than 20% for three stars.
 
@@ -28,6 +28,7 @@ These hold for every seed and any keys. They're about the game's state from one 
 
 **The paper**
 - The sheets on the shoe, on the floor and in your pocket always total twenty. None leaves your pocket.
+- A piece that has landed stays where it is until you stand on it.
 - When he walks against a pin, it tugs if the foot is on one of the first two sheets, and otherwise it tears. Nothing tears at any other time.
 - It tears between the foot and the shoe, and no perforation there has more pull for its strength. Of any that tie, it's the one nearest the foot. The amounts of pull and strength, and finding the corners, are only tested.
 - The tear is within four sheets of the foot, or two on a ribbon without corners.
@@ -36,7 +37,7 @@ These hold for every seed and any keys. They're about the game's state from one 
 **Being seen**
 - Nobody sees a spot if the straight line to it touches scenery. Nothing directly behind scenery is seen by the audience or the camera.
 - You and the large pieces are noticed only by that sight. Where each watcher looks, and that scenery hides no more than it should, is only tested.
-- He never looks round without hesitating first.
+- He hesitates before he stops to look round. His other turns have no warning. That he doesn't turn until the hesitation ends is only tested.
 
 **Suspicion**
 - It doesn't rise at a moment when you're unseen, every loose piece is small, and you aren't pinning at the heel or while he listens.
@@ -45,6 +46,7 @@ These hold for every seed and any keys. They're about the game's state from one 
 
 **The rest**
 - The photograph's layout gives every loose piece a place inside the print, clear of the others. Drawing them there is only tested.
+- A key never wipes out the news of a rip or a tug, unless it pockets something. Which message is then shown is only tested.
 - Starting a talk, creeping, pinning and each tick never crash.
 
 ## What's only tested
@@ -54,7 +56,8 @@ Besides what's named above:
 - The close-up's notches and colors, the advice, the meter and the warning signs.
 - What each key does, that stepping on a piece pockets it, the stagehand's speed, pausing, and the length of a tick and of the talk.
 - That the speaker keeps pacing, how long he hesitates, and the timing of the slides and the camera.
-- That the game can be won. A simulated stagehand plays several whole talks.
+- That a seed gives the speaker the same route and stops, whatever you do.
+- That some keynotes can be won. A simulated stagehand plays several whole talks.
 
 ## What's checked as it runs
 The code that draws the screens isn't proved free of crashes. Its indexes and arithmetic are checked as it runs.

@@ -39,7 +39,8 @@ pub type Speaker {
   // He's on his way to a mark, along an aisle or in the mark's own lane.
   claim aisles.has(@mark.x) and lanes.has(@mark.y) and @at != @mark
   claim @at.y == @mark.y or (aisles.has(@at.x) and @at.x != @mark.x and 1 <= @at.y <= 8)
-  // He never looks round without hesitating first.
+  // He hesitates before he stops to look round. This doesn't cover turning to walk, talk or
+  // present.
   claim every method {
     if @pose is :looking(way) { old @pose == :looking(way) or old @pose == :hesitating(way) }
   }

@@ -1,12 +1,7 @@
 # Notes
 
 ## Open questions
-- **Can scenery hide paper from the closing photograph?** The spec says that scenery hides whatever is behind it, and also that the photograph shows whatever remains. To keep both true, the crew clears the scenery away before the picture is taken. So a piece left behind a plant still counts against you.
-- **How does the last sheet come off?** Paper tears only at a perforation, and a pin beside the shoe only tugs. So the ribbon is taken to have a perforation at the heel, and a clean shoe is possible.
-- **Should each large piece in view cost something?** Now they cost 2% a second in all, so a second one can lie in the light for free. The alternative is 2% for each.
-- **Should he warn before every about-turn?** Now `??` comes only before he stops to look round. He turns without it to walk, talk or present, and that's about two of every three about-turns. The alternative is a warning before each, which would make the game easier.
-- **Must every keynote be winnable?** Nothing ensures it. A simulated stagehand who keeps out of the light wins about nine talks in ten at ten keys a second, and two in five at five keys a second. Mostly he runs out of time. The alternative is a longer talk.
-- **Should capital letters work as keys?** Now they don't, so Caps Lock turns off WASD, HJKL, p, r and q.
+None.
 
 ## Rules that must always hold
 1. No paper appears or vanishes: the sheets on the shoe, on the floor and in my pocket always total twenty.
@@ -16,8 +11,11 @@
 5. Nobody sees me, or a piece of paper, through scenery.
 6. If I stay out of sight and tear small pieces, without hurrying, nobody gets suspicious.
 7. The closing photograph shows every sheet that I didn't pocket, and no others.
+8. Whatever I do, the speaker never faces a new way until his arrow has pointed that way for 0.8 seconds.
+9. A seed, or a retry, gives me the same keynote.
 
 ## Other rules
+- Every letter key does the same in either case, on every screen.
 - The stagehand takes at most one step in each tick, a tenth of a second, however fast the keyboard repeats.
 - A step that comes too fast waits for the next tick. A later step replaces it, and a pin on the ribbon cancels it.
 - A tug or a rip ends the pin. Holding Space down pins again at once, so it can tug again.
@@ -25,15 +23,21 @@
 - Where the ribbon crosses itself, a foot pins the sheet nearer the shoe.
 - The pull is 24 at the foot, then 18, 14, 10, 8 and 6 toward the shoe, and 4 beyond that. It's half as much again at a corner. A perforation's strength is from 3 to 7.
 - Of equally strained perforations, the one nearest the foot tears.
-- The heel's perforation is weak (3) and the next two are tough (9), so a pin on the third sheet takes the whole ribbon off.
+- The ribbon has a perforation at the heel, so a clean shoe is possible. It's weak (3) and the next two are tough (9), so a pin on the third sheet takes the whole ribbon off.
 - A torn piece blows about for a second, and can't be pocketed until it lands. Touching any sheet pockets all of it, and every other piece that has landed on that spot.
 - Only the spot under the stagehand's feet counts for being seen, and only at each tick. So a step into the light and straight back can go uncounted.
 - The first 0.7 seconds in view are free, and that allowance comes back as fast in hiding. After it, being seen costs 10% a second, or 20% by the speaker.
-- A piece costs 10% for each sheet beyond three, and having any such pieces in view costs 2% a second, however many there are.
+- A piece costs 10% for each sheet beyond three, and having any such pieces in view costs 2% a second in all, however many there are.
 - A tug costs 20%, and a rip within five seconds of the last costs 10%. Scenery doesn't muffle these or a big rip, and after each the speaker turns to look.
 - Suspicion never falls.
 - The audience reads each new slide for six seconds.
 - A seed fixes the perforations, the speaker's route and what he does at each mark. The stagehand can only delay him.
 - The speaker waits if the stagehand is in his way.
+- The arrow comes up a second before he turns, or at his last turn if that was less than a second before. It stays longer only if the stagehand holds him up, by standing in his way or with a tug or a rip.
+- There's no arrow when he'll go on facing the same way, even if `??` shows.
+- After a tug or a rip he may walk on too near a corner or a mark to warn of it. He then puts off his first step until the arrow can have its 0.8 seconds. Left alone, he never waits for the arrow.
+- The arrow covers no other warning sign, and none covers it. `!!` moves up a row to make room.
 - The talk ends as soon as all twenty sheets are pocketed, for at least two stars. Running out of time with fifteen or more pocketed earns one.
+- No keynote is promised to be winnable.
+- The scenery is cleared for the photograph, so a piece left behind a plant still counts.
 - The talk waits while the terminal is too small.

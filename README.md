@@ -21,7 +21,7 @@ When he walks on, pinned paper tears at the perforation with the most pull for i
 
 You can be seen only where the floor is lit: red by the speaker, yellow by the audience and blue by the camera. Scenery blocks all three, and the audience looks away at each new slide. The speaker is heading for the `><`, and shows `??` just before he stops to look round. He gives no warning when he turns to walk, talk or show a slide.
 
-Suspicion rises if you linger in the light, tear off more than three sheets, tear again while he's still listening (`((`), or pin one of the two sheets at his heel, which tugs his shoe. At 100% you're in the photograph too. Pocket all twenty with no more than 20% for three stars.
+Suspicion rises if you linger in the light, tear off more than three sheets, tear again while he's still listening (`((`), or pin one of the two sheets at his heel, which tugs his shoe. At 100% you're in the photograph too. Pocket all twenty with no more than 20% for three stars. No keynote is promised to be winnable.
 
 ## What's proved
 These hold for every seed and any keys. They're about the game's state from one tick to the next, and stop short of the keyboard, the timer and the drawing. A tick is a tenth of a second.

@@ -181,3 +181,14 @@ test "holding Space through a big rip doesn't wipe out the warning to hide" {
   player.walk(" ")
   expect player.screen().lines()[22].trim() == "RRRIP! Everyone heard those 6 sheets go. Hide!"
 }
+
+test "Caps Lock doesn't turn off creeping, pausing or quitting" {
+  var player = Player { app: App.new(7) }
+  player.press(" ")
+  player.walk("D")
+  expect player.app.game.stagehand.at == Spot { x: 5, y: 8 }
+  player.press("P")
+  expect player.screen().contains("Paused")
+  player.press("Q")
+  expect player.session.has_quit()
+}

@@ -192,3 +192,28 @@ test "Caps Lock doesn't turn off creeping, pausing or quitting" {
   player.press("Q")
   expect player.session.has_quit()
 }
+
+type Screen = briefing | talk | pause | photograph | too_small
+
+fn looking_at(screen: Screen) -> Player {
+  var player = if screen is :briefing { Player {} } else { started() }
+  match screen {
+    :briefing | :talk => {}
+    :pause => player.press("p")
+    :photograph => while player.app.game.ending() is none { player.app.game.tick() }
+    :too_small => player.session.resize((79, 24))
+  }
+
+  _ = player.screen()
+  player
+}
+
+test "every letter does the same in either case, on every screen" {
+  (screen, letter) = (each(Screen.all), each("abcdefghijklmnopqrstuvwxyz".char_list()))
+  var small = looking_at(screen), capital = looking_at(screen)
+  small.walk("{letter}")
+  capital.walk("{letter.upper_ascii()}")
+  expect capital.session.has_quit() == small.session.has_quit()
+  expect capital.app.game.stagehand == small.app.game.stagehand
+  expect capital.screen() == small.screen()
+}

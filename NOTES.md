@@ -15,7 +15,6 @@ None.
 9. A seed, or a retry, gives me the same keynote.
 
 ## Other rules
-- Every letter key does the same in either case, on every screen.
 - The stagehand takes at most one step in each tick, a tenth of a second, however fast the keyboard repeats.
 - A step that comes too fast waits for the next tick. A later step replaces it, and a pin on the ribbon cancels it.
 - A tug or a rip ends the pin. Holding Space down pins again at once, so it can tug again.

@@ -17,6 +17,8 @@ It needs a terminal of at least 80 by 24, and looks best in 256 colors.
 | Enter, r | After the photograph, play the next keynote or retry this one. |
 | q | Quit. |
 
+Every letter key does the same in either case, on every screen.
+
 When he walks on, pinned paper tears at the perforation with the most pull for its strength. The pull is greatest at your foot, and where the ribbon turns a corner. The close-up below the stage shows weak perforations as deep notches, and colors the piece that would come away.
 
 You can be seen only where the floor is lit: red by the speaker, yellow by the audience and blue by the camera. Scenery blocks all three, and the audience looks away at each new slide. The speaker is heading for the `><`, and shows `??` just before he stops to look round. He gives no warning when he turns to walk, talk or show a slide.
@@ -54,7 +56,7 @@ Besides what's named above:
 - That the finished photograph shows every sheet that you didn't pocket and no others, in each ending.
 - That the floor is lit just where you can be seen, in the watcher's color, and that the scenery and the paper are drawn where they are.
 - The close-up's notches and colors, the advice, the meter and the warning signs.
-- What each key does, that stepping on a piece pockets it, the stagehand's speed, pausing, and the length of a tick and of the talk.
+- What each key does, in either case, that stepping on a piece pockets it, the stagehand's speed, pausing, and the length of a tick and of the talk.
 - That the speaker keeps pacing, how long he hesitates, and the timing of the slides and the camera.
 - That a seed gives the speaker the same route and stops, whatever you do.
 - That some keynotes can be won. A simulated stagehand plays several whole talks.

@@ -17,9 +17,14 @@ table keys_for(direction: Direction) -> [Key; 3] {
   :downstage => [:down, :char('s'), :char('j')]
 }
 
+// A small letter stands for its capital too, so that Caps Lock makes no difference.
+fn is_pressed(key: Key) -> Bool {
+  ui.is_pressed(key) or (key is :char(letter) and ui.is_pressed(:char(letter.upper_ascii())))
+}
+
 // This runs again after every key or timer, so the state changes only inside a handler.
 pub fn show(edit app: App) {
-  if ui.is_pressed(:char('q')) { ui.quit() }
+  if is_pressed(:char('q')) { ui.quit() }
 
   ui.with_size((columns, rows) => {
     if columns < picture.columns or rows < picture.rows {
@@ -34,27 +39,25 @@ pub fn show(edit app: App) {
 
 fn handle_events(edit app: App) {
   if app.mode is not :playing {
-    if ui.is_pressed(:char(' ')) or ui.is_pressed(:enter) or ui.is_pressed(:char('p')) {
-      app.resume()
-    }
+    if is_pressed(:char(' ')) or is_pressed(:enter) or is_pressed(:char('p')) { app.resume() }
   } else if app.game.ending() is none {
     play(edit app)
   } else {
     // These aren't keys of the game, so one that's still held can't dismiss the photograph.
-    if ui.is_pressed(:enter) { app.next_keynote() }
-    if ui.is_pressed(:char('r')) { app.retry() }
+    if is_pressed(:enter) { app.next_keynote() }
+    if is_pressed(:char('r')) { app.retry() }
   }
 }
 
 fn play(edit app: App) {
   for direction in Direction.all {
     for key in keys_for(direction) {
-      if ui.is_pressed(key) { app.game.creep(direction) }
+      if is_pressed(key) { app.game.creep(direction) }
     }
   }
 
-  if ui.is_pressed(:char(' ')) { app.game.pin() }
-  if ui.is_pressed(:char('p')) or ui.is_pressed(:escape) { app.pause() }
+  if is_pressed(:char(' ')) { app.game.pin() }
+  if is_pressed(:char('p')) or is_pressed(:escape) { app.pause() }
   if ui.every("tick", tick_time) { app.game.tick() }
 }
 

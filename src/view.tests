@@ -217,3 +217,24 @@ test "every letter does the same in either case, on every screen" {
   expect capital.app.game.stagehand == small.app.game.stagehand
   expect capital.screen() == small.screen()
 }
+
+test "capitals creep, pause, carry on and retry" {
+  var player = Player { app: App.new(7) }
+  player.press(" ")
+  for index, key in each("DWAS", "LKHJ").char_list() {
+    player.press("{key}")
+    (x, y) = [(5, 8), (5, 7), (4, 7), (4, 8)][index]
+    expect player.app.game.stagehand.at == Spot { x, y }
+    player.session.advance(250ms)
+    _ = player.screen()
+  }
+
+  player.press("P")
+  expect player.app.mode is :paused
+  player.press("P")
+  expect player.app.mode is :playing
+
+  while player.app.game.ending() is none { player.app.game.tick() }
+  player.press("R")
+  expect player.app.seed == 7 and player.screen().contains("Photo 2:00")
+}

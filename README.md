@@ -47,6 +47,7 @@ These hold for every seed and any keys. They're about the game's state from one 
 - The stars go by the marks given here and in NOTES.md, and nothing changes once the talk has ended.
 
 **The rest**
+- A retry starts just the game that its seed starts, and keeps that seed's number. The next keynote is that of the next seed. That the photograph prints the number is only tested.
 - The photograph's layout gives every loose piece a place inside the print, clear of the others. Drawing them there is only tested.
 - A key never wipes out the news of a rip or a tug, unless it pockets something. Which message is then shown is only tested.
 - Starting a talk, creeping, pinning and each tick never crash.

@@ -238,3 +238,47 @@ test "capitals creep, pause, carry on and retry" {
   player.press("R")
   expect player.app.seed == 7 and player.screen().contains("Photo 2:00")
 }
+
+// What tells one keynote from another: the close-up's notches, the speaker's place and the way that
+// he faces at each tick, and the seed under the photograph.
+data Keynote { notches: Text, route: List<(Spot, Direction)>, seed_shown: Int? }
+
+fn Player.watch_to_the_end(edit self) -> Keynote {
+  notches: Text = @screen().lines()[20]
+  var route = List<(Spot, Direction)>()
+  while @app.game.ending() is none {
+    route.push((@app.game.speaker.at, @app.game.speaker.facing()))
+    @app.game.tick()
+  }
+
+  screen = @screen()
+  (_, some(rest)) = screen.cut_text("(seed ") else panic("the photograph names no seed")
+  Keynote { notches, route, seed_shown: rest.cut(')').0.to_int() }
+}
+
+fn keynote_of(seed: u32) -> Keynote {
+  var player = Player { app: App.new(seed) }
+  player.press(" ")
+  player.watch_to_the_end()
+}
+
+fn expect_retry_and_next(seed: u32, next_seed: u32) {
+  var player = Player { app: App.new(seed) }
+  player.press(" ")
+  first = player.watch_to_the_end()
+  expect first.seed_shown == Int(seed)
+  player.press("r")
+  expect player.watch_to_the_end() == first
+
+  player.press("\r")
+  next = player.watch_to_the_end()
+  expect next == keynote_of(next_seed) and next.seed_shown == Int(next_seed)
+  expect next.notches != first.notches
+  player.press("r")
+  expect player.watch_to_the_end() == next
+}
+
+test "r plays the same keynote and Enter the next, and each photograph names the seed played" {
+  (seed, next_seed) = each((1, 2), (7, 8), (4_294_967_295, 0))
+  expect_retry_and_next(u32(seed), u32(next_seed))
+}

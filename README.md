@@ -57,7 +57,8 @@ Besides what's named above:
 - That the finished photograph shows every sheet that you didn't pocket and no others, in each ending.
 - That the floor is lit just where you can be seen, in the watcher's color, and that the scenery and the paper are drawn where they are.
 - The close-up's notches and colors, the advice, the meter and the warning signs.
-- What each key does, in either case, that stepping on a piece pockets it, the stagehand's speed, pausing, and the length of a tick and of the talk.
+- What each key does, in either case, that stepping on a piece pockets it, the stagehand's speed, and pausing.
+- That a talk lasts two minutes by the clock. The test runs the whole program on a simulated clock.
 - That the speaker keeps pacing, how long he hesitates, and the timing of the slides and the camera.
 - That a seed gives the speaker the same route and stops, whatever you do.
 - That some keynotes can be won. A simulated stagehand plays several whole talks.

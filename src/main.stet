@@ -34,7 +34,7 @@ fn run_on_screen(edit app: App) -> ui.Ending {
   ending
 }
 
-fn main() -> u8 {
+pub fn main() -> u8 {
   options = cli.read<Options>("shoe") catch e { return cli.report(e) }
   var app = App.new(options.seed else u32(Random.below(1_000_000)))
   ending = run_on_screen(edit app) catch e {

@@ -38,3 +38,57 @@ test "he faces the way that he walks, the audience as he talks, and the screen a
     }
   }
 }
+
+// What he's doing at one tick.
+data Beat { at: Spot, facing: Direction, pose: Pose }
+
+fn Speaker.beat(self) -> Beat { Beat { at: @at, facing: @facing(), pose: @pose } }
+
+fn Speaker.carry_on(edit self) {
+  if @tick() is some(next) { @step_to(next) }
+}
+
+fn mark_after(from: Spot, edit rng: Rng) -> Spot {
+  x = rng.choice([2, 7, 16, 23, 32, 37].filter(x => 7 <= (x - from.x).abs() <= 21))
+  y = rng.choice([1, 6, 8].filter(y => y != from.y))
+  Spot { x: x else panic("no aisle"), y: y else panic("no lane") }
+}
+
+// A plain model of the keynote that each seed has always given, with a beat for each tick. It
+// shares no code or constants with the speaker, so that a change in his route or timing shows.
+fn timetable(seed: u32, ticks: Size) -> List<Beat> {
+  var rng = random.new(seed), at = Spot { x: 23, y: 6 }, mark = mark_after(at, edit rng)
+  var beats = List.filled(50, Beat { at, facing: :downstage, pose: :talking })
+  while beats.size < ticks {
+    along: Direction = if mark.y < at.y { :upstage } else { :downstage }
+    across: Direction = if mark.x < at.x { :left } else { :right }
+    var facing = along
+    while at != mark {
+      beats.grow_by(3, Beat { at, facing, pose: :walking })
+      if at.y == mark.y { facing = across }
+      at = Spot { x: at.x + facing.dx, y: at.y + facing.dy }
+    }
+
+    mark = mark_after(at, edit rng)
+    pause = rng.between(20, 35)
+    match rng.below(5) {
+      0 | 1 => beats.grow_by(pause, Beat { at, facing: :downstage, pose: :talking })
+      2 | 3 => beats.grow_by(pause, Beat { at, facing: :upstage, pose: :presenting })
+      else => {
+        back = across.opposite()
+        beats.grow_by(10, Beat { at, facing: across, pose: :hesitating(back) })
+        beats.grow_by(14, Beat { at, facing: back, pose: :looking(back) })
+      }
+    }
+  }
+
+  beats
+}
+
+test "left alone, he keeps to his seed's route and timing" (seed: u32) {
+  var speaker = Speaker.new(random.new(seed))
+  for beat in timetable(seed, 1200) {
+    expect speaker.beat() == beat
+    speaker.carry_on()
+  }
+}

@@ -17,6 +17,9 @@ const longest_pause = 35
 const hesitation_time = 10
 const look_time = 14
 
+// His arrow comes up this long before he turns.
+const longest_warning = 10
+
 pub const entrance = Spot { x: 23, y: 6 }
 
 pub type Pose =
@@ -26,6 +29,16 @@ pub type Pose =
   | hesitating(Direction)  // and about to look that way
   | looking(Direction)
 
+// What he does at a mark, and the way that he turns as he gets there.
+table Business | turn: Direction? {
+  talk         | :downstage
+  present      | :upstage
+  look_round   | none
+}
+
+// This is settled before he sets off for the mark, so that his arrow can warn of it.
+data Plan { business: Business, pause: Size, next_mark: Spot }
+
 pub type Speaker {
   pub readonly at: Spot = entrance,
   pub readonly heading: Direction = :right,
@@ -33,6 +46,7 @@ pub type Speaker {
   pub readonly pose: Pose = :talking,
   // The time until the pose ends, or until his next step.
   pub readonly wait: Size = opening_pause,
+  plan: Plan,
   // Only he draws from this, so nothing else that happens can change his route.
   rng: Rng,
 }
@@ -49,7 +63,23 @@ pub fn Speaker.new(take rng: Rng) -> Speaker {
   claim result.at == entrance and result.mark.y != entrance.y
 
   mark = next_mark(entrance, edit rng)
-  Speaker { mark, rng }
+  plan = plan_for(mark, edit rng)
+  Speaker { mark, plan, rng }
+}
+
+// Drawing these in another order would change every seed's keynote.
+fn plan_for(mark: Spot, edit rng: Rng) -> Plan {
+  require aisles.has(mark.x)
+
+  next = next_mark(mark, edit rng)
+  pause = rng.between(shortest_pause, longest_pause)
+  business: Business = match rng.below(5) {
+    0 | 1 => :talk
+    2 | 3 => :present
+    else => :look_round
+  }
+
+  Plan { business, pause, next_mark: next }
 }
 
 // He changes lane on each walk, so he never doubles back along his own ribbon.
@@ -81,6 +111,32 @@ fn way_to(mark: Spot, from: Spot) -> Direction {
   }
 
   if mark.x < from.x { :left } else { :right }
+}
+
+// He'll face that way in this many ticks, unless the stagehand holds him up.
+data Turn { way: Direction, ticks: Int }
+
+// This may be none while the turn is still too far off to warn of.
+fn Speaker.next_turn(self) -> Turn? {
+  way = if @pose is :hesitating(direction) { direction } else { way_to(@mark, @at) }
+  if way != @facing() { return Turn { way, ticks: @wait } }
+  if @pose is :hesitating(_) { return none }
+
+  // He turns as he steps onto a mark, or as he steps away from a corner.
+  next_step = if @pose is :walking { @wait } else { @wait + stride_time }
+  if @at.y == @mark.y {
+    steps_after = (@mark.x - @at.x).abs() - 1
+    return Turn { way: try @plan.business.turn, ticks: next_step + steps_after * stride_time }
+  }
+
+  corner = Spot { x: @at.x, y: @mark.y }
+  Turn { way: way_to(@mark, corner), ticks: next_step + (corner.y - @at.y).abs() * stride_time }
+}
+
+// The way that he's about to face, if he's about to turn.
+pub fn Speaker.arrow(self) -> Direction? {
+  turn = try @next_turn()
+  if turn.ticks <= longest_warning { turn.way } else { none }
 }
 
 // The next spot on his route.
@@ -125,12 +181,13 @@ pub fn Speaker.step_to(edit self, next: Spot) {
   (@at, @wait) = (next, stride_time)
   if @at != @mark { return }
 
-  @mark = next_mark(@at, edit @rng)
-  @wait = @rng.between(shortest_pause, longest_pause)
-  match @rng.below(5) {
-    0 | 1 => @pose = :talking
-    2 | 3 => @pose = :presenting
-    else => @startle(@heading.opposite())
+  plan = @plan
+  (@mark, @wait) = (plan.next_mark, plan.pause)
+  @plan = plan_for(@mark, edit @rng)
+  match plan.business {
+    :talk => @pose = :talking
+    :present => @pose = :presenting
+    :look_round => @startle(@heading.opposite())
   }
 }
 

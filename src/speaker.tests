@@ -92,3 +92,22 @@ test "left alone, he keeps to his seed's route and timing" (seed: u32) {
     speaker.carry_on()
   }
 }
+
+test "left alone, his arrow points to any turn in the next second, and to nothing else" (
+  seed: u32,
+) {
+  var speaker = Speaker.new(random.new(seed))
+  facings = timetable(seed, 1211).map(beat => beat.facing)
+  for now in 0..1200 {
+    expect speaker.arrow() == facings[now + 1..now + 11].first_where(way => way != facings[now])
+    speaker.carry_on()
+  }
+}
+
+test "a startle changes his arrow at once, and there's none if he's already facing that way" {
+  var speaker = Speaker.new(random.new(each(0..4)))
+  while speaker.pose is not :walking or speaker.arrow() is none { speaker.carry_on() }
+  way = each(Direction.all)
+  speaker.startle(way)
+  expect speaker.arrow() == if way == speaker.facing() { none } else { way }
+}

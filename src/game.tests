@@ -396,3 +396,70 @@ pub fn startled_from(take game: Game, spot: Spot) -> Game {
   game.startle_speaker()
   game
 }
+
+// He's walking right, a step short of a mark where he'll talk, with a foot on the sheet at his
+// heel.
+pub fn about_to_tug_at_mark(seed: Int) -> Game {
+  var game = Game.new(seed)
+  game.stagehand.at = Spot { x: 0, y: 0 }
+  while game.speaker.at.step(:right) != game.speaker.mark or game.speaker.arrow() != :downstage {
+    expect game.ending() is none
+    game.tick_unsuspected()
+  }
+
+  pinned_in(game, 0)
+}
+
+test "after a tug a step short of his mark, he warns of each turn, and waits to do so" {
+  var game = about_to_tug_at_mark(1), seen = List<(Direction, Direction?)>()
+  for _ in 0..36 {
+    seen.push((game.speaker.facing(), game.speaker.arrow()))
+    game.tick_unsuspected()
+  }
+
+  expect seen.chunks_by(it => it).map(run => (run[0].0, run[0].1, run.size)) == [
+    (:right, :downstage, 3),
+    (:right, :left, 10),
+    (:left, none, 4),
+    (:left, :right, 10),
+    (:right, :downstage, 8),
+    (:downstage, none, 1),
+  ]
+  expect game.speaker.pose == :talking
+}
+
+// A startle has him look at the stagehand, wherever that is.
+type Mischief = tug | pin(u8) | startle(Direction) | block | hide
+
+fn Game.make_mischief(edit self, mischief: Mischief) {
+  spot = match mischief {
+    :tug => @paper.ribbon.first()?.at
+    :pin(sheet) => @paper.ribbon.get(sheet % 20)?.at
+    :startle(way) => @speaker.at.step(way)
+    :block => @speaker.at.step(@speaker.heading)
+    :hide => Spot { x: 0, y: 0 }
+  }
+
+  if spot is some(at) and at != @speaker.at { @stagehand = Stagehand { at } }
+  if mischief is :tug | :pin(_) { @pin() }
+  if mischief is :startle(_) and @speaker.pose is :walking { @startle_speaker() }
+}
+
+test "whatever the stagehand does, each turn has its warning" (
+  seed: u32,
+  moves: List<(Mischief, u8)>,
+) {
+  var game = Game.new(seed), arrows = List<Direction?>()
+  for (mischief, ticks) in moves {
+    game.make_mischief(mischief)
+    for _ in 0..ticks % 64 {
+      facing = game.speaker.facing()
+      expect game.speaker.arrow() != facing
+      arrows.push(game.speaker.arrow())
+      game.tick_unsuspected()
+      if game.speaker.facing() != facing {
+        expect arrows.last_items(8).count(arrow => arrow == game.speaker.facing()) == 8
+      }
+    }
+  }
+}

@@ -17,7 +17,8 @@ const longest_pause = 35
 const hesitation_time = 10
 const look_time = 14
 
-// His arrow comes up this long before he turns.
+// How long his arrow shows before he turns. It shows for longer if he's held up.
+const shortest_warning = 8
 const longest_warning = 10
 
 pub const entrance = Spot { x: 23, y: 6 }
@@ -163,13 +164,21 @@ pub fn Speaker.tick(edit self) -> Spot? {
       return @at.step(@heading) else panic("the way between marks is clear")
     }
     :hesitating(direction) => (@pose, @wait) = (:looking(direction), look_time)
-    :talking | :presenting | :looking(_) => {
-      (@pose, @wait) = (:walking, stride_time)
-      @heading = way_to(@mark, @at)
-    }
+    :talking | :presenting | :looking(_) => @set_off()
   }
 
   none
+}
+
+fn Speaker.set_off(edit self) {
+  is_turning = @facing() != way_to(@mark, @at)
+  (@pose, @wait) = (:walking, stride_time)
+  @heading = way_to(@mark, @at)
+
+  // His arrow has been busy with this turn, and after a startle the next may be only a step away.
+  if is_turning and @next_turn() is some(turn) and turn.ticks < shortest_warning {
+    @wait += shortest_warning - turn.ticks
+  }
 }
 
 // Takes the step that `tick` returned.

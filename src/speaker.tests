@@ -111,3 +111,49 @@ test "a startle changes his arrow at once, and there's none if he's already faci
   speaker.startle(way)
   expect speaker.arrow() == if way == speaker.facing() { none } else { way }
 }
+
+// Checks that each arrow from now on is followed by its turn, after 0.8 to 1 second, and that no
+// turn comes without one.
+fn Speaker.expect_fair_warnings(edit self, ticks: Int) {
+  var shown_for = 0
+  for _ in 0..ticks {
+    (facing, arrow) = (@facing(), @arrow())
+    if arrow is not none { shown_for += 1 }
+    expect shown_for <= 10
+    @carry_on()
+    if @facing() != facing {
+      expect arrow == @facing() and shown_for >= 8
+      shown_for = 0
+    } else if arrow is not none {
+      expect @arrow() == arrow
+    }
+  }
+}
+
+test "startled at any step and from any side, he still gives each turn its warning" (seed: u32) {
+  var speaker = Speaker.new(random.new(seed))
+  for _ in 0..400 {
+    if speaker.tick() is some(next) {
+      for way in Direction.all {
+        var startled = copy speaker
+        startled.startle(way)
+        startled.expect_fair_warnings(60)
+      }
+
+      speaker.step_to(next)
+    }
+  }
+}
+
+test "while he's blocked on his way to a corner, his arrow stays up" {
+  var speaker = Speaker.new(random.new(each(0..4)))
+  while speaker.at.y == speaker.mark.y or speaker.pose is not :walking or speaker.arrow() is none {
+    speaker.carry_on()
+  }
+
+  (facing, arrow) = (speaker.facing(), speaker.arrow())
+  for _ in 0..30 {
+    _ = speaker.tick()
+    expect speaker.facing() == facing and speaker.arrow() == arrow
+  }
+}

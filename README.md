@@ -21,7 +21,9 @@ Every letter key does the same in either case, on every screen.
 
 When he walks on, pinned paper tears at the perforation with the most pull for its strength. The pull is greatest at your foot, and where the ribbon turns a corner. The close-up below the stage shows weak perforations as deep notches, and colors the piece that would come away.
 
-You can be seen only where the floor is lit: red by the speaker, yellow by the audience and blue by the camera. Scenery blocks all three, and the audience looks away at each new slide. The speaker is heading for the `><`, and shows `??` just before he stops to look round. He gives no warning when he turns to walk, talk or show a slide.
+You can be seen only where the floor is lit: red by the speaker, yellow by the audience and blue by the camera. Scenery blocks all three, and the audience looks away at each new slide. The speaker is heading for the `><`, and shows `??` just before he stops to look round.
+
+Before every turn, an arrow over his head points the way that he's about to face: ← or →, ↑ for upstage, or ↓ for the audience. It gives you from 0.8 seconds to a second, or longer if you hold him up. If a tug or a rip changes what he'll do, the arrow changes with it, and he waits if he must to give you the whole warning.
 
 Suspicion rises if you linger in the light, tear off more than three sheets, tear again while he's still listening (`((`), or pin one of the two sheets at his heel, which tugs his shoe. At 100% you're in the photograph too. Pocket all twenty with no more than 20% for three stars. No keynote is promised to be winnable.
 

@@ -45,5 +45,10 @@ pub fn draw(edit canvas: Picture, prompt: Str) {
     "He's heading for the ><. The audience looks away at each new slide.",
     :gray,
   )
+  canvas.write_centered(
+    20,
+    "An arrow over his head warns of each turn: ←, →, ↑ upstage or ↓ the audience.",
+    :gray,
+  )
   canvas.write_centered(22, prompt, :gold)
 }

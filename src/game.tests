@@ -463,3 +463,10 @@ test "whatever the stagehand does, each turn has its warning" (
     }
   }
 }
+
+// For the tests of the screens. The stagehand stands on this spot, and nobody has suspected him
+// yet.
+pub fn watched_from(take game: Game, spot: Spot) -> Game {
+  (game.stagehand, game.suspicion) = (Stagehand { at: spot }, 0)
+  game
+}

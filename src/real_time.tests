@@ -42,3 +42,55 @@ test "a talk lasts two minutes of real time" with scenarios {
     expect talk.screen_at(121s).contains("(seed 1)")
   })
 }
+
+// The speaker's eyes, and the signs that go with them, as the screen shows them.
+data Signs { eyes: Text, arrows: Text = "", is_hesitating: Bool = false }
+
+fn signs_on(screen: Str) -> Signs {
+  rows = screen.lines().map(line => line.pad_end(80).char_list())
+  for row in 5..13 {
+    for column in 0..76 {
+      // His shoulders are the only ones that shape above the row of plants.
+      if rows[row][column..column + 3] == ['▟', '█', '█'] {
+        return Signs {
+          eyes: "{rows[row - 1][column + 1]}{rows[row - 1][column + 2]}",
+          arrows: ["←", "→", "↑", "↓"].filter(arrow => screen.contains(arrow)).join(""),
+          is_hesitating: screen.contains("??"),
+        }
+      }
+    }
+  }
+
+  panic("the speaker isn't on the screen")
+}
+
+test "with seed 1 the arrows and the turns come on time, with color or without" with scenarios {
+  run_as_written()  // A lost key or a late timer would rightly change these times.
+  (left, right, upstage, audience) = ("• ", " •", "██", "••")
+
+  // Each of these lasts until the tick that it's paired with.
+  spells = [
+    (Signs { eyes: audience }, 40),
+    (Signs { eyes: audience, arrows: "↑" }, 50),
+    (Signs { eyes: upstage }, 58),
+    (Signs { eyes: upstage, arrows: "←" }, 68),
+    (Signs { eyes: left }, 76),
+    (Signs { eyes: left, arrows: "↓" }, 86),
+    (Signs { eyes: audience }, 120),
+    (Signs { eyes: audience, arrows: "→" }, 130),
+    (Signs { eyes: right }, 175),
+    (Signs { eyes: right, arrows: "←", is_hesitating: true }, 185),
+    (Signs { eyes: left }, 189),
+    (Signs { eyes: left, arrows: "↓" }, 199),
+    (Signs { eyes: audience, arrows: "←" }, 208),  // The next corner is only two steps away.
+    (Signs { eyes: left }, 210),
+  ]
+
+  scenarios.run(shoe.main, autostart: false, settings: [each("NO_COLOR=", "NO_COLOR=1")], () => {
+    talk = watch("--seed 1")
+    for tick in 0..210 {
+      (signs, _) = spells.first_where(((_, until)) => tick < until) else panic("it's not listed")
+      expect signs_on(talk.screen_at(100ms * tick + 50ms)) == signs
+    }
+  })
+}

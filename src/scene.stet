@@ -126,6 +126,13 @@ table face(facing: Direction) -> Str {
   :upstage   => "██"
 }
 
+table arrow_sign(way: Direction) -> Str {
+  :left      => "← "
+  :right     => " →"
+  :downstage => "↓ "
+  :upstage   => "↑ "
+}
+
 fn draw_speaker(edit canvas: Picture, speaker: Speaker, is_listening: Bool) {
   (left, feet) = (column_of(speaker.at), row_of(speaker.at))
   is_mid_stride = speaker.pose is :walking and (speaker.at.x + speaker.at.y) % 2 == 0
@@ -134,13 +141,17 @@ fn draw_speaker(edit canvas: Picture, speaker: Speaker, is_listening: Bool) {
   canvas.write(left, feet, if is_mid_stride { "▞▚" } else { "▌▐" }, :suit)
   if is_listening { canvas.write(left - 2, feet - 2, "((", :gold) }
   if speaker.pose is :hesitating(_) { canvas.write(left + 2, feet - 2, "??", :black, :gold) }
+  if speaker.arrow() is some(way) { canvas.write(left, feet - 3, arrow_sign(way), :black, :gold) }
 }
 
-// The speaker's signs are beside his head, just where a neighbor's own sign would go.
+// The speaker's signs are beside and above his head, just where a neighbor's own sign would go.
 fn is_beside_speakers_signs(game: Game) -> Bool {
   (at, speaker) = (game.stagehand.at, game.speaker)
-  has_signs = game.listening_left > 0 or speaker.pose is :hesitating(_)
-  has_signs and at.y == speaker.at.y and (at.x - speaker.at.x).abs() == 1
+  match (at.x - speaker.at.x, at.y - speaker.at.y) {
+    (-1 | 1, 0) => game.listening_left > 0 or speaker.pose is :hesitating(_)
+    (0, -1) => speaker.arrow() is not none
+    else => false
+  }
 }
 
 fn draw_stagehand(edit canvas: Picture, game: Game) {

@@ -1,6 +1,8 @@
 import extra/tui { Color }
 import ./cells { Cell, Cells }
-import ./game { after_tears, first_step, pinned_at, pinned_in, startled_from }
+import ./game {
+  about_to_tug_at_mark, after_tears, first_step, pinned_at, pinned_in, startled_from, watched_from,
+}
 
 fn drawn(game: Game) -> Cells {
   var canvas = Picture.new()
@@ -19,7 +21,11 @@ fn is_covered_by(spot: Spot, feet: Spot) -> Bool {
 }
 
 fn is_in_plain_sight(game: Game, spot: Spot) -> Bool {
-  not is_covered_by(spot, game.speaker.at) and not is_covered_by(spot, game.stagehand.at)
+  feet = game.speaker.at
+  is_under_arrow = game.speaker.arrow() is not none and spot.x == feet.x and spot.y == feet.y - 3
+  not is_under_arrow
+    and not is_covered_by(spot, feet)
+    and not is_covered_by(spot, game.stagehand.at)
 }
 
 // These are the terminal's own numbers, so that a slip in the palette shows too.
@@ -81,6 +87,15 @@ test "the stage shows the ribbon and the loose pieces where they lie" (tears: Li
 fn Cells.shows(self, text: Str, feet: Spot, rows_up: Int) -> Bool {
   near = @legible(5 + feet.y - rows_up).char_list()[max(2 * feet.x - 2, 0)..min(2 * feet.x + 4, 80)]
   near.map(glyph => "{glyph}").join("").contains(text)
+}
+
+// Reads the arrow over the speaker's head, and checks that the screen has no other.
+fn Cells.arrow_over(self, feet: Spot) -> Direction? {
+  arrows = [("←", Direction.left), ("→", :right), ("↑", :upstage), ("↓", :downstage)]
+  shown = arrows.first_where(((sign, _)) => @shows(sign, feet, 3))?.1
+  in_all = @rows.sum(row => row.count(cell => cell.glyph is '←' | '→' | '↑' | '↓'))
+  expect in_all == if shown is none { 0 } else { 1 }
+  shown
 }
 
 test "the signs show where he's heading, when he listens and when he'll look round" {
@@ -171,9 +186,63 @@ test "no warning sign is covered, wherever the two of them stand" (seed: u32, ti
       startled = startled_from(game, spot)
       screen = drawn(startled)
       expect screen.shows("((", feet, 2) and screen.shows("??", feet, 2)
+      expect screen.arrow_over(feet) == startled.speaker.arrow()
 
       is_flagged = screen.shows("!!", spot, 2) or screen.shows("!!", spot, 3)
       expect is_flagged == (startled.witness(spot) is not none)
     }
   }
+}
+
+test "his arrow shows just when it's due, all over the stage" {
+  var game = Game.new(each(0..3)), arrows_seen = Set<Direction?>()
+  while game.ending() is none {
+    expect drawn(game).arrow_over(game.speaker.at) == game.speaker.arrow()
+    arrows_seen.add(game.speaker.arrow())
+    for _ in 0..3 { game.tick() }
+    game = watched_from(game, Spot { x: 0, y: 0 })
+  }
+
+  expect arrows_seen.size == 5
+}
+
+test "his arrow and the stagehand's sign never cover each other" {
+  var game = Game.new(1), flags_from_upstage = 0
+  while game.ending() is none {
+    feet = game.speaker.at
+    for spot in stage.all_spots() {
+      is_near = (spot.x - feet.x).abs() <= 1 and (spot.y - feet.y).abs() <= 2
+      if game.speaker.arrow() is not none and is_near and spot.is_open() and spot != feet {
+        screen = drawn(watched_from(game, spot))
+        is_flagged = screen.shows("!!", spot, 2) or screen.shows("!!", spot, 3)
+        expect screen.arrow_over(feet) == game.speaker.arrow()
+        expect is_flagged == (game.witness(spot) is not none)
+        if is_flagged and feet.step(:upstage) == spot { flags_from_upstage += 1 }
+      }
+    }
+
+    for _ in 0..9 { game.tick() }
+    game = watched_from(game, Spot { x: 0, y: 0 })
+  }
+
+  expect flags_from_upstage > 0
+}
+
+test "all four signs can be read when the stagehand is lit on either side of him" {
+  spot = Spot { x: each(22, 24), y: 6 }
+  game = startled_from(Game.new(1), Spot { x: 22, y: 6 })
+  screen = drawn(watched_from(game, spot))
+  expect screen.shows("((", game.speaker.at, 2) and screen.shows("??", game.speaker.at, 2)
+  expect screen.arrow_over(game.speaker.at) == :left and screen.shows("!!", spot, 3)
+}
+
+test "a tug changes the arrow on the screen as the ?? comes up" {
+  var game = about_to_tug_at_mark(1)
+  feet = game.speaker.at
+  while game.news != :tugged {
+    expect drawn(game).arrow_over(feet) == :downstage
+    game.tick()
+  }
+
+  expect drawn(game).arrow_over(feet) == :left and drawn(game).shows("??", feet, 2)
 }

@@ -174,6 +174,11 @@ test "the briefing shows each watcher's color beside his name" {
   expect screen.at(before.char_count() - 2, 17).background == :numbered(u8(color))
 }
 
+test "the briefing explains the arrow" {
+  var player = Player {}
+  expect player.screen().contains("warns of each turn: ←, →, ↑ upstage or ↓ the audience.")
+}
+
 test "holding Space through a big rip doesn't wipe out the warning to hide" {
   var player = started()
   player.walk("wwddd")

@@ -41,7 +41,8 @@ These hold for every seed and any keys. They're about the game's state from one 
 **Being seen**
 - Nobody sees a spot if the straight line to it touches scenery. Nothing directly behind scenery is seen by the audience or the camera.
 - You and the large pieces are noticed only by that sight. Where each watcher looks, and that scenery hides no more than it should, is only tested.
-- He hesitates before he stops to look round. His other turns have no warning. That he doesn't turn until the hesitation ends is only tested.
+- Whatever you do, he never faces a new way until his arrow has pointed that way for the last eight ticks. Drawing the arrow is only tested. So is that it shows for no more than a second unless you hold him up, and never when he'll go on facing the same way.
+- He hesitates before he stops to look round. That he doesn't turn until the hesitation ends is only tested.
 
 **Suspicion**
 - It doesn't rise at a moment when you're unseen, every loose piece is small, and you aren't pinning at the heel or while he listens.
@@ -58,11 +59,11 @@ These hold for every seed and any keys. They're about the game's state from one 
 Besides what's named above:
 - That the finished photograph shows every sheet that you didn't pocket and no others, in each ending.
 - That the floor is lit just where you can be seen, in the watcher's color, and that the scenery and the paper are drawn where they are.
-- The close-up's notches and colors, the advice, the meter and the warning signs.
+- The close-up's notches and colors, the advice, the meter, the warning signs, and that no sign covers another.
 - What each key does, in either case, that stepping on a piece pockets it, the stagehand's speed, and pausing.
 - That a talk lasts two minutes by the clock. The test runs the whole program on a simulated clock.
 - That the speaker keeps pacing, how long he hesitates, and the timing of the slides and the camera.
-- That a seed gives the speaker the same route and stops, whatever you do.
+- That a seed gives the speaker the same route and stops, whatever you do, and the same timing if he's left alone.
 - That some keynotes can be won. A simulated stagehand plays several whole talks.
 
 ## What's checked as it runs

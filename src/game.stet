@@ -74,6 +74,7 @@ pub type Game {
   // A key by itself tears nothing and costs nothing, so the claims on `tick` cover the whole talk.
   claim every pub method except [tick] {
     @paper.ribbon == old @paper.ribbon
+      and identical(@speaker, old @speaker)
       and @suspicion == old @suspicion
       and @now == old @now
       and @listening_left == old @listening_left
@@ -100,6 +101,7 @@ pub type Game {
 
 // The speaker has just walked on from the left. The seed decides his route and the perforations.
 pub fn Game.new(seed: Int) -> Game {
+  claim result.speaker.arrow() is none
   claim never panics
 
   var rng = random.new(seed)
@@ -300,6 +302,9 @@ pub fn Game.tick(edit self) {
         })
       and @exposure == (old @exposure + if @is_in_view(@stagehand.at) { 1 } else { -1 }).clamp(0, 7)
   }
+
+  // Whatever the stagehand does, each turn has its warning. See `every_turn_is_warned`.
+  claim @speaker.fairly_follows(old @speaker)
 
   // Nothing can spoil a win once the last sheet is pocketed.
   claim if @paper.pocketed == 20 { @suspicion == old @suspicion }

@@ -54,14 +54,20 @@ pub type Speaker {
   // He's on his way to a mark, along an aisle or in the mark's own lane.
   claim aisles.has(@mark.x) and lanes.has(@mark.y) and @at != @mark
   claim @at.y == @mark.y or (aisles.has(@at.x) and @at.x != @mark.x and 1 <= @at.y <= 8)
-  // He hesitates before he stops to look round. This doesn't cover turning to walk, talk or
-  // present.
+  // His next mark is in another aisle and another lane.
+  claim aisles.has(@plan.next_mark.x) and lanes.has(@plan.next_mark.y)
+  claim (@plan.next_mark.x - @mark.x).abs() >= 7 and @plan.next_mark.y != @mark.y
+  // Neither a pause nor a lane is so short that his arrow can't warn of the turn after it.
+  claim 20 <= @plan.pause <= 35 and 1 <= @wait <= 50
+  claim if @at.y != @mark.y or @heading != way_to(@mark, @at) { (@mark.x - @at.x).abs() >= 7 }
+  claim if @pose is :walking and @at.y != @mark.y { @heading == way_to(@mark, @at) }
+  // He hesitates before he stops to look round.
   claim every method {
     if @pose is :looking(way) { old @pose == :looking(way) or old @pose == :hesitating(way) }
   }
 
 pub fn Speaker.new(take rng: Rng) -> Speaker {
-  claim result.at == entrance and result.mark.y != entrance.y
+  claim result.at == entrance and result.mark.y != entrance.y and result.arrow() is none
 
   mark = next_mark(entrance, edit rng)
   plan = plan_for(mark, edit rng)
@@ -88,6 +94,7 @@ fn next_mark(from: Spot, edit rng: Rng) -> Spot {
   require aisles.has(from.x)
   claim never panics
   claim aisles.has(result.x) and lanes.has(result.y) and result.x != from.x and result.y != from.y
+  claim (result.x - from.x).abs() >= 7
 
   in_reach = aisles.filter(x => shortest_walk <= (x - from.x).abs() <= longest_walk)
   Spot {
@@ -140,6 +147,26 @@ pub fn Speaker.arrow(self) -> Direction? {
   if turn.ticks <= longest_warning { turn.way } else { none }
 }
 
+spec fn Speaker.ticks_to_turn(self) -> Int { @next_turn()?.ticks else 0 }
+
+// What one tick may do to his arrow. He turns only the way that it points, when its time is up. Its
+// time runs no faster than the clock, and a new arrow has at least eight ticks.
+pub spec fn Speaker.fairly_follows(self, before: Speaker) -> Bool {
+  is_warned = before.arrow() == @facing() and before.ticks_to_turn() <= 1
+  is_counting_down = before.arrow() == @arrow() and @ticks_to_turn() >= before.ticks_to_turn() - 1
+  (@facing() == before.facing() or is_warned)
+    and (@arrow() is none or @ticks_to_turn() >= 8 or is_counting_down)
+}
+
+// He never faces a new way until his arrow has pointed that way for eight whole ticks. `talk` has
+// the speaker at each tick, and Game's claims show that any real talk meets the requirements.
+pub proof fn every_turn_is_warned(talk: [Speaker], now: Int) {
+  require 1 <= now < talk.size and talk[0].arrow() is none
+  require every tick in 1..talk.size { talk[tick].fairly_follows(talk[tick - 1]) }
+  require talk[now].facing() != talk[now - 1].facing()
+  claim now >= 8 and every tick in now - 8..now { talk[tick].arrow() == talk[now].facing() }
+}
+
 // The next spot on his route.
 pub spec fn Speaker.spot_ahead(self) -> Spot? { @at.step(way_to(@mark, @at)) }
 
@@ -183,21 +210,21 @@ fn Speaker.set_off(edit self) {
 
 // Takes the step that `tick` returned.
 pub fn Speaker.step_to(edit self, next: Spot) {
-  proved require @due_step() == next
+  proved require @due_step() == next, @at.step(@heading) == next
   claim never panics
   claim @at == next and @spot_ahead() != old @at
 
   (@at, @wait) = (next, stride_time)
   if @at != @mark { return }
 
-  plan = @plan
-  (@mark, @wait) = (plan.next_mark, plan.pause)
-  @plan = plan_for(@mark, edit @rng)
-  match plan.business {
-    :talk => @pose = :talking
-    :present => @pose = :presenting
-    :look_round => @startle(@heading.opposite())
+  (@pose, @wait) = match @plan.business {
+    :talk => (:talking, @plan.pause)
+    :present => (:presenting, @plan.pause)
+    :look_round => (:hesitating(@heading.opposite()), hesitation_time)
   }
+
+  @mark = @plan.next_mark
+  @plan = plan_for(@mark, edit @rng)
 }
 
 // Makes him stop, and then look that way.

@@ -59,7 +59,7 @@ These hold for every seed and any keys. They're about the game's state from one 
 Besides what's named above:
 - That the finished photograph shows every sheet that you didn't pocket and no others, in each ending.
 - That the floor is lit just where you can be seen, in the watcher's color, and that the scenery and the paper are drawn where they are.
-- The close-up's notches and colors, the advice, the meter, the warning signs, and that no sign covers another.
+- The close-up's notches and colors, the advice, the meter and the warning signs, and that no warning sign covers another.
 - What each key does, in either case, that stepping on a piece pockets it, the stagehand's speed, and pausing.
 - That a talk lasts two minutes by the clock. The test runs the whole program on a simulated clock.
 - That the speaker keeps pacing, how long he hesitates, and the timing of the slides and the camera.

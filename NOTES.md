@@ -4,6 +4,8 @@
 None.
 
 ## Rules that must always hold
+Each of these holds in every venue.
+
 1. No paper appears or vanishes: the sheets on the shoe, on the floor and in my pocket always total twenty.
 2. The paper tears only between my foot and the shoe, at the perforation with the most pull for its strength.
 3. If I pin it too close, it tugs the shoe and nothing tears.
@@ -12,7 +14,8 @@ None.
 6. If I stay out of sight and tear small pieces, without hurrying, nobody gets suspicious.
 7. The closing photograph shows every sheet that I didn't pocket, and no others.
 8. Whatever I do, the speaker never faces a new way until his arrow has pointed that way for 0.8 seconds.
-9. A seed, or a retry, gives me the same keynote.
+9. A seed, or a retry, gives me the same keynote: the same perforations, route and stops, whatever the venue.
+10. A saved result is only ever replaced by a better one that I earned on tour, even if the game is killed while saving.
 
 ## Other rules
 - The stagehand takes at most one step in each tick, a tenth of a second, however fast the keyboard repeats.
@@ -40,3 +43,14 @@ None.
 - No keynote is promised to be winnable.
 - The scenery is cleared for the photograph, so a piece left behind a plant still counts.
 - The talk waits while the terminal is too small.
+- Outside the Flow Summit, the stagehand starts unseen, and off every path that the speaker can take.
+- At three and a third keys a second, over seeds 0 to 39, the simulated stagehand wins at least 36 Rehearsals, and no more in any venue than in the one before.
+- The time played is counted in whole ticks, so a win between two ticks has the time of the earlier one.
+- The tour screen chooses the last open venue only when the game starts. Coming back to it, the venue that I just left is still chosen.
+- W and K are up on the tour screen, and S and J are down, as they are on the stage.
+- A game reads the record when it starts and each time that it saves, and takes in another game's results then. A result that the other game has already equaled or beaten isn't announced as a best, nor is a venue that it has already opened.
+- A result that couldn't be saved is tried again at each later photograph, which says so if that fails too. The reason is printed when I quit.
+- Saving fails if the file has stopped being a record, if its folder is missing, or if another game keeps it busy for five seconds.
+- An empty file isn't a record, and nor is one with a result that no talk could earn.
+- With no home folder and no `--save`, the tour doesn't start: the game prints one line and exits with status 1.
+- The screen that asks for a larger terminal isn't the talk, so q quits there.

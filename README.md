@@ -13,9 +13,9 @@ It needs a terminal of at least 80 by 24, and looks best in 256 colors.
 |-|-|
 | Arrows, WASD or HJKL | Creep. Walk onto a loose piece to pocket it. |
 | Space | Pin the ribbon under your foot. A step lets go of it. |
-| p or Esc | Pause, and show the instructions. |
+| p or Esc | Pause and show the instructions, or carry on. |
 | Enter, r | After the photograph, play the next keynote or retry this one. |
-| q | Quit. |
+| q | Pause in mid-talk. On any other screen, quit. |
 
 Every letter key does the same in either case, on every screen.
 

@@ -24,12 +24,11 @@ fn is_pressed(key: Key) -> Bool {
 
 // This runs again after every key or timer, so the state changes only inside a handler.
 pub fn show(edit app: App) {
-  if is_pressed(:char('q')) { ui.quit() }
-
   ui.with_size((columns, rows) => {
     if columns < picture.columns or rows < picture.rows {
       // There's no timer here, so the talk waits until it can be seen.
       ui.text("Make the terminal at least {picture.columns} by {picture.rows}, or press q to quit.")
+      if is_pressed(:char('q')) { ui.quit() }
     } else {
       handle_events(edit app)
       ui.canvas((edit frame) => picture_of(app).paint(edit frame))
@@ -38,10 +37,12 @@ pub fn show(edit app: App) {
 }
 
 fn handle_events(edit app: App) {
+  if app.mode is :playing and app.game.ending() is none { return play(edit app) }
+
+  if is_pressed(:char('q')) { ui.quit() }
   if app.mode is not :playing {
     if is_pressed(:char(' ')) or is_pressed(:enter) or is_pressed(:char('p')) { app.resume() }
-  } else if app.game.ending() is none {
-    play(edit app)
+    if app.mode is :paused and is_pressed(:escape) { app.resume() }
   } else {
     // These aren't keys of the game, so one that's still held can't dismiss the photograph.
     if is_pressed(:enter) { app.next_keynote() }
@@ -57,7 +58,9 @@ fn play(edit app: App) {
   }
 
   if is_pressed(:char(' ')) { app.game.pin() }
-  if is_pressed(:char('p')) or is_pressed(:escape) { app.pause() }
+
+  // q is next to w and a, so a slip of the finger mustn't end the talk.
+  if is_pressed(:char('p')) or is_pressed(:char('q')) or is_pressed(:escape) { app.pause() }
   if ui.every("tick", tick_time) { app.game.tick() }
 }
 
@@ -69,7 +72,7 @@ fn picture_of(app: App) -> Picture {
     (:playing, none) => {
       scene.draw(edit canvas, app.game)
       dashboard.draw(edit canvas, app.game)
-      canvas.write_centered(23, "arrows/WASD creep   Space pin   p pause and help   q quit", :gray)
+      canvas.write_centered(23, "arrows/WASD creep   Space pin   p or q pause and help", :gray)
     }
     (:playing, some(ending)) => {
       photograph.draw(edit canvas, app.game, ending)

@@ -127,10 +127,15 @@ test "the photograph stays up until Enter or r starts another talk" {
   expect player.app.seed == seed and player.screen().contains("Photo 2:00")
 }
 
-test "a screen of any size can be drawn, and q quits it" (columns: u8, rows: u8) {
+test "a screen of any size can be drawn, and q gets out of it" (columns: u8, rows: u8) {
   var player = started()
   player.session.resize((Int(columns), Int(rows)))
   player.press("q")
+  if columns >= 80 and rows >= 24 {
+    expect player.app.mode is :paused and not player.session.has_quit()
+    player.press("q")
+  }
+
   expect player.session.has_quit()
 }
 
@@ -143,11 +148,20 @@ test "the keys for left and down move the stagehand too" {
   expect player.app.game.stagehand.at == Spot { x: 3, y: 9 }
 }
 
-test "Esc pauses too" {
+test "Esc pauses too, and ends a pause" {
   var player = started()
   player.press("\x1b")
   player.wait(5)
   expect player.screen().contains("Paused")
+  player.press("\x1b")
+  player.wait(5)
+  expect player.app.game.now == 5
+}
+
+test "Esc doesn't start the talk from the briefing" {
+  var player = Player {}
+  player.press("\x1b")
+  expect player.app.mode is :briefing
 }
 
 // The tests of the scene and the photograph say what these hold. Here, nothing may cover them.
@@ -211,6 +225,14 @@ fn looking_at(screen: Screen) -> Player {
 
   _ = player.screen()
   player
+}
+
+test "q only pauses in mid-talk, and quits on any other screen" {
+  screen = each(Screen.all)
+  var player = looking_at(screen)
+  player.press("q")
+  expect player.session.has_quit() == (screen is not :talk)
+  if screen is :talk { expect player.screen().contains("Paused") }
 }
 
 test "every letter does the same in either case, on every screen" {

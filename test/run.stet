@@ -32,6 +32,8 @@ fn main() {
   terminal.add(" ".bytes)
   wait_for(terminal, edit screen, "Shoe 20")
   terminal.add("q".bytes)
+  wait_for(terminal, edit screen, "Paused")
+  terminal.add("q".bytes)
 
   // Read to the end, since it can't end while the terminal's buffer is full.
   while tasks.limit_waits(10s, () => terminal.next()) is not none {}

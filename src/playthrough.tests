@@ -67,6 +67,18 @@ test "a quick and careful stagehand earns three stars" { expect played(each(0..4
 // At this pace he wins about two talks in five, and these are two of them.
 test "it can be won at five keys a second" { expect played(each(1, 2), 2).ending() == :spotless }
 
+// Almost any change to the scenery, the watchers or the timing would move these numbers.
+test "at three and a third keys a second, forty Flow Summits go just as they always have" {
+  games = List.filled_by(40, seed => played(seed, 3))
+  for seed, game in games {
+    expect (game.ending() == :spotless) == (seed is 11 | 12 | 14 | 18 | 19 | 32 | 36)
+  }
+
+  expect games.sum(game => game.now) == 41_240
+  expect games.sum(game => game.suspicion) == 2865
+  expect games.sum(game => game.paper.pocketed) == 577
+}
+
 type Move = creep(Direction) | pin | dawdle(u8) | play_well(u8)
 
 fn check_paper(game: Game) {

@@ -1,5 +1,5 @@
 // Draws the closing photograph. The scenery has been cleared away, so nothing is hidden.
-import ./game { Ending, Game }
+import ./game { Ending, Game, time_text }
 import ./paper { Paper }
 import ./picture { Ink, Picture }
 
@@ -172,9 +172,11 @@ fn draw_caption(edit canvas: Picture, game: Game, ending: Ending) {
   stars = game.stars()
   canvas.write_centered(18, headline(game, ending), :black)
   canvas.write_centered(19, "{"★ ".repeat(stars)}{"☆ ".repeat(3 - stars)}", :clay)
+  counts =
+    "{paper.ribbon.size} on the shoe, {paper.loose()} on the floor, {paper.pocketed} in your pocket"
   canvas.write_centered(
     21,
-    "{paper.ribbon.size} on the shoe, {paper.loose()} on the floor, {paper.pocketed} in your pocket. Suspicion {game.suspicion}%.",
+    "{counts}. Suspicion {game.suspicion}%. Time {time_text(game.now)}.",
     :white,
   )
 }

@@ -107,3 +107,11 @@ test "the caption counts the paper, and the headline fits it" {
   expect photo.legible(18).contains(title) and photo.legible(21).contains(counts)
   expect photo.legible(19).trim() == if game.paper.pocketed == 20 { "★ ★ ★" } else { "☆ ☆ ☆" }
 }
+
+test "the longest caption fits" {
+  var game = after_tears([(9, false)]), canvas = Picture.new()
+  while game.ending() is none { game.tick() }
+  draw(edit canvas, game, :caught)
+  expect cells.of(canvas).legible(21).trim()
+    == "10 on the shoe, 10 on the floor, 0 in your pocket. Suspicion 100%. Time {time_text(game.now)}."
+}

@@ -24,22 +24,42 @@ fn Watched.screen_at(self, time: Duration) -> Text {
   pane.frame(0).text()
 }
 
+fn Watched.wait_behind_banner(self) {
+  for index, key in "wwwwwwdddddd".char_list() {
+    @wait_until(150ms * index)
+    @program.type_text("{key}")
+  }
+}
+
 test "a talk lasts two minutes of real time" with scenarios {
   run_as_written()  // A lost key or a late timer would rightly change these times.
   scenarios.run(shoe.main, autostart: false, () => {
     talk = watch("--seed 1")
-
-    // He waits behind the banner.
-    for index, key in "wwwwwwdddddd".char_list() {
-      talk.wait_until(150ms * index)
-      talk.program.type_text("{key}")
-    }
-
+    talk.wait_behind_banner()
     expect talk.screen_at(60.5s).contains("Photo 1:00")
     expect talk.screen_at(119s).contains("Space pin")
     expect talk.screen_at(119.95s).contains("Photo 0:01")
     expect talk.screen_at(120.05s).contains("(seed 1)")
     expect talk.screen_at(121s).contains("(seed 1)")
+  })
+}
+
+test "q pauses, Esc carries on, and the photograph's time leaves out the pause" with scenarios {
+  run_as_written()  // A lost key or a late timer would rightly change these times.
+  scenarios.run(shoe.main, autostart: false, () => {
+    talk = watch("--seed 1")
+    talk.wait_behind_banner()
+    talk.wait_until(2.05s)
+    talk.program.type_text("q")
+    expect talk.screen_at(12.05s).contains("Paused")
+    talk.program.type_text("\x1b")
+    expect talk.screen_at(129.5s).contains("Photo 0:01")
+
+    photo = talk.screen_at(131s)
+    expect photo.contains("20 on the shoe") and photo.contains("☆ ☆ ☆")
+    expect photo.contains("Time 2:00.0.")
+    talk.program.type_text("q")
+    expect talk.program.wait_for_exit(1s) == 0
   })
 }
 

@@ -1,5 +1,5 @@
 // Draws what's above and below the stage: the count of sheets, a close-up of the ribbon and advice.
-import ./game { Game, News, talk_time, tick_time }
+import ./game { Game, News, tick_time }
 import ./paper { Outcome }
 import ./picture { Ink, Picture }
 import ./suspicion { Level, is_noticeable }
@@ -16,7 +16,7 @@ pub fn draw(edit canvas: Picture, game: Game) {
     "Shoe {paper.ribbon.size}  Floor {paper.loose()}  Pocket {paper.pocketed}",
     :white,
   )
-  draw_clock(edit canvas, talk_time - game.now)
+  draw_clock(edit canvas, game.venue.talk_time - game.now)
   draw_meter(edit canvas, game.suspicion)
   draw_close_up(edit canvas, game)
 

@@ -19,7 +19,7 @@ fn notch_column(sheet: Int) -> Int { 11 + 3 * sheet }
 fn eighths_high(glyph: Char) -> Int? { "▁▂▃▄▅▆▇█".char_list().find(glyph).map(index => index + 1) }
 
 test "a weaker perforation has a deeper notch" {
-  game = Game.new(each(0..8))
+  game = Game.new(each(0..8), :flow_summit)
   screen = drawn(game)
   strengths = [3, 9, 9] + game.paper.ribbon[3..].map(sheet => Int(sheet.grade))
   heights = List.filled_by(20, sheet => {
@@ -36,7 +36,7 @@ test "a weaker perforation has a deeper notch" {
 
 test "the close-up colors just the sheets that then come away, and points at the foot" {
   foot = each(2..20)
-  var game = pinned_in(Game.new(each(0..3)), foot)
+  var game = pinned_in(Game.new(each(0..3), :flow_summit), foot)
   screen = drawn(game)
   for _ in 0..first_step { game.tick() }
   kept = game.paper.ribbon.size
@@ -90,7 +90,7 @@ test "the advice points to loose paper, and says if it's been noticed" {
 }
 
 test "the advice names whoever can see the stagehand" {
-  var game = Game.new(1)
+  var game = Game.new(1, :flow_summit)
   for _ in 0..19 {
     game.creep(:right)
     game.tick()

@@ -6,11 +6,11 @@ import ./speaker { Speaker, entrance }
 import ./stage { Across, Direction, Spot }
 import ./suspicion { Level, is_noticeable }
 import ./tearing
+import ./venue { Venue }
 
 pub const tick_time = 100ms
 
 // These are in ticks.
-pub const talk_time = 1200
 const news_time = 25
 const flutter_time = 2
 const listening_time = 50
@@ -30,16 +30,17 @@ pub type Ending = spotless | caught | out_of_time
 
 // He takes one step in each tick, however fast the keyboard repeats. One more can wait its turn.
 pub data Stagehand {
-  at: Spot = Spot { x: 4, y: 8 },
+  at: Spot,
   is_pinning: Bool = false,
   has_stepped: Bool = false,
   next_step: Direction? = none,
 }
 
 pub type Game {
+  pub readonly venue: Venue,
   pub readonly paper: Paper,
   pub readonly speaker: Speaker,
-  pub readonly stagehand: Stagehand = Stagehand {},
+  pub readonly stagehand: Stagehand,
   pub readonly now: Size = 0,
   pub readonly news: News? = none,
   pub readonly slides_shown: Size = 0,
@@ -54,8 +55,11 @@ pub type Game {
   draft: Direction = :left,
   wind_rng: Rng,
 }
+  // Everyone is on the same stage, for the whole talk.
+  claim @paper.venue == @venue and @speaker.venue == @venue
+  claim every pub method { @venue == old @venue }
   // The stagehand stands on open floor, and never where the speaker does.
-  claim @stagehand.at.is_open() and @stagehand.at != @speaker.at
+  claim @stagehand.at.is_open(@venue) and @stagehand.at != @speaker.at
   // A foot that's pinning is on the ribbon.
   claim if @stagehand.is_pinning { @paper.sheet_at(@stagehand.at) is not none }
   // The ribbon runs from the shoe without a gap, so its sheets are in order from there.
@@ -105,8 +109,8 @@ pub type Game {
   }
 
 // The speaker has just walked on from the left. The seed decides his route and the perforations.
-pub fn Game.new(seed: Int) -> Game {
-  claim result.speaker.arrow() is none
+pub fn Game.new(seed: Int, venue: Venue) -> Game {
+  claim result.venue == venue and result.speaker.arrow() is none
   claim never panics
 
   var rng = random.new(seed)
@@ -117,14 +121,20 @@ pub fn Game.new(seed: Int) -> Game {
   // It lies in a straight line. Saying so makes the proof of Game's claims much quicker.
   prove every index, sheet in ribbon { sheet.at.x == 22 - index and sheet.at.y == 6 }
 
-  Game { paper: Paper.new(ribbon), speaker: Speaker.new(rng), wind_rng: random.stream(seed, 1) }
+  Game {
+    venue,
+    paper: Paper.new(ribbon, venue),
+    speaker: Speaker.new(rng, venue),
+    stagehand: Stagehand { at: stage.starting_spot(venue) },
+    wind_rng: random.stream(seed, 1),
+  }
 }
 
 // Returns none while the talk is still going on. Once it has ended, nothing changes the game.
 pub fn Game.ending(self) -> Ending? {
   if @suspicion == suspicion.limit { return :caught }
   if @paper.pocketed == paper.length { return :spotless }
-  if @now >= talk_time { :out_of_time } else { none }
+  if @now >= @venue.talk_time { :out_of_time } else { none }
 }
 
 // Out of three, for a talk that has ended.
@@ -151,7 +161,7 @@ pub proof fn ribbon_can_be_torn(game: Game) {
   require game.paper.ribbon.size > 0
 
   spec spot = game.paper.ribbon[2].at
-  claim spot.is_open() and spot != game.speaker.at
+  claim spot.is_open(game.venue) and spot != game.speaker.at
   claim game.paper.sheet_at(spot) == 2 and game.paper.forecast(2) is :tear(_)
 }
 
@@ -168,20 +178,20 @@ pub fn Game.watchers(self) -> List<Watcher> {
 }
 
 spec fn Game.speaker_sees(self, spot: Spot) -> Bool {
-  Watcher.speaker(@speaker.at, @speaker.facing()).sees(spot)
+  Watcher.speaker(@speaker.at, @speaker.facing()).sees(spot, @venue)
 }
 
 spec fn Game.is_in_view(self, spot: Spot) -> Bool {
   @speaker_sees(spot)
-    or Watcher.camera(@camera()).sees(spot)
-    or (@reading_left == 0 and Watcher.audience(@speaker.at.x).sees(spot))
+    or Watcher.camera(@camera()).sees(spot, @venue)
+    or (@reading_left == 0 and Watcher.audience(@speaker.at.x).sees(spot, @venue))
 }
 
 // Scenery stands between this spot and everyone who's watching, wherever they're looking.
 spec fn Game.is_behind_scenery(self, spot: Spot) -> Bool {
-  Watcher.speaker(@speaker.at, @speaker.facing()).is_screened_from(spot)
-    and Watcher.camera(@camera()).is_screened_from(spot)
-    and Watcher.audience(@speaker.at.x).is_screened_from(spot)
+  Watcher.speaker(@speaker.at, @speaker.facing()).is_screened_from(spot, @venue)
+    and Watcher.camera(@camera()).is_screened_from(spot, @venue)
+    and Watcher.audience(@speaker.at.x).is_screened_from(spot, @venue)
 }
 
 spec fn Game.shows_large_piece(self) -> Bool {
@@ -194,9 +204,9 @@ spec fn Game.shows_large_piece(self) -> Bool {
 pub fn Game.witness(self, spot: Spot) -> Watcher? {
   claim (result is not none) == @is_in_view(spot)
   claim (result is some(:speaker(_, _))) == @speaker_sees(spot)
-  claim if result is some(watcher) { not watcher.is_screened_from(spot) }
+  claim if result is some(watcher) { not watcher.is_screened_from(spot, @venue) }
 
-  @watchers().first_where(watcher => watcher.sees(spot))
+  @watchers().first_where(watcher => watcher.sees(spot, @venue))
 }
 
 // A step lifts the foot off the ribbon.
@@ -206,7 +216,7 @@ pub fn Game.creep(edit self, direction: Direction) {
   if @ending() is not none { return }
   if @stagehand.has_stepped {
     @stagehand.next_step = direction
-  } else if @stagehand.at.step(direction) is some(next) and next != @speaker.at {
+  } else if @stagehand.at.step(direction, @venue) is some(next) and next != @speaker.at {
     @stagehand = Stagehand { at: next, has_stepped: true }
     @pick_up()
   }

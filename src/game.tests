@@ -9,7 +9,7 @@ fn Game.tick_unsuspected(edit self) {
 }
 
 test "a burst of keys moves the stagehand one spot in each tick" {
-  var game = Game.new(1)
+  var game = Game.new(1, :flow_summit)
   for _ in 0..9 { game.creep(:right) }
   expect game.stagehand.at.x == 5
   game.wait(5)
@@ -17,7 +17,7 @@ test "a burst of keys moves the stagehand one spot in each tick" {
 }
 
 test "the ribbon trails from the shoe without a gap" (seed: u32) {
-  var game = Game.new(seed)
+  var game = Game.new(seed, :flow_summit)
   game.wait(200)
   var ahead = game.speaker.at
   for sheet in game.paper.ribbon {
@@ -27,9 +27,9 @@ test "the ribbon trails from the shoe without a gap" (seed: u32) {
 }
 
 test "the speaker and the stagehand can't walk through each other" {
-  var game = Game.new(1)
+  var game = Game.new(1, :flow_summit)
   side = if game.speaker.mark.y < entrance.y { Direction.upstage } else { Direction.downstage }
-  game.stagehand.at = entrance.step(side) else panic("the aisle is clear")
+  game.stagehand.at = entrance.step(side, :flow_summit) else panic("the aisle is clear")
   game.creep(side.opposite())
   game.wait(60)
   expect game.speaker.at == entrance and game.stagehand.at != entrance
@@ -37,8 +37,8 @@ test "the speaker and the stagehand can't walk through each other" {
 
 // The ribbon's perforations are all alike, so it tears right at the foot.
 fn even_game() -> Game {
-  var game = Game.new(1)
-  game.paper = Paper.new(game.paper.ribbon.map(sheet => Sheet { ..sheet, grade: 5 }))
+  var game = Game.new(1, :flow_summit)
+  game.paper = Paper.new(game.paper.ribbon.map(sheet => Sheet { ..sheet, grade: 5 }), game.venue)
   game
 }
 
@@ -84,7 +84,7 @@ test "stepping along the ribbon lets go of it" {
 }
 
 test "a pin on bare floor doesn't catch paper that comes by later" {
-  var game = Game.new(1)
+  var game = Game.new(1, :flow_summit)
   game.pin()
   expect game.news == :missed and not game.stagehand.is_pinning
 }
@@ -94,13 +94,14 @@ test "walking onto a piece pockets all of it" {
   game.wait(first_step)
   game.stagehand.at = Spot { x: 39, y: 0 }
   game.wait(12)
-  game.stagehand.at = game.paper.pieces[0].sheets[0].step(:right) else panic("it's open")
+  game.stagehand.at =
+    game.paper.pieces[0].sheets[0].step(:right, :flow_summit) else panic("it's open")
   game.creep(:left)
   expect game.news == :pocketed(3) and game.paper.pocketed == 3
 }
 
 test "the camera crosses the whole stage and comes back" {
-  var game = Game.new(1)
+  var game = Game.new(1, :flow_summit)
   for (now, x) in [(0, 39), (3, 38), (117, 0), (120, 1), (234, 39)] {
     game.now = now
     expect game.camera() == x
@@ -108,7 +109,7 @@ test "the camera crosses the whole stage and comes back" {
 }
 
 test "a new slide takes the audience's eyes off the stage for six seconds" {
-  var game = Game.new(1)
+  var game = Game.new(1, :flow_summit)
   game.stagehand.at = Spot { x: 11, y: 0 }
   var latest_slide = -60
   for _ in 0..600 {
@@ -155,7 +156,7 @@ test "he notices a second rip within five seconds of the first" {
 test "after a glimpse, standing in view costs each tick, and standing behind scenery costs nothing" {
   // The last of these is the camera's, which reaches it two ticks late.
   (x, y, cost) = each((23, 8, 20), (23, 2, 10), (20, 2, 0), (28, 2, 0), (28, 7, 10), (36, 2, 8))
-  var game = Game.new(1)
+  var game = Game.new(1, :flow_summit)
   game.stagehand.at = Spot { x, y }
   game.wait(7)
   expect game.suspicion == 0
@@ -175,7 +176,7 @@ test "a large piece draws attention only while it's in view" {
 }
 
 test "the talk ends after two minutes, and then nothing moves" {
-  var game = Game.new(1)
+  var game = Game.new(1, :flow_summit)
   for _ in 0..1199 { game.tick_unsuspected() }
   expect game.ending() is none
   game.tick()
@@ -204,7 +205,7 @@ test "a clean shoe isn't a win until the floor is clean too" {
 }
 
 test "ducking out of the light for an instant doesn't earn a whole new glimpse" {
-  var game = Game.new(1)
+  var game = Game.new(1, :flow_summit)
   game.stagehand.at = Spot { x: 22, y: 2 }
   game.wait(7)
   game.creep(:left)
@@ -216,7 +217,7 @@ test "ducking out of the light for an instant doesn't earn a whole new glimpse" 
 
 // The whole ribbon lies on the floor as one piece, which has landed.
 fn with_clean_shoe() -> Game {
-  var game = Game.new(1)
+  var game = Game.new(1, :flow_summit)
   _ = game.paper.pull_against(2)
   for _ in 0..5 { game.paper.flutter(:right) }
   game
@@ -341,7 +342,7 @@ test "a pin cancels a step that was waiting its turn" {
 }
 
 test "news stays up for two and a half seconds" {
-  var game = Game.new(1)
+  var game = Game.new(1, :flow_summit)
   game.pin()
   game.wait(25)
   expect game.news == :missed
@@ -350,7 +351,7 @@ test "news stays up for two and a half seconds" {
 }
 
 test "tearing off a sheet doesn't change where he goes next" {
-  var untouched = Game.new(1), torn = pinned_in(Game.new(1), 19)
+  var untouched = Game.new(1, :flow_summit), torn = pinned_in(Game.new(1, :flow_summit), 19)
   untouched.wait(100)
   torn.wait(100)
   expect torn.paper.ribbon.size < 20 and torn.speaker.mark == untouched.speaker.mark
@@ -374,7 +375,9 @@ fn Game.stops_within(edit self, ticks: Int) -> List<Stop> {
 
 test "the stagehand can delay a keynote, but never change it" (seed: u32, pins: List<(u8, u8)>) {
   in_the_wings = Stagehand { at: Spot { x: 0, y: 0 } }
-  var undisturbed = Game.new(seed), game = Game.new(seed), stops = List<Stop>()
+  var undisturbed = Game.new(seed, :flow_summit)
+  var game = Game.new(seed, :flow_summit)
+  var stops = List<Stop>()
   for (sheet, ticks) in pins {
     if game.paper.ribbon.get(sheet % 20) is some(pinned) and pinned.at != game.speaker.at {
       game.stagehand = Stagehand { at: pinned.at }
@@ -385,8 +388,8 @@ test "the stagehand can delay a keynote, but never change it" (seed: u32, pins: 
   }
 
   (game.stagehand, undisturbed.stagehand) = (in_the_wings, in_the_wings)
-  stops.append(game.stops_within(talk_time))
-  expect stops == undisturbed.stops_within(talk_time).first_items(stops.size)
+  stops.append(game.stops_within(game.venue.talk_time))
+  expect stops == undisturbed.stops_within(game.venue.talk_time).first_items(stops.size)
 }
 
 // For the tests of the screens. The speaker is listening, and about to look round at this spot.
@@ -400,9 +403,10 @@ pub fn startled_from(take game: Game, spot: Spot) -> Game {
 // He's walking right, a step short of a mark where he'll talk, with a foot on the sheet at his
 // heel.
 pub fn about_to_tug_at_mark(seed: Int) -> Game {
-  var game = Game.new(seed)
+  var game = Game.new(seed, :flow_summit)
   game.stagehand.at = Spot { x: 0, y: 0 }
-  while game.speaker.at.step(:right) != game.speaker.mark or game.speaker.arrow() != :downstage {
+  while game.speaker.at.step(:right, :flow_summit) != game.speaker.mark
+      or game.speaker.arrow() != :downstage {
     expect game.ending() is none
     game.tick_unsuspected()
   }
@@ -435,8 +439,8 @@ fn Game.make_mischief(edit self, mischief: Mischief) {
   spot = match mischief {
     :tug => @paper.ribbon.first()?.at
     :pin(sheet) => @paper.ribbon.get(sheet % 20)?.at
-    :startle(way) => @speaker.at.step(way)
-    :block => @speaker.at.step(@speaker.heading)
+    :startle(way) => @speaker.at.step(way, @venue)
+    :block => @speaker.at.step(@speaker.heading, @venue)
     :hide => Spot { x: 0, y: 0 }
   }
 
@@ -449,7 +453,7 @@ test "whatever the stagehand does, each turn has its warning" (
   seed: u32,
   moves: List<(Mischief, u8)>,
 ) {
-  var game = Game.new(seed), arrows = List<Direction?>()
+  var game = Game.new(seed, :flow_summit), arrows = List<Direction?>()
   for (mischief, ticks) in moves {
     game.make_mischief(mischief)
     for _ in 0..ticks % 64 {

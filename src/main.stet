@@ -36,7 +36,7 @@ fn run_on_screen(edit app: App) -> ui.Ending {
 
 pub fn main() -> u8 {
   options = cli.read<Options>("shoe") catch e { return cli.report(e) }
-  var app = App.new(options.seed else u32(Random.below(1_000_000)))
+  var app = App.new(options.seed else u32(Random.below(1_000_000)), :flow_summit)
   ending = run_on_screen(edit app) catch e {
     return io.report(1, "shoe: can't use the terminal: {e}")
   }

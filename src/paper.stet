@@ -1,6 +1,7 @@
 // All of the paper: the ribbon on the shoe, the pieces on the floor and the sheets in the pocket.
 import ./stage { Direction, Spot }
 import ./tearing { Grade, Perforation }
+import ./venue { Venue }
 
 pub const length = 20
 
@@ -17,6 +18,7 @@ pub fn Piece.has_landed(self) -> Bool { @flutters_left == 0 }
 fn Piece.lies_on(self, spot: Spot) -> Bool { @has_landed() and @sheets.has(spot) }
 
 pub type Paper {
+  pub readonly venue: Venue,
   pub readonly ribbon: List<Sheet>,  // The first sheet is the one at the shoe.
   pub readonly pieces: List<Piece> = [],
   pub readonly pocketed: Size = 0,
@@ -25,17 +27,17 @@ pub type Paper {
   claim @ribbon.size + @pieces.sum(piece => piece.sheets.size) + @pocketed == 20
   // What's on the shoe is long enough to pin, and no sheet is under the scenery.
   claim @ribbon.size == 0 or @ribbon.size >= 3
-  claim every sheet in @ribbon { sheet.at.is_open() }
+  claim every sheet in @ribbon { sheet.at.is_open(@venue) }
   claim every piece in @pieces {
-    every spot in piece.sheets { spot.is_open() }
+    every spot in piece.sheets { spot.is_open(@venue) }
   }
   // Each piece has a sheet to step on, and is at most five gusts from landing.
   claim every piece in @pieces { piece.sheets.size > 0 and piece.flutters_left <= 5 }
 
-pub fn Paper.new(take ribbon: List<Sheet>) -> Paper {
-  require ribbon.size == length, ribbon.all(sheet => sheet.at.is_open())
+pub fn Paper.new(take ribbon: List<Sheet>, venue: Venue) -> Paper {
+  require ribbon.size == length, ribbon.all(sheet => sheet.at.is_open(venue))
 
-  Paper { ribbon }
+  Paper { venue, ribbon }
 }
 
 pub fn Paper.loose(self) -> Int { @pieces.sum(piece => piece.sheets.size) }
@@ -69,7 +71,7 @@ pub fn Paper.perforations(self) -> List<Perforation> {
 
 // Drags the ribbon along after a shoe that has just left `vacated`.
 pub fn Paper.follow(edit self, vacated: Spot) {
-  require vacated.is_open()
+  require vacated.is_open(@venue)
   claim @ribbon.size == old @ribbon.size and @pocketed == old @pocketed
   claim @pieces == old @pieces
 
@@ -124,13 +126,13 @@ pub fn Paper.pull_against(edit self, foot: Size) -> Outcome {
 }
 
 // A piece moves as a whole, so it stays put if any of its sheets is blocked.
-fn blown(sheets: [Spot], wind: Direction) -> List<Spot> {
-  require sheets.all(spot => spot.is_open())
+fn blown(sheets: [Spot], wind: Direction, venue: Venue) -> List<Spot> {
+  require sheets.all(spot => spot.is_open(venue))
   claim result.size == sheets.size
-  claim every spot in result { spot.is_open() }
+  claim every spot in result { spot.is_open(venue) }
 
   var moved = List<Spot>()
-  for spot in sheets { moved.push(spot.step(wind) else return copy sheets) }
+  for spot in sheets { moved.push(spot.step(wind, venue) else return copy sheets) }
   moved
 }
 
@@ -148,7 +150,10 @@ pub fn Paper.flutter(edit self, wind: Direction) {
 
   for edit piece in @pieces {
     if not piece.has_landed() {
-      piece = Piece { sheets: blown(piece.sheets, wind), flutters_left: piece.flutters_left - 1 }
+      piece = Piece {
+        sheets: blown(piece.sheets, wind, @venue),
+        flutters_left: piece.flutters_left - 1,
+      }
     }
   }
 }

@@ -1,6 +1,9 @@
 // The shoe is at x = 22, and sheet n is at x = 21 - n.
 fn even_paper() -> Paper {
-  Paper.new(List.filled_by(20, index => Sheet { at: Spot { x: 21 - index, y: 7 }, grade: 5 }))
+  Paper.new(
+    List.filled_by(20, index => Sheet { at: Spot { x: 21 - index, y: 7 }, grade: 5 }),
+    :flow_summit,
+  )
 }
 
 test "the ribbon follows the shoe round a corner, and creases there" {
@@ -42,7 +45,7 @@ test "the ribbon is creased at each corner and nowhere else" (steps: List<Direct
   // The latest heading is first.
   var paper = even_paper(), shoe = Spot { x: 22, y: 7 }, headings = List.filled(20, Direction.right)
   for heading in steps {
-    if heading != headings[0].opposite() and shoe.step(heading) is some(next) {
+    if heading != headings[0].opposite() and shoe.step(heading, :flow_summit) is some(next) {
       paper.follow(shoe)
       shoe = next
       headings.insert(0, heading)

@@ -17,7 +17,7 @@ fn sheets_shown(paper: Paper) -> (Int, Int) {
 }
 
 test "it shows each sheet that isn't pocketed" (seed: u32, tears: List<(u8, Bool)>) {
-  var paper = Game.new(seed).paper
+  var paper = Game.new(seed, :flow_summit).paper
   for (from_end, is_fetched) in tears {
     if paper.ribbon.is_empty() { break }
     _ = paper.pull_against(paper.ribbon.size - 1 - from_end % paper.ribbon.size)
@@ -29,7 +29,7 @@ test "it shows each sheet that isn't pocketed" (seed: u32, tears: List<(u8, Bool
 }
 
 test "all twenty sheets fit, on the shoe or in shreds" {
-  var paper = Game.new(each(0..5)).paper
+  var paper = Game.new(each(0..5), :flow_summit).paper
   expect sheets_shown(paper) == (20, 0)
   while not paper.ribbon.is_empty() { _ = paper.pull_against(paper.ribbon.size - 1) }
   expect sheets_shown(paper) == (0, 20)
@@ -37,12 +37,12 @@ test "all twenty sheets fit, on the shoe or in shreds" {
 
 test "nobody in the picture stands in front of the paper" {
   var canvas = Picture.new()
-  draw(edit canvas, Game.new(1), each(Ending.all))
+  draw(edit canvas, Game.new(1, :flow_summit), each(Ending.all))
   expect text_of(canvas).count("▇▇") == 20
 }
 
 test "the headline says what's on the shoe" {
-  expect headline(Game.new(1), :out_of_time) == "KEYNOTE SPEAKER ON A ROLL"
+  expect headline(Game.new(1, :flow_summit), :out_of_time) == "KEYNOTE SPEAKER ON A ROLL"
 }
 
 // Reads the paper off a whole photograph: the sheets on the shoe, and each loose piece's size.

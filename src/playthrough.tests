@@ -27,7 +27,7 @@ fn route_to(game: Game, is_wanted: fn(Spot) -> Bool) -> Route? {
   while routes.pop(is_cheaper) is some(route) {
     if is_wanted(route.end) and game.witness(route.end) is none { return route }
     for direction in Direction.all {
-      if route.end.step(direction) is some(end) and not reached.has(end) {
+      if route.end.step(direction, game.venue) is some(end) and not reached.has(end) {
         reached.add(end)
         cost = route.cost + if game.witness(end) is none { 1 } else { detour }
         routes.push(Route { cost, end, first_step: route.first_step else direction }, is_cheaper)
@@ -53,7 +53,7 @@ fn take_turn(edit game: Game) {
 
 // He presses a key once in every `reaction` ticks.
 fn played(seed: Int, reaction: Int) -> Game {
-  var game = Game.new(seed)
+  var game = Game.new(seed, :flow_summit)
   while game.ending() is none {
     if game.now % reaction == 0 { take_turn(edit game) }
     game.tick()
@@ -85,7 +85,7 @@ fn check_paper(game: Game) {
   paper = game.paper
   expect paper.ribbon.size + paper.pieces.flat_map(piece => piece.sheets).size + paper.pocketed
     == 20
-  expect game.stagehand.at.is_open() and game.stagehand.at != game.speaker.at
+  expect game.stagehand.at.is_open(game.venue) and game.stagehand.at != game.speaker.at
 }
 
 // Checks that the paper tears only under a pin, and just as the screen said that it would.
@@ -100,7 +100,7 @@ fn checked_tick(edit game: Game) {
 }
 
 test "the paper behaves, whatever the stagehand does" (seed: u32, moves: List<Move>) {
-  var game = Game.new(seed)
+  var game = Game.new(seed, :flow_summit)
   for move in moves {
     match move {
       :creep(direction) => game.creep(direction)

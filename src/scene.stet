@@ -29,7 +29,7 @@ pub fn draw(edit canvas: Picture, game: Game) {
     }
 
     if game.stagehand.at.y == y { draw_stagehand(edit canvas, game) }
-    for prop in scenery {
+    for prop in scenery(game.venue) {
       if prop.corner.y == y { draw_prop(edit canvas, prop) }
     }
   }

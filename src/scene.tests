@@ -37,11 +37,11 @@ table floor_color(witness: Watcher?) -> Color {
 }
 
 test "each spot is lit in the color of whoever sees it, and is otherwise dark" {
-  var game = Game.new(each(0..3)), colors_seen = List<Color>()
+  var game = Game.new(each(0..3), :flow_summit), colors_seen = List<Color>()
   while game.ending() is none {
     screen = drawn(game)
     for spot in stage.all_spots() {
-      if spot.is_open() and is_in_plain_sight(game, spot) {
+      if spot.is_open(game.venue) and is_in_plain_sight(game, spot) {
         color = floor_color(game.witness(spot))
         expect screen.halves(spot).all(cell => cell.background == color)
         colors_seen.push_unique(color)
@@ -61,7 +61,7 @@ test "each spot is lit in the color of whoever sees it, and is otherwise dark" {
 
 test "scenery is drawn on just the spots where it stands" {
   var canvas = Picture.new()
-  prop = scenery[each(0..scenery.size)]
+  prop = each(scenery(:flow_summit))
   draw_prop(edit canvas, prop)
   (screen, blank) = (cells.of(canvas), cells.of(Picture.new()))
   for spot in stage.all_spots() {
@@ -99,7 +99,7 @@ fn Cells.arrow_over(self, feet: Spot) -> Direction? {
 }
 
 test "the signs show where he's heading, when he listens and when he'll look round" {
-  var game = Game.new(1), signs_seen = Set<Text>()
+  var game = Game.new(1, :flow_summit), signs_seen = Set<Text>()
   for key in [Direction.upstage, :upstage] {
     game.creep(key)
     game.tick()
@@ -130,7 +130,7 @@ test "the signs show where he's heading, when he listens and when he'll look rou
 }
 
 test "the speaker's face, the camera and the slide show who is looking where" {
-  var game = Game.new(1), facings_seen = Set<Direction>()
+  var game = Game.new(1, :flow_summit), facings_seen = Set<Direction>()
   while game.ending() is none {
     screen = drawn(game)
     facing = game.speaker.facing()
@@ -167,7 +167,7 @@ test "a pinning foot looks different, and a piece can be seen while it blows abo
 }
 
 test "his warning shows after a tug by a stagehand who's in the light" {
-  var game = Game.new(1)
+  var game = Game.new(1, :flow_summit)
   while game.speaker.at != Spot { x: 21, y: 1 } { game.tick() }
   game = pinned_in(game, 0)
   for _ in 0..3 { game.tick() }
@@ -176,13 +176,13 @@ test "his warning shows after a tug by a stagehand who's in the light" {
 }
 
 test "no warning sign is covered, wherever the two of them stand" (seed: u32, ticks: u8) {
-  var game = Game.new(seed)
+  var game = Game.new(seed, :flow_summit)
   for _ in 0..ticks { game.tick() }
   feet = game.speaker.at
   for spot in stage.all_spots() {
     // Neither of them is drawn more than a spot to the side or three rows up.
     is_near = (spot.x - feet.x).abs() <= 2 and (spot.y - feet.y).abs() <= 3
-    if is_near and spot.is_open() and spot != feet {
+    if is_near and spot.is_open(game.venue) and spot != feet {
       startled = startled_from(game, spot)
       screen = drawn(startled)
       expect screen.shows("((", feet, 2) and screen.shows("??", feet, 2)
@@ -195,7 +195,7 @@ test "no warning sign is covered, wherever the two of them stand" (seed: u32, ti
 }
 
 test "his arrow shows just when it's due, all over the stage" {
-  var game = Game.new(each(0..3)), arrows_seen = Set<Direction?>()
+  var game = Game.new(each(0..3), :flow_summit), arrows_seen = Set<Direction?>()
   while game.ending() is none {
     expect drawn(game).arrow_over(game.speaker.at) == game.speaker.arrow()
     arrows_seen.add(game.speaker.arrow())
@@ -207,17 +207,20 @@ test "his arrow shows just when it's due, all over the stage" {
 }
 
 test "his arrow and the stagehand's sign never cover each other" {
-  var game = Game.new(1), flags_from_upstage = 0
+  var game = Game.new(1, :flow_summit), flags_from_upstage = 0
   while game.ending() is none {
     feet = game.speaker.at
     for spot in stage.all_spots() {
       is_near = (spot.x - feet.x).abs() <= 1 and (spot.y - feet.y).abs() <= 2
-      if game.speaker.arrow() is not none and is_near and spot.is_open() and spot != feet {
+      if game.speaker.arrow() is not none
+          and is_near
+          and spot.is_open(game.venue)
+          and spot != feet {
         screen = drawn(watched_from(game, spot))
         is_flagged = screen.shows("!!", spot, 2) or screen.shows("!!", spot, 3)
         expect screen.arrow_over(feet) == game.speaker.arrow()
         expect is_flagged == (game.witness(spot) is not none)
-        if is_flagged and feet.step(:upstage) == spot { flags_from_upstage += 1 }
+        if is_flagged and feet.step(:upstage, game.venue) == spot { flags_from_upstage += 1 }
       }
     }
 
@@ -230,7 +233,7 @@ test "his arrow and the stagehand's sign never cover each other" {
 
 test "all four signs can be read when the stagehand is lit on either side of him" {
   spot = Spot { x: each(22, 24), y: 6 }
-  game = startled_from(Game.new(1), Spot { x: 22, y: 6 })
+  game = startled_from(Game.new(1, :flow_summit), Spot { x: 22, y: 6 })
   screen = drawn(watched_from(game, spot))
   expect screen.shows("((", game.speaker.at, 2) and screen.shows("??", game.speaker.at, 2)
   expect screen.arrow_over(game.speaker.at) == :left and screen.shows("!!", spot, 3)

@@ -1,5 +1,6 @@
 // Who can see what.
 import ./stage { Across, Direction, Prop, Spot, prop_depth, scenery }
+import ./venue { Venue }
 
 const gaze_range = 8
 
@@ -99,19 +100,19 @@ fn blocks(prop: Prop, eye: Eye, target: Spot) -> Bool {
 
 // Whether scenery stands at any point along the line of sight. This places the eye for itself, so
 // that a slip in `eye_for` can't get into the claims too.
-pub spec fn Watcher.is_screened_from(self, target: Spot) -> Bool {
+pub spec fn Watcher.is_screened_from(self, target: Spot, venue: Venue) -> Bool {
   eye = if self is :speaker(at, _) { Eye { x: at.x, y: at.y } } else { Eye { x: target.x, y: 12 } }
-  any prop in scenery {
+  any prop in scenery(venue) {
     any part: Int, whole: Int { passes_through(prop, eye, target, part, whole) }
   }
 }
 
-pub fn Watcher.sees(self, target: Spot) -> Bool {
+pub fn Watcher.sees(self, target: Spot, venue: Venue) -> Bool {
   // Nobody sees through scenery.
-  claim if @is_screened_from(target) { not result }
+  claim if @is_screened_from(target, venue) { not result }
 
   // Whatever is directly upstage of scenery is hidden from the house.
-  claim every prop in scenery {
+  claim every prop in scenery(venue) {
     if self is not :speaker(_, _)
         and prop.corner.x <= target.x < prop.corner.x + prop.kind.width
         and target.y < prop.corner.y {
@@ -120,5 +121,5 @@ pub fn Watcher.sees(self, target: Spot) -> Bool {
   }
 
   eye = @eye_for(target)
-  @is_looking_toward(target) and not scenery.any(prop => blocks(prop, eye, target))
+  @is_looking_toward(target) and not scenery(venue).any(prop => blocks(prop, eye, target))
 }

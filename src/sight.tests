@@ -22,22 +22,28 @@ test "a prop blocks just the lines that touch it" (eye: Eye, prop: Prop) {
 
 test "the speaker sees ahead, but not behind him, beside him or far off" {
   watcher = Watcher.speaker(Spot { x: 20, y: 6 }, :left)
-  for (x, y) in [(19, 6), (12, 6), (17, 3), (18, 8)] { expect watcher.sees(Spot { x, y }) }
-  for (x, y) in [(21, 6), (20, 5), (18, 3), (11, 6)] { expect not watcher.sees(Spot { x, y }) }
+  for (x, y) in [(19, 6), (12, 6), (17, 3), (18, 8)] {
+    expect watcher.sees(Spot { x, y }, :flow_summit)
+  }
+
+  for (x, y) in [(21, 6), (20, 5), (18, 3), (11, 6)] {
+    expect not watcher.sees(Spot { x, y }, :flow_summit)
+  }
 }
 
 test "a banner hides its far side from the speaker, and not its near side" {
   watcher = Watcher.speaker(Spot { x: 16, y: 4 }, :left)
-  expect watcher.sees(Spot { x: 13, y: 4 }) and not watcher.sees(Spot { x: 9, y: 4 })
+  expect watcher.sees(Spot { x: 13, y: 4 }, :flow_summit)
+    and not watcher.sees(Spot { x: 9, y: 4 }, :flow_summit)
 }
 
 test "the house sees its strip of the stage, apart from what's behind the scenery" {
   audience = Watcher.audience(16)
-  seen = stage.all_spots().filter(spot => spot.y == 7 and audience.sees(spot))
+  seen = stage.all_spots().filter(spot => spot.y == 7 and audience.sees(spot, :flow_summit))
   expect seen.map(spot => spot.x) == [11, 12, 15, 16, 17]
-  expect not audience.sees(Spot { x: 11, y: 2 })
-  expect Watcher.camera(30).sees(Spot { x: 32, y: 0 })
-  expect not Watcher.camera(30).sees(Spot { x: 33, y: 0 })
+  expect not audience.sees(Spot { x: 11, y: 2 }, :flow_summit)
+  expect Watcher.camera(30).sees(Spot { x: 32, y: 0 }, :flow_summit)
+  expect not Watcher.camera(30).sees(Spot { x: 33, y: 0 }, :flow_summit)
 }
 
 test "the speaker's gaze is a quarter circle of eight spots, whichever way he faces" {

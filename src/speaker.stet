@@ -1,6 +1,7 @@
 // The speaker, who paces from one mark on the floor to the next. Times are in ticks.
 import random { Rng }
 import ./stage { Across, Direction, Down, Spot }
+import ./venue { Venue }
 
 // The marks are where these lines cross. No scenery stands between two of them.
 const lanes: [Down; 3] = [1, 6, 8]
@@ -8,7 +9,6 @@ const aisles: [Across; 6] = [2, 7, 16, 23, 32, 37]
 const shortest_walk = 7
 const longest_walk = 21
 
-const stride_time = 3
 const opening_pause = 50
 const shortest_pause = 20
 const longest_pause = 35
@@ -41,6 +41,7 @@ table Business | turn: Direction? {
 data Plan { business: Business, pause: Size, next_mark: Spot }
 
 pub type Speaker {
+  pub readonly venue: Venue,
   pub readonly at: Spot = entrance,
   pub readonly heading: Direction = :right,
   pub readonly mark: Spot,
@@ -66,12 +67,12 @@ pub type Speaker {
     if @pose is :looking(way) { old @pose == :looking(way) or old @pose == :hesitating(way) }
   }
 
-pub fn Speaker.new(take rng: Rng) -> Speaker {
+pub fn Speaker.new(take rng: Rng, venue: Venue) -> Speaker {
   claim result.at == entrance and result.mark.y != entrance.y and result.arrow() is none
 
   mark = next_mark(entrance, edit rng)
   plan = plan_for(mark, edit rng)
-  Speaker { mark, plan, rng }
+  Speaker { venue, mark, plan, rng }
 }
 
 // Drawing these in another order would change every seed's keynote.
@@ -131,14 +132,20 @@ fn Speaker.next_turn(self) -> Turn? {
   if @pose is :hesitating(_) { return none }
 
   // He turns as he steps onto a mark, or as he steps away from a corner.
-  next_step = if @pose is :walking { @wait } else { @wait + stride_time }
+  next_step = if @pose is :walking { @wait } else { @wait + @venue.stride_time }
   if @at.y == @mark.y {
     steps_after = (@mark.x - @at.x).abs() - 1
-    return Turn { way: try @plan.business.turn, ticks: next_step + steps_after * stride_time }
+    return Turn {
+      way: try @plan.business.turn,
+      ticks: next_step + steps_after * @venue.stride_time,
+    }
   }
 
   corner = Spot { x: @at.x, y: @mark.y }
-  Turn { way: way_to(@mark, corner), ticks: next_step + (corner.y - @at.y).abs() * stride_time }
+  Turn {
+    way: way_to(@mark, corner),
+    ticks: next_step + (corner.y - @at.y).abs() * @venue.stride_time,
+  }
 }
 
 // The way that he's about to face, if he's about to turn.
@@ -168,7 +175,7 @@ pub proof fn every_turn_is_warned(talk: [Speaker], now: Int) {
 }
 
 // The next spot on his route.
-pub spec fn Speaker.spot_ahead(self) -> Spot? { @at.step(way_to(@mark, @at)) }
+pub spec fn Speaker.spot_ahead(self) -> Spot? { @at.step(way_to(@mark, @at), @venue) }
 
 // The spot that he'll try to step to in the next tick, if any.
 pub spec fn Speaker.due_step(self) -> Spot? {
@@ -188,7 +195,7 @@ pub fn Speaker.tick(edit self) -> Spot? {
   match @pose {
     :walking => {
       @heading = way_to(@mark, @at)
-      return @at.step(@heading) else panic("the way between marks is clear")
+      return @at.step(@heading, @venue) else panic("the way between marks is clear")
     }
     :hesitating(direction) => (@pose, @wait) = (:looking(direction), look_time)
     :talking | :presenting | :looking(_) => @set_off()
@@ -199,7 +206,7 @@ pub fn Speaker.tick(edit self) -> Spot? {
 
 fn Speaker.set_off(edit self) {
   is_turning = @facing() != way_to(@mark, @at)
-  (@pose, @wait) = (:walking, stride_time)
+  (@pose, @wait) = (:walking, @venue.stride_time)
   @heading = way_to(@mark, @at)
 
   // His arrow has been busy with this turn, and after a startle the next may be only a step away.
@@ -210,11 +217,11 @@ fn Speaker.set_off(edit self) {
 
 // Takes the step that `tick` returned.
 pub fn Speaker.step_to(edit self, next: Spot) {
-  proved require @due_step() == next, @at.step(@heading) == next
+  proved require @due_step() == next, @at.step(@heading, @venue) == next
   claim never panics
   claim @at == next and @spot_ahead() != old @at
 
-  (@at, @wait) = (next, stride_time)
+  (@at, @wait) = (next, @venue.stride_time)
   if @at != @mark { return }
 
   (@pose, @wait) = match @plan.business {

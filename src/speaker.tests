@@ -1,8 +1,10 @@
 test "he never stalls, walks into scenery or doubles back" (seed: u32) {
-  var speaker = Speaker.new(random.new(seed)), previous = Spot { x: 22, y: 6 }, last_step = 0
+  var speaker = Speaker.new(random.new(seed), :flow_summit)
+  var previous = Spot { x: 22, y: 6 }
+  var last_step = 0
   for now in 0..1500 {
     if speaker.tick() is some(next) {
-      expect next.is_open() and next != previous
+      expect next.is_open(:flow_summit) and next != previous
       expect (next.x - speaker.at.x).abs() + (next.y - speaker.at.y).abs() == 1
       (previous, last_step) = (speaker.at, now)
       speaker.step_to(next)
@@ -13,7 +15,7 @@ test "he never stalls, walks into scenery or doubles back" (seed: u32) {
 }
 
 test "he gives a second's warning before he looks round, and then walks on" {
-  var speaker = Speaker.new(random.new(1))
+  var speaker = Speaker.new(random.new(1), :flow_summit)
   speaker.startle(:left)
   for _ in 0..10 { expect speaker.facing() == :right and speaker.tick() is none }
   for _ in 0..14 { expect speaker.facing() == :left and speaker.tick() is none }
@@ -21,7 +23,7 @@ test "he gives a second's warning before he looks round, and then walks on" {
 }
 
 test "he faces the way that he walks, the audience as he talks, and the screen as he presents" {
-  var speaker = Speaker.new(random.new(each(0..4))), last_step = Direction.right
+  var speaker = Speaker.new(random.new(each(0..4)), :flow_summit), last_step = Direction.right
   for _ in 0..1200 {
     if speaker.tick() is some(next) {
       last_step = speaker.at.direction_to(next)
@@ -86,7 +88,7 @@ fn timetable(seed: u32, ticks: Size) -> List<Beat> {
 }
 
 test "left alone, he keeps to his seed's route and timing" (seed: u32) {
-  var speaker = Speaker.new(random.new(seed))
+  var speaker = Speaker.new(random.new(seed), :flow_summit)
   for beat in timetable(seed, 1200) {
     expect speaker.beat() == beat
     speaker.carry_on()
@@ -96,7 +98,7 @@ test "left alone, he keeps to his seed's route and timing" (seed: u32) {
 test "left alone, his arrow points to any turn in the next second, and to nothing else" (
   seed: u32,
 ) {
-  var speaker = Speaker.new(random.new(seed))
+  var speaker = Speaker.new(random.new(seed), :flow_summit)
   facings = timetable(seed, 1211).map(beat => beat.facing)
   for now in 0..1200 {
     expect speaker.arrow() == facings[now + 1..now + 11].first_where(way => way != facings[now])
@@ -105,7 +107,7 @@ test "left alone, his arrow points to any turn in the next second, and to nothin
 }
 
 test "a startle changes his arrow at once, and there's none if he's already facing that way" {
-  var speaker = Speaker.new(random.new(each(0..4)))
+  var speaker = Speaker.new(random.new(each(0..4)), :flow_summit)
   while speaker.pose is not :walking or speaker.arrow() is none { speaker.carry_on() }
   way = each(Direction.all)
   speaker.startle(way)
@@ -131,7 +133,7 @@ fn Speaker.expect_fair_warnings(edit self, ticks: Int) {
 }
 
 test "startled at any step and from any side, he still gives each turn its warning" (seed: u32) {
-  var speaker = Speaker.new(random.new(seed))
+  var speaker = Speaker.new(random.new(seed), :flow_summit)
   for _ in 0..400 {
     if speaker.tick() is some(next) {
       for way in Direction.all {
@@ -146,7 +148,7 @@ test "startled at any step and from any side, he still gives each turn its warni
 }
 
 test "while he's blocked on his way to a corner, his arrow stays up" {
-  var speaker = Speaker.new(random.new(each(0..4)))
+  var speaker = Speaker.new(random.new(each(0..4)), :flow_summit)
   while speaker.at.y == speaker.mark.y or speaker.pose is not :walking or speaker.arrow() is none {
     speaker.carry_on()
   }

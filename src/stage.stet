@@ -1,4 +1,5 @@
-// The floor of the stage, and the scenery that stands on it.
+// The floor of the stage, and the scenery that stands on it in each venue.
+import ./venue { Venue }
 
 pub const width = 40
 pub const depth = 12
@@ -35,7 +36,7 @@ pub const prop_depth = 3
 // A piece of scenery. It fills a rectangle of spots, whose upstage left one is `corner`.
 pub data Prop { kind: PropKind, corner: Spot }
 
-pub const scenery = [
+const summit_scenery = [
   Prop { kind: :banner, corner: Spot { x: 10, y: 3 } },
   Prop { kind: :banner, corner: Spot { x: 27, y: 3 } },
   Prop { kind: :plant, corner: Spot { x: 4, y: 9 } },
@@ -45,22 +46,29 @@ pub const scenery = [
   Prop { kind: :plant, corner: Spot { x: 34, y: 9 } },
 ]
 
+pub table scenery(venue: Venue) -> [Prop] { :flow_summit => summit_scenery }
+
+// Where the stagehand is when the talk begins.
+pub table starting_spot(venue: Venue) -> Spot { :flow_summit => Spot { x: 4, y: 8 } }
+
 pub fn Prop.covers(self, spot: Spot) -> Bool {
   @corner.x <= spot.x < @corner.x + @kind.width and @corner.y <= spot.y < @corner.y + prop_depth
 }
 
-pub fn Spot.is_open(self) -> Bool { not scenery.any(prop => prop.covers(self)) }
+pub fn Spot.is_open(self, venue: Venue) -> Bool {
+  not scenery(venue).any(prop => prop.covers(self))
+}
 
 pub spec fn Spot.is_beside(self, other: Spot) -> Bool {
   (@x - other.x).abs() + (@y - other.y).abs() == 1
 }
 
 // Returns the next spot in that direction, or none if scenery or the stage's edge is in the way.
-pub fn Spot.step(self, direction: Direction) -> Spot? {
-  claim if result is some(next) { next.is_open() and next.is_beside(self) }
+pub fn Spot.step(self, direction: Direction, venue: Venue) -> Spot? {
+  claim if result is some(next) { next.is_open(venue) and next.is_beside(self) }
 
   next = Spot { x: try Across.of(@x + direction.dx), y: try Down.of(@y + direction.dy) }
-  if next.is_open() { next } else { none }
+  if next.is_open(venue) { next } else { none }
 }
 
 // Returns the direction that points most nearly at `target`.

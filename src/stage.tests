@@ -1,15 +1,18 @@
 test "a step stops at scenery and at the edges" {
-  expect Spot { x: 9, y: 4 }.step(:left) == Spot { x: 8, y: 4 }
-  expect Spot { x: 9, y: 4 }.step(:right) is none
-  expect Spot { x: 0, y: 0 }.step(each(Direction.left, Direction.upstage)) is none
-  expect Spot { x: 39, y: 11 }.step(each(Direction.right, Direction.downstage)) is none
+  expect Spot { x: 9, y: 4 }.step(:left, :flow_summit) == Spot { x: 8, y: 4 }
+  expect Spot { x: 9, y: 4 }.step(:right, :flow_summit) is none
+  expect Spot { x: 0, y: 0 }.step(each(Direction.left, Direction.upstage), :flow_summit) is none
+  expect Spot { x: 39, y: 11 }.step(each(Direction.right, Direction.downstage), :flow_summit)
+    is none
 }
 
 fn reachable(from: Spot, blocked: Spot?) -> Set<Spot> {
   var reached = Set.of([from]), waiting: List<Spot> = [from]
   while waiting.pop() is some(spot) {
     for direction in Direction.all {
-      if spot.step(direction) is some(next) and next != blocked and not reached.has(next) {
+      if spot.step(direction, :flow_summit) is some(next)
+          and next != blocked
+          and not reached.has(next) {
         reached.add(next)
         waiting.push(next)
       }
@@ -20,11 +23,12 @@ fn reachable(from: Spot, blocked: Spot?) -> Set<Spot> {
 }
 
 test "every open spot can be walked to" {
-  expect reachable(Spot { x: 0, y: 0 }, none) == Set.of(all_spots().filter(spot => spot.is_open()))
+  expect reachable(Spot { x: 0, y: 0 }, none)
+    == Set.of(all_spots().filter(spot => spot.is_open(:flow_summit)))
 }
 
 test "nobody can stand where he cuts off part of the floor" {
-  floor = all_spots().filter(spot => spot.is_open())
+  floor = all_spots().filter(spot => spot.is_open(:flow_summit))
   for blocked in floor {
     from = if blocked == floor[0] { floor[1] } else { floor[0] }
     expect reachable(from, blocked).size == floor.size - 1

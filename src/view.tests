@@ -4,7 +4,7 @@ import ./cells
 import ./game { after_tears }
 import ./stage { Spot }
 
-type Player { app: App = App.new(1), session: ui.Session = ui.Session.new((80, 24)) }
+type Player { app: App = App.new(1, :flow_summit), session: ui.Session = ui.Session.new((80, 24)) }
 
 fn Player.frame(edit self) -> Frame {
   @session.render((edit provider) => with ui.View = edit provider { show(edit @app) })
@@ -202,7 +202,7 @@ test "holding Space through a big rip doesn't wipe out the warning to hide" {
 }
 
 test "Caps Lock doesn't turn off creeping, pausing or quitting" {
-  var player = Player { app: App.new(7) }
+  var player = Player { app: App.new(7, :flow_summit) }
   player.press(" ")
   player.walk("D")
   expect player.app.game.stagehand.at == Spot { x: 5, y: 8 }
@@ -246,7 +246,7 @@ test "every letter does the same in either case, on every screen" {
 }
 
 test "capitals creep, pause, carry on and retry" {
-  var player = Player { app: App.new(7) }
+  var player = Player { app: App.new(7, :flow_summit) }
   player.press(" ")
   for index, key in each("DWAS", "LKHJ").char_list() {
     player.press("{key}")
@@ -284,13 +284,13 @@ fn Player.watch_to_the_end(edit self) -> Keynote {
 }
 
 fn keynote_of(seed: u32) -> Keynote {
-  var player = Player { app: App.new(seed) }
+  var player = Player { app: App.new(seed, :flow_summit) }
   player.press(" ")
   player.watch_to_the_end()
 }
 
 fn expect_retry_and_next(seed: u32, next_seed: u32) {
-  var player = Player { app: App.new(seed) }
+  var player = Player { app: App.new(seed, :flow_summit) }
   player.press(" ")
   first = player.watch_to_the_end()
   expect first.seed_shown == Int(seed)

@@ -142,7 +142,8 @@ pub fn Game.stars(self) -> Size {
   claim result <= 3
   claim (result >= 2) == (@paper.pocketed == 20 and @suspicion < 100)
   claim (result == 3) == (@paper.pocketed == 20 and @suspicion <= 20)
-  claim (result == 1) == (@now >= 1200 and 15 <= @paper.pocketed < 20 and @suspicion < 100)
+  claim (result == 1)
+    == (@now >= @venue.talk_time and 15 <= @paper.pocketed < 20 and @suspicion < 100)
 
   match @ending() {
     some(:spotless) => if @suspicion <= 20 { 3 } else { 2 }
@@ -172,8 +173,9 @@ pub fn Game.camera(self) -> Across {
 }
 
 pub fn Game.watchers(self) -> List<Watcher> {
-  var watchers: List<Watcher> = [:speaker(@speaker.at, @speaker.facing()), :camera(@camera())]
-  if @reading_left == 0 { watchers.push(:audience(@speaker.at.x)) }
+  var watchers: List<Watcher> = [:speaker(@speaker.at, @speaker.facing())]
+  if @venue.has_camera { watchers.push(:camera(@camera())) }
+  if @venue.has_audience and @reading_left == 0 { watchers.push(:audience(@speaker.at.x)) }
   watchers
 }
 
@@ -181,17 +183,20 @@ spec fn Game.speaker_sees(self, spot: Spot) -> Bool {
   Watcher.speaker(@speaker.at, @speaker.facing()).sees(spot, @venue)
 }
 
+// This names the venues for itself, so that a slip in their table can't get into the claims too.
 spec fn Game.is_in_view(self, spot: Spot) -> Bool {
   @speaker_sees(spot)
-    or Watcher.camera(@camera()).sees(spot, @venue)
-    or (@reading_left == 0 and Watcher.audience(@speaker.at.x).sees(spot, @venue))
+    or (@venue is :trade_fair | :flow_summit and Watcher.camera(@camera()).sees(spot, @venue))
+    or (@venue is not :rehearsal
+      and @reading_left == 0
+      and Watcher.audience(@speaker.at.x).sees(spot, @venue))
 }
 
 // Scenery stands between this spot and everyone who's watching, wherever they're looking.
 spec fn Game.is_behind_scenery(self, spot: Spot) -> Bool {
   Watcher.speaker(@speaker.at, @speaker.facing()).is_screened_from(spot, @venue)
-    and Watcher.camera(@camera()).is_screened_from(spot, @venue)
-    and Watcher.audience(@speaker.at.x).is_screened_from(spot, @venue)
+    and (not @venue.has_camera or Watcher.camera(@camera()).is_screened_from(spot, @venue))
+    and (not @venue.has_audience or Watcher.audience(@speaker.at.x).is_screened_from(spot, @venue))
 }
 
 spec fn Game.shows_large_piece(self) -> Bool {

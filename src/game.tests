@@ -1,3 +1,5 @@
+import ./speaker { is_on_a_path }
+
 fn Game.wait(edit self, ticks: Int) {
   for _ in 0..ticks { @tick() }
 }
@@ -16,8 +18,8 @@ test "a burst of keys moves the stagehand one spot in each tick" {
   expect game.stagehand.at.x == 6
 }
 
-test "the ribbon trails from the shoe without a gap" (seed: u32) {
-  var game = Game.new(seed, :flow_summit)
+test "the ribbon trails from the shoe without a gap" (seed: u32, venue: Venue) {
+  var game = Game.new(seed, venue)
   game.wait(200)
   var ahead = game.speaker.at
   for sheet in game.paper.ribbon {
@@ -175,9 +177,11 @@ test "a large piece draws attention only while it's in view" {
   expect game.suspicion == cost
 }
 
-test "the talk ends after two minutes, and then nothing moves" {
-  var game = Game.new(1, :flow_summit)
-  for _ in 0..1199 { game.tick_unsuspected() }
+test "the talk ends when its venue's time is up, and then nothing moves" {
+  (venue, ticks) =
+    each((Venue.rehearsal, 1800), (:town_hall, 1800), (:trade_fair, 1500), (:flow_summit, 1200))
+  var game = Game.new(1, venue)
+  for _ in 1..ticks { game.tick_unsuspected() }
   expect game.ending() is none
   game.tick()
   expect game.ending() == :out_of_time and game.stars() == 0
@@ -373,11 +377,13 @@ fn Game.stops_within(edit self, ticks: Int) -> List<Stop> {
   stops
 }
 
-test "the stagehand can delay a keynote, but never change it" (seed: u32, pins: List<(u8, u8)>) {
+test "the stagehand can delay a keynote, but never change it" (
+  seed: u32,
+  venue: Venue,
+  pins: List<(u8, u8)>,
+) {
   in_the_wings = Stagehand { at: Spot { x: 0, y: 0 } }
-  var undisturbed = Game.new(seed, :flow_summit)
-  var game = Game.new(seed, :flow_summit)
-  var stops = List<Stop>()
+  var undisturbed = Game.new(seed, venue), game = Game.new(seed, venue), stops = List<Stop>()
   for (sheet, ticks) in pins {
     if game.paper.ribbon.get(sheet % 20) is some(pinned) and pinned.at != game.speaker.at {
       game.stagehand = Stagehand { at: pinned.at }
@@ -390,6 +396,39 @@ test "the stagehand can delay a keynote, but never change it" (seed: u32, pins: 
   (game.stagehand, undisturbed.stagehand) = (in_the_wings, in_the_wings)
   stops.append(game.stops_within(game.venue.talk_time))
   expect stops == undisturbed.stops_within(game.venue.talk_time).first_items(stops.size)
+}
+
+test "a seed gives the same perforations and stops in every venue" (seed: u32, venue: Venue) {
+  var summit = Game.new(seed, :flow_summit), game = Game.new(seed, venue)
+  expect game.paper.ribbon == summit.paper.ribbon
+  summit.stagehand.at = Spot { x: 0, y: 0 }
+  game.stagehand.at = Spot { x: 0, y: 0 }
+  stops = game.stops_within(1200)
+  expect stops.size >= 6 and stops == summit.stops_within(1200).first_items(stops.size)
+}
+
+test "in the new venues the stagehand starts unseen, and off the speaker's paths" (seed: u32) {
+  game = Game.new(seed, each(Venue.rehearsal, :town_hall, :trade_fair))
+  expect game.witness(game.stagehand.at) is none and not is_on_a_path(game.stagehand.at)
+}
+
+test "an absent watcher sees nothing" {
+  (venue, names) = each(
+    (Venue.rehearsal, "speaker"),
+    (:town_hall, "audience speaker"),
+    (:trade_fair, "audience camera speaker"),
+    (:flow_summit, "audience camera speaker"),
+  )
+  var game = Game.new(1, venue), witnesses = Set<Text>()
+  for _ in 0..20 {
+    for spot in stage.all_spots() {
+      if game.witness(spot) is some(watcher) { witnesses.add(watcher.name()) }
+    }
+
+    for _ in 0..30 { game.tick_unsuspected() }
+  }
+
+  expect witnesses.keys().sorted().join(" ") == names
 }
 
 // For the tests of the screens. The speaker is listening, and about to look round at this spot.
@@ -451,9 +490,10 @@ fn Game.make_mischief(edit self, mischief: Mischief) {
 
 test "whatever the stagehand does, each turn has its warning" (
   seed: u32,
+  venue: Venue,
   moves: List<(Mischief, u8)>,
 ) {
-  var game = Game.new(seed, :flow_summit), arrows = List<Direction?>()
+  var game = Game.new(seed, venue), arrows = List<Direction?>()
   for (mischief, ticks) in moves {
     game.make_mischief(mischief)
     for _ in 0..ticks % 64 {

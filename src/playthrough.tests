@@ -2,6 +2,7 @@
 // screen.
 import ./game { Game }
 import ./stage { Direction, Spot }
+import ./venue { Venue }
 
 // How many spots of detour he'll make to avoid one that's lit.
 const detour = 8
@@ -52,8 +53,8 @@ fn take_turn(edit game: Game) {
 }
 
 // He presses a key once in every `reaction` ticks.
-fn played(seed: Int, reaction: Int) -> Game {
-  var game = Game.new(seed, :flow_summit)
+fn played(seed: Int, reaction: Int, venue: Venue = :flow_summit) -> Game {
+  var game = Game.new(seed, venue)
   while game.ending() is none {
     if game.now % reaction == 0 { take_turn(edit game) }
     game.tick()
@@ -79,6 +80,15 @@ test "at three and a third keys a second, forty Flow Summits go just as they alw
   expect games.sum(game => game.paper.pocketed) == 577
 }
 
+test "at three and a third keys a second, he wins 36 Rehearsals in 40, and no later venue is easier" {
+  set_time_limit(120s)
+  wins = Venue.all.map(venue => {
+    List.filled_by(40, seed => played(seed, 3, venue)).count(game => game.ending() == :spotless)
+  })
+
+  expect wins[0] >= 36 and wins.reversed().is_sorted()
+}
+
 type Move = creep(Direction) | pin | dawdle(u8) | play_well(u8)
 
 fn check_paper(game: Game) {
@@ -99,8 +109,8 @@ fn checked_tick(edit game: Game) {
   }
 }
 
-test "the paper behaves, whatever the stagehand does" (seed: u32, moves: List<Move>) {
-  var game = Game.new(seed, :flow_summit)
+test "the paper behaves, whatever the stagehand does" (seed: u32, venue: Venue, moves: List<Move>) {
+  var game = Game.new(seed, venue)
   for move in moves {
     match move {
       :creep(direction) => game.creep(direction)

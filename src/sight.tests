@@ -70,3 +70,13 @@ test "the audience takes in eleven columns, and the camera five" {
     expect watcher.is_looking_toward(target) == (first <= target.x <= last)
   }
 }
+
+test "a spot is hidden by the scenery of its own venue, and by no other" (
+  watcher: Watcher,
+  venue: Venue,
+) {
+  for target in stage.all_spots() {
+    is_clear = scenery(venue).all(prop => not walk_touches(prop, watcher.eye_for(target), target))
+    expect watcher.sees(target, venue) == (watcher.is_looking_toward(target) and is_clear)
+  }
+}

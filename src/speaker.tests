@@ -1,10 +1,10 @@
-test "he never stalls, walks into scenery or doubles back" (seed: u32) {
-  var speaker = Speaker.new(random.new(seed), :flow_summit)
+test "he never stalls, walks into scenery or doubles back" (seed: u32, venue: Venue) {
+  var speaker = Speaker.new(random.new(seed), venue)
   var previous = Spot { x: 22, y: 6 }
   var last_step = 0
-  for now in 0..1500 {
+  for now in 0..1800 {
     if speaker.tick() is some(next) {
-      expect next.is_open(:flow_summit) and next != previous
+      expect next.is_open(venue) and next != previous
       expect (next.x - speaker.at.x).abs() + (next.y - speaker.at.y).abs() == 1
       (previous, last_step) = (speaker.at, now)
       speaker.step_to(next)
@@ -15,7 +15,7 @@ test "he never stalls, walks into scenery or doubles back" (seed: u32) {
 }
 
 test "he gives a second's warning before he looks round, and then walks on" {
-  var speaker = Speaker.new(random.new(1), :flow_summit)
+  var speaker = Speaker.new(random.new(1), each(Venue.all))
   speaker.startle(:left)
   for _ in 0..10 { expect speaker.facing() == :right and speaker.tick() is none }
   for _ in 0..14 { expect speaker.facing() == :left and speaker.tick() is none }
@@ -23,8 +23,8 @@ test "he gives a second's warning before he looks round, and then walks on" {
 }
 
 test "he faces the way that he walks, the audience as he talks, and the screen as he presents" {
-  var speaker = Speaker.new(random.new(each(0..4)), :flow_summit), last_step = Direction.right
-  for _ in 0..1200 {
+  var speaker = Speaker.new(random.new(each(0..4)), each(Venue.all)), last_step = Direction.right
+  for _ in 0..1800 {
     if speaker.tick() is some(next) {
       last_step = speaker.at.direction_to(next)
       expect speaker.facing() == last_step
@@ -58,7 +58,8 @@ fn mark_after(from: Spot, edit rng: Rng) -> Spot {
 
 // A plain model of the keynote that each seed has always given, with a beat for each tick. It
 // shares no code or constants with the speaker, so that a change in his route or timing shows.
-fn timetable(seed: u32, ticks: Size) -> List<Beat> {
+fn timetable(seed: u32, venue: Venue, ticks: Size) -> List<Beat> {
+  stride = [5, 5, 4, 3][Int(venue)]
   var rng = random.new(seed), at = Spot { x: 23, y: 6 }, mark = mark_after(at, edit rng)
   var beats = List.filled(50, Beat { at, facing: :downstage, pose: :talking })
   while beats.size < ticks {
@@ -66,7 +67,7 @@ fn timetable(seed: u32, ticks: Size) -> List<Beat> {
     across: Direction = if mark.x < at.x { :left } else { :right }
     var facing = along
     while at != mark {
-      beats.grow_by(3, Beat { at, facing, pose: :walking })
+      beats.grow_by(stride, Beat { at, facing, pose: :walking })
       if at.y == mark.y { facing = across }
       at = Spot { x: at.x + facing.dx, y: at.y + facing.dy }
     }
@@ -87,9 +88,9 @@ fn timetable(seed: u32, ticks: Size) -> List<Beat> {
   beats
 }
 
-test "left alone, he keeps to his seed's route and timing" (seed: u32) {
-  var speaker = Speaker.new(random.new(seed), :flow_summit)
-  for beat in timetable(seed, 1200) {
+test "left alone, he keeps to his seed's route and timing" (seed: u32, venue: Venue) {
+  var speaker = Speaker.new(random.new(seed), venue)
+  for beat in timetable(seed, venue, 1800) {
     expect speaker.beat() == beat
     speaker.carry_on()
   }
@@ -97,17 +98,18 @@ test "left alone, he keeps to his seed's route and timing" (seed: u32) {
 
 test "left alone, his arrow points to any turn in the next second, and to nothing else" (
   seed: u32,
+  venue: Venue,
 ) {
-  var speaker = Speaker.new(random.new(seed), :flow_summit)
-  facings = timetable(seed, 1211).map(beat => beat.facing)
-  for now in 0..1200 {
+  var speaker = Speaker.new(random.new(seed), venue)
+  facings = timetable(seed, venue, 1811).map(beat => beat.facing)
+  for now in 0..1800 {
     expect speaker.arrow() == facings[now + 1..now + 11].first_where(way => way != facings[now])
     speaker.carry_on()
   }
 }
 
 test "a startle changes his arrow at once, and there's none if he's already facing that way" {
-  var speaker = Speaker.new(random.new(each(0..4)), :flow_summit)
+  var speaker = Speaker.new(random.new(each(0..4)), each(Venue.all))
   while speaker.pose is not :walking or speaker.arrow() is none { speaker.carry_on() }
   way = each(Direction.all)
   speaker.startle(way)
@@ -132,8 +134,11 @@ fn Speaker.expect_fair_warnings(edit self, ticks: Int) {
   }
 }
 
-test "startled at any step and from any side, he still gives each turn its warning" (seed: u32) {
-  var speaker = Speaker.new(random.new(seed), :flow_summit)
+test "startled at any step and from any side, he still gives each turn its warning" (
+  seed: u32,
+  venue: Venue,
+) {
+  var speaker = Speaker.new(random.new(seed), venue)
   for _ in 0..400 {
     if speaker.tick() is some(next) {
       for way in Direction.all {
@@ -148,7 +153,7 @@ test "startled at any step and from any side, he still gives each turn its warni
 }
 
 test "while he's blocked on his way to a corner, his arrow stays up" {
-  var speaker = Speaker.new(random.new(each(0..4)), :flow_summit)
+  var speaker = Speaker.new(random.new(each(0..4)), each(Venue.all))
   while speaker.at.y == speaker.mark.y or speaker.pose is not :walking or speaker.arrow() is none {
     speaker.carry_on()
   }
@@ -158,4 +163,13 @@ test "while he's blocked on his way to a corner, his arrow stays up" {
     _ = speaker.tick()
     expect speaker.facing() == facing and speaker.arrow() == arrow
   }
+}
+
+// Whether it's in a lane or an aisle, between the outermost marks.
+pub fn is_on_a_path(spot: Spot) -> Bool {
+  (lanes.has(spot.y) and 2 <= spot.x <= 37) or (aisles.has(spot.x) and 1 <= spot.y <= 8)
+}
+
+test "he keeps to the lanes and the aisles" (seed: u32) {
+  expect timetable(seed, :flow_summit, 1800).all(beat => is_on_a_path(beat.at))
 }

@@ -36,6 +36,40 @@ pub const prop_depth = 3
 // A piece of scenery. It fills a rectangle of spots, whose upstage left one is `corner`.
 pub data Prop { kind: PropKind, corner: Spot }
 
+const rehearsal_scenery = [
+  Prop { kind: :plant, corner: Spot { x: 4, y: 2 } },
+  Prop { kind: :banner, corner: Spot { x: 11, y: 2 } },
+  Prop { kind: :podium, corner: Spot { x: 18, y: 3 } },
+  Prop { kind: :banner, corner: Spot { x: 26, y: 3 } },
+  Prop { kind: :plant, corner: Spot { x: 34, y: 2 } },
+  Prop { kind: :plant, corner: Spot { x: 3, y: 9 } },
+  Prop { kind: :plant, corner: Spot { x: 29, y: 9 } },
+]
+
+const town_hall_scenery = [
+  Prop { kind: :plant, corner: Spot { x: 11, y: 3 } },
+  Prop { kind: :banner, corner: Spot { x: 18, y: 2 } },
+  Prop { kind: :plant, corner: Spot { x: 27, y: 3 } },
+  Prop { kind: :podium, corner: Spot { x: 3, y: 9 } },
+  Prop { kind: :banner, corner: Spot { x: 10, y: 9 } },
+  Prop { kind: :plant, corner: Spot { x: 16, y: 9 } },
+  Prop { kind: :plant, corner: Spot { x: 21, y: 9 } },
+  Prop { kind: :banner, corner: Spot { x: 27, y: 9 } },
+  Prop { kind: :plant, corner: Spot { x: 35, y: 9 } },
+]
+
+const trade_fair_scenery = [
+  Prop { kind: :banner, corner: Spot { x: 3, y: 2 } },
+  Prop { kind: :plant, corner: Spot { x: 12, y: 3 } },
+  Prop { kind: :podium, corner: Spot { x: 26, y: 2 } },
+  Prop { kind: :banner, corner: Spot { x: 33, y: 3 } },
+  Prop { kind: :banner, corner: Spot { x: 3, y: 9 } },
+  Prop { kind: :plant, corner: Spot { x: 10, y: 9 } },
+  Prop { kind: :banner, corner: Spot { x: 15, y: 9 } },
+  Prop { kind: :banner, corner: Spot { x: 22, y: 9 } },
+  Prop { kind: :plant, corner: Spot { x: 30, y: 9 } },
+]
+
 const summit_scenery = [
   Prop { kind: :banner, corner: Spot { x: 10, y: 3 } },
   Prop { kind: :banner, corner: Spot { x: 27, y: 3 } },
@@ -46,10 +80,20 @@ const summit_scenery = [
   Prop { kind: :plant, corner: Spot { x: 34, y: 9 } },
 ]
 
-pub table scenery(venue: Venue) -> [Prop] { :flow_summit => summit_scenery }
+pub table scenery(venue: Venue) -> [Prop] {
+  :rehearsal   => rehearsal_scenery
+  :town_hall   => town_hall_scenery
+  :trade_fair  => trade_fair_scenery
+  :flow_summit => summit_scenery
+}
 
 // Where the stagehand is when the talk begins.
-pub table starting_spot(venue: Venue) -> Spot { :flow_summit => Spot { x: 4, y: 8 } }
+pub table starting_spot(venue: Venue) -> Spot {
+  :rehearsal   => Spot { x: 4, y: 7 }
+  :town_hall   => Spot { x: 5, y: 7 }
+  :trade_fair  => Spot { x: 4, y: 7 }
+  :flow_summit => Spot { x: 4, y: 8 }
+}
 
 pub fn Prop.covers(self, spot: Spot) -> Bool {
   @corner.x <= spot.x < @corner.x + @kind.width and @corner.y <= spot.y < @corner.y + prop_depth

@@ -4,6 +4,10 @@
 pub type Stride = Int where 3 <= it <= 5
 
 // `talk_time` is in ticks.
-pub table Venue | title: Str    | stride_time: Stride | talk_time: Size {
-  flow_summit   | "Flow Summit" | 3                   | 1200
+pub table Venue | title: Str | stride_time: Stride | talk_time: Size | has_audience: Bool
+    | has_camera: Bool {
+  rehearsal   | "Rehearsal"   | 5 | 1800 | false | false
+  town_hall   | "Town Hall"   | 5 | 1800 | true  | false
+  trade_fair  | "Trade Fair"  | 4 | 1500 | true  | true
+  flow_summit | "Flow Summit" | 3 | 1200 | true  | true
 }

@@ -4,6 +4,7 @@ import ./scene
 import ./sight { Watcher }
 import ./stage { Spot }
 import ./suspicion { small_piece }
+import ./venue { Venue }
 
 const steps: List<(Text, Text)> = [
   ("Creep", "onto the ribbon with the arrows, WASD or HJKL."),
@@ -20,8 +21,22 @@ fn draw_legend(edit canvas: Picture, column: Int, watcher: Watcher) {
   canvas.write(column + 5, 17, "the {watcher.name()}", :tissue)
 }
 
-pub fn draw(edit canvas: Picture, prompt: Str) {
+table length_in_words(venue: Venue) -> Str {
+  :rehearsal or :town_hall => "three minutes"
+  :trade_fair              => "two and a half minutes"
+  :flow_summit             => "two minutes"
+}
+
+pub fn watchers_in_words(venue: Venue) -> Text {
+  var names: List<Text> = ["speaker"]
+  if venue.has_audience { names.push("audience") }
+  if venue.has_camera { names.push("camera") }
+  names.join(", ")
+}
+
+pub fn draw(edit canvas: Picture, venue: Venue, prompt: Str) {
   canvas.write_centered(1, "S O M E T H I N G   O N   Y O U R   S H O E", :gold)
+  canvas.write_centered(2, "At the {venue.title}. Watching: {watchers_in_words(venue)}.", :crew)
   canvas.write(6, 4, "▇▇▃".repeat(20), :white)
   canvas.write(66, 3, "███", :suit)
   canvas.write(66, 4, "████▆▄▖", :clay)
@@ -30,7 +45,11 @@ pub fn draw(edit canvas: Picture, prompt: Str) {
     "The keynote speaker has walked on trailing twenty sheets of toilet paper.",
     :white,
   )
-  canvas.write_centered(7, "You are the stagehand. The photograph is in two minutes.", :white)
+  canvas.write_centered(
+    7,
+    "You are the stagehand. The photograph is in {length_in_words(venue)}.",
+    :white,
+  )
 
   for index, (verb, rest) in steps {
     canvas.write(4, 9 + index, verb.pad_start(6), :crew)
@@ -38,16 +57,15 @@ pub fn draw(edit canvas: Picture, prompt: Str) {
   }
 
   draw_legend(edit canvas, 11, :speaker(Spot { x: 0, y: 0 }, :right))
-  draw_legend(edit canvas, 32, :audience(0))
-  draw_legend(edit canvas, 54, :camera(0))
-  canvas.write_centered(
-    19,
-    "He's heading for the ><. The audience looks away at each new slide.",
-    :gray,
-  )
+  if venue.has_audience { draw_legend(edit canvas, 32, :audience(0)) }
+  if venue.has_camera { draw_legend(edit canvas, 54, :camera(0)) }
+
+  slides = if venue.has_audience { " The audience looks away at each new slide." } else { "" }
+  house = if venue.has_audience { "the audience" } else { "the seats" }
+  canvas.write_centered(19, "He's heading for the ><.{slides}", :gray)
   canvas.write_centered(
     20,
-    "An arrow over his head warns of each turn: ←, →, ↑ upstage or ↓ the audience.",
+    "An arrow over his head warns of each turn: ←, →, ↑ upstage or ↓ {house}.",
     :gray,
   )
   canvas.write_centered(22, prompt, :gold)

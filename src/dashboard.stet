@@ -96,7 +96,8 @@ fn advice_for(game: Game) -> (Text, Ink) {
 
   if game.news is some(news) { return report(news) }
   if game.has_litter_in_view() {
-    return ("People are staring at that big piece. Fetch it!", :red)
+    who = if game.venue.has_audience { "People are" } else { "He's" }
+    return ("{who} staring at that big piece. Fetch it!", :red)
   }
 
   if game.paper.loose() > 0 { return ("Walk onto a loose piece to pocket it.", :gold) }

@@ -47,7 +47,9 @@ fn draw_wall(edit canvas: Picture, game: Game) {
   canvas.write_centered(wall_top + 1, subtitle, if is_fresh { :suit } else { :gray })
 
   // This bar runs out as the audience finishes reading.
-  canvas.write_centered(wall_top + 2, "▄▄".repeat(game.reading_left.ceil_div(4)), :suit)
+  if game.venue.has_audience {
+    canvas.write_centered(wall_top + 2, "▄▄".repeat(game.reading_left.ceil_div(4)), :suit)
+  }
 }
 
 pub table glow(watcher: Watcher) -> Ink {
@@ -69,11 +71,18 @@ fn draw_floor(edit canvas: Picture, game: Game) {
 
 fn draw_house(edit canvas: Picture, game: Game) {
   canvas.write(0, house_top, "▀".repeat(columns), :wood)
-  canvas.write(game.camera() * 2 - 1, house_top, "▐", :lens)
-  canvas.write(game.camera() * 2, house_top, "()", :white, :lens)
-  canvas.write(game.camera() * 2 + 2, house_top, "▌", :lens)
+  if game.venue.has_camera {
+    canvas.write(game.camera() * 2 - 1, house_top, "▐", :lens)
+    canvas.write(game.camera() * 2, house_top, "()", :white, :lens)
+    canvas.write(game.camera() * 2 + 2, house_top, "▌", :lens)
+  }
+
   for left in 0..columns by 5 {
-    canvas.write(left, house_top + 1, "▗▟▙▖", if game.reading_left > 0 { :lens } else { :gray })
+    if game.venue.has_audience {
+      canvas.write(left, house_top + 1, "▗▟▙▖", if game.reading_left > 0 { :lens } else { :gray })
+    } else {
+      canvas.write(left, house_top + 1, "└──┘", :gray)
+    }
   }
 
   canvas.write_centered(house_top + 2, "“{script.line(game.now)}”", :gray)

@@ -3,6 +3,7 @@ import ./cells { Cell, Cells }
 import ./game {
   about_to_tug_at_mark, after_tears, first_step, pinned_at, pinned_in, startled_from, watched_from,
 }
+import ./venue { Venue }
 
 fn drawn(game: Game) -> Cells {
   var canvas = Picture.new()
@@ -37,7 +38,8 @@ table floor_color(witness: Watcher?) -> Color {
 }
 
 test "each spot is lit in the color of whoever sees it, and is otherwise dark" {
-  var game = Game.new(each(0..3), :flow_summit), colors_seen = List<Color>()
+  (venue, colors) = each((Venue.rehearsal, 2), (:town_hall, 3), (:trade_fair, 4), (:flow_summit, 4))
+  var game = Game.new(each(0..3), venue), colors_seen = List<Color>()
   while game.ending() is none {
     screen = drawn(game)
     for spot in stage.all_spots() {
@@ -56,12 +58,12 @@ test "each spot is lit in the color of whoever sees it, and is otherwise dark" {
     for _ in 0..23 { game.tick() }
   }
 
-  expect colors_seen.size == 4
+  expect colors_seen.size == colors
 }
 
 test "scenery is drawn on just the spots where it stands" {
   var canvas = Picture.new()
-  prop = each(scenery(:flow_summit))
+  prop = each(scenery(each(Venue.all)))
   draw_prop(edit canvas, prop)
   (screen, blank) = (cells.of(canvas), cells.of(Picture.new()))
   for spot in stage.all_spots() {
@@ -175,8 +177,12 @@ test "his warning shows after a tug by a stagehand who's in the light" {
   expect drawn(game).shows("??", game.speaker.at, 2)
 }
 
-test "no warning sign is covered, wherever the two of them stand" (seed: u32, ticks: u8) {
-  var game = Game.new(seed, :flow_summit)
+test "no warning sign is covered, wherever the two of them stand" (
+  seed: u32,
+  venue: Venue,
+  ticks: u8,
+) {
+  var game = Game.new(seed, venue)
   for _ in 0..ticks { game.tick() }
   feet = game.speaker.at
   for spot in stage.all_spots() {
@@ -195,7 +201,7 @@ test "no warning sign is covered, wherever the two of them stand" (seed: u32, ti
 }
 
 test "his arrow shows just when it's due, all over the stage" {
-  var game = Game.new(each(0..3), :flow_summit), arrows_seen = Set<Direction?>()
+  var game = Game.new(each(0..3), each(Venue.all)), arrows_seen = Set<Direction?>()
   while game.ending() is none {
     expect drawn(game).arrow_over(game.speaker.at) == game.speaker.arrow()
     arrows_seen.add(game.speaker.arrow())
@@ -248,4 +254,23 @@ test "a tug changes the arrow on the screen as the ?? comes up" {
   }
 
   expect drawn(game).arrow_over(feet) == :left and drawn(game).shows("??", feet, 2)
+}
+
+test "an absent watcher isn't drawn" {
+  (venue, heads, cameras) =
+    each((Venue.rehearsal, 0, 0), (:town_hall, 16, 0), (:trade_fair, 16, 1), (:flow_summit, 16, 1))
+  var game = Game.new(1, venue)
+  while game.reading_left == 0 {
+    expect game.ending() is none
+    game = watched_from(game, Spot { x: 0, y: 0 })
+    game.tick()
+  }
+
+  screen = drawn(game)
+  expect screen.legible(17).count("()") == cameras
+  expect screen.legible(18).count("▗▟▙▖") == heads
+    and screen.legible(18).count("└──┘") == 16 - heads
+
+  // Nobody reads the slide in an empty hall.
+  expect screen.legible(3).contains("▄".repeat(10)) == (heads > 0)
 }

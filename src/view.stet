@@ -67,8 +67,8 @@ fn play(edit app: App) {
 fn picture_of(app: App) -> Picture {
   var canvas = Picture.new()
   match (app.mode, app.game.ending()) {
-    (:briefing, _) => briefing.draw(edit canvas, "Space start   q quit")
-    (:paused, _) => briefing.draw(edit canvas, "Paused.   Space carry on   q quit")
+    (:briefing, _) => briefing.draw(edit canvas, app.game.venue, "Space start   q quit")
+    (:paused, _) => briefing.draw(edit canvas, app.game.venue, "Paused.   Space carry on   q quit")
     (:playing, none) => {
       scene.draw(edit canvas, app.game)
       dashboard.draw(edit canvas, app.game)

@@ -3,6 +3,7 @@ import extra/tui { Frame }
 import ./cells
 import ./game { after_tears }
 import ./stage { Spot }
+import ./venue { Venue }
 
 type Player { app: App = App.new(1, :flow_summit), session: ui.Session = ui.Session.new((80, 24)) }
 
@@ -186,6 +187,21 @@ test "the briefing shows each watcher's color beside his name" {
   screen = cells.of_frame(player.frame())
   (before, _) = screen.legible(17).cut_text(name)
   expect screen.at(before.char_count() - 2, 17).background == :numbered(u8(color))
+}
+
+test "the briefing gives the venue's name, watchers and length, and the clock starts there" {
+  (venue, heading, length, clock) = each(
+    (Venue.rehearsal, "Rehearsal. Watching: speaker.", "three", "3:00"),
+    (:town_hall, "Town Hall. Watching: speaker, audience.", "three", "3:00"),
+    (:trade_fair, "Trade Fair. Watching: speaker, audience, camera.", "two and a half", "2:30"),
+    (:flow_summit, "Flow Summit. Watching: speaker, audience, camera.", "two", "2:00"),
+  )
+  var player = Player { app: App.new(1, venue) }
+  screen = player.screen()
+  expect screen.contains(heading) and screen.contains("The photograph is in {length} minutes.")
+  for name in ["audience", "camera"] { expect screen.contains(name) == heading.contains(name) }
+  player.press(" ")
+  expect player.screen().contains("Photo {clock}")
 }
 
 test "the briefing explains the arrow" {

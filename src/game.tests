@@ -38,8 +38,8 @@ test "the speaker and the stagehand can't walk through each other" {
 }
 
 // The ribbon's perforations are all alike, so it tears right at the foot.
-fn even_game() -> Game {
-  var game = Game.new(1, :flow_summit)
+fn even_game(venue: Venue = :flow_summit) -> Game {
+  var game = Game.new(1, venue)
   game.paper = Paper.new(game.paper.ribbon.map(sheet => Sheet { ..sheet, grade: 5 }), game.venue)
   game
 }
@@ -306,8 +306,8 @@ test "after a tug, a big rip or a hasty one, he turns to the stagehand" {
 
 // For the tests of the screens. Each tear is a pin that many sheets from the ribbon's end, and
 // whether its piece is then fetched.
-pub fn after_tears(tears: [(Int, Bool)]) -> Game {
-  var game = even_game()
+pub fn after_tears(tears: [(Int, Bool)], venue: Venue = :flow_summit) -> Game {
+  var game = even_game(venue)
   for (from_end, is_fetched) in tears {
     attached = game.paper.ribbon.size
     if attached == 0 { break }

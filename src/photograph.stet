@@ -1,7 +1,9 @@
 // Draws the closing photograph. The scenery has been cleared away, so nothing is hidden.
+import ./backdrop
 import ./game { Ending, Game, time_text }
 import ./paper { Paper }
 import ./picture { Ink, Picture }
+import ./script
 
 // The part of the print that's inside its white border.
 const left = 4
@@ -93,13 +95,12 @@ fn draw_figure(edit canvas: Picture, column: Int, row: Int, pixels: [Str]) {
 
 pub fn draw(edit canvas: Picture, game: Game, ending: Ending) {
   canvas.fill(left - 2, 0, width + 4, 21, :white)
-  for row in 1..11 {
-    canvas.write(left, row, "▌ ▐ ".repeat(width / 4), :fold, :curtain)
-  }
-
+  backdrop.draw(edit canvas, game.venue, left, 1, width, 10)
   canvas.fill(left, 11, width, 6, :boards)
-  canvas.fill(21, 2, 37, 3, :cloth)
-  canvas.write(23, 3, "FLOW SUMMIT: LEAVE NOTHING BEHIND", :gold)
+
+  slogan = "  {script.slogan(game.venue)}  "
+  canvas.fill((picture.columns - slogan.size) / 2, 2, slogan.size, 3, :cloth)
+  canvas.write_centered(3, slogan, :gold)
 
   draw_figure(edit canvas, shoe_column, shoe_row - 9, waving_speaker)
   match ending {

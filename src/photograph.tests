@@ -1,6 +1,8 @@
 import extra/tui { Frame }
 import ./cells
 import ./game { after_tears }
+import ./scene
+import ./venue { Venue }
 
 fn text_of(canvas: Picture) -> Text {
   var frame = Frame.new((80, 24))
@@ -37,7 +39,7 @@ test "all twenty sheets fit, on the shoe or in shreds" {
 
 test "nobody in the picture stands in front of the paper" {
   var canvas = Picture.new()
-  draw(edit canvas, Game.new(1, :flow_summit), each(Ending.all))
+  draw(edit canvas, Game.new(1, each(Venue.all)), each(Ending.all))
   expect text_of(canvas).count("▇▇") == 20
 }
 
@@ -70,8 +72,11 @@ fn expect_all_paper_shown(game: Game) {
   }
 }
 
-test "the finished photograph shows each piece at its own size" (tears: List<(Int, Bool)>) {
-  expect_all_paper_shown(after_tears(tears))
+test "the finished photograph shows each piece at its own size" (
+  tears: List<(Int, Bool)>,
+  venue: Venue,
+) {
+  expect_all_paper_shown(after_tears(tears, venue))
 }
 
 test "the finished photograph has room for every stage of shredding the ribbon" {
@@ -114,4 +119,18 @@ test "the longest caption fits" {
   draw(edit canvas, game, :caught)
   expect cells.of(canvas).legible(21).trim()
     == "10 on the shoe, 10 on the floor, 0 in your pocket. Suspicion 100%. Time {time_text(game.now)}."
+}
+
+test "the photograph is taken against the venue's own backdrop, and names it" {
+  (venue, words) = each(
+    (Venue.rehearsal, "REHEARSAL: JUST A DRY RUN"),
+    (:town_hall, "TOWN HALL: YOUR CONCERNS ARE BEHIND ME"),
+    (:trade_fair, "TRADE FAIR: ROLL UP, ROLL UP"),
+    (:flow_summit, "FLOW SUMMIT: LEAVE NOTHING BEHIND"),
+  )
+  var photo = Picture.new(), on_stage = Picture.new()
+  draw(edit photo, Game.new(1, venue), :out_of_time)
+  scene.draw(edit on_stage, Game.new(1, venue))
+  expect cells.of(photo).rows[1][4..20] == cells.of(on_stage).rows[1][4..20]
+  expect cells.of(photo).legible(3).contains(words)
 }

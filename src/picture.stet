@@ -31,6 +31,10 @@ pub table Ink | code: u8 {
   wood        | 130
   cloth       | 55
   gold        | 220
+  concrete    | 239
+  baize       | 22
+  plum        | 53
+  truss       | 133
 }
 
 data Cell { glyph: Char, ink: Ink, background: Ink }

@@ -1,10 +1,11 @@
 // Draws the stage and everyone on it.
+import ./backdrop
 import ./game { Game }
 import ./paper { Paper }
 import ./picture { Ink, Picture, columns }
 import ./sight { Watcher }
 import ./speaker { Speaker }
-import ./script
+import ./script { Script }
 import ./stage { Direction, Prop, Spot, scenery }
 
 const wall_top = 1
@@ -30,18 +31,16 @@ pub fn draw(edit canvas: Picture, game: Game) {
 
     if game.stagehand.at.y == y { draw_stagehand(edit canvas, game) }
     for prop in scenery(game.venue) {
-      if prop.corner.y == y { draw_prop(edit canvas, prop) }
+      if prop.corner.y == y { draw_prop(edit canvas, prop, script.at(game.venue)) }
     }
   }
 }
 
 fn draw_wall(edit canvas: Picture, game: Game) {
-  for row in wall_top..floor_top {
-    canvas.write(0, row, "▌ ▐ ".repeat(columns / 4), :fold, :curtain)
-  }
+  backdrop.draw(edit canvas, game.venue, 0, wall_top, columns, floor_top - wall_top)
 
   is_fresh = game.reading_left > 0
-  (title, subtitle) = script.slide(game.slides_shown)
+  (title, subtitle) = script.slide(game.venue, game.slides_shown)
   canvas.fill(22, wall_top, 36, 3, if is_fresh { :screen } else { :dark })
   canvas.write_centered(wall_top, title, if is_fresh { :black } else { :screen })
   canvas.write_centered(wall_top + 1, subtitle, if is_fresh { :suit } else { :gray })
@@ -85,7 +84,7 @@ fn draw_house(edit canvas: Picture, game: Game) {
     }
   }
 
-  canvas.write_centered(house_top + 2, "“{script.line(game.now)}”", :gray)
+  canvas.write_centered(house_top + 2, "“{script.line(game.venue, game.now)}”", :gray)
 }
 
 fn draw_paper(edit canvas: Picture, paper: Paper) {
@@ -107,7 +106,7 @@ fn draw_paper(edit canvas: Picture, paper: Paper) {
   }
 }
 
-fn draw_prop(edit canvas: Picture, prop: Prop) {
+fn draw_prop(edit canvas: Picture, prop: Prop, wording: Script) {
   (left, top) = (column_of(prop.corner), row_of(prop.corner))
   match prop.kind {
     :plant => {
@@ -116,13 +115,11 @@ fn draw_prop(edit canvas: Picture, prop: Prop) {
       canvas.write(left, top + 2, "▜██▛", :clay)
     }
     :banner => {
-      for row, words in [" DARE ", "  TO  ", " FLOW "] {
-        canvas.write(left, top + row, words, :gold, :cloth)
-      }
+      for row, words in wording.banner { canvas.write(left, top + row, words, :gold, :cloth) }
     }
     :podium => {
       canvas.write(left, top, "████████", :clay)
-      canvas.write(left, top + 1, "  FLOW  ", :gold, :wood)
+      canvas.write(left, top + 1, wording.podium, :gold, :wood)
       canvas.write(left, top + 2, "▄▄▄▄▄▄▄▄", :clay, :wood)
     }
   }

@@ -63,8 +63,9 @@ test "each spot is lit in the color of whoever sees it, and is otherwise dark" {
 
 test "scenery is drawn on just the spots where it stands" {
   var canvas = Picture.new()
-  prop = each(scenery(each(Venue.all)))
-  draw_prop(edit canvas, prop)
+  venue = each(Venue.all)
+  prop = each(scenery(venue))
+  draw_prop(edit canvas, prop, script.at(venue))
   (screen, blank) = (cells.of(canvas), cells.of(Picture.new()))
   for spot in stage.all_spots() {
     for half in 0..2 {
@@ -73,8 +74,11 @@ test "scenery is drawn on just the spots where it stands" {
   }
 }
 
-test "the stage shows the ribbon and the loose pieces where they lie" (tears: List<(Int, Bool)>) {
-  game = after_tears(tears)
+test "the stage shows the ribbon and the loose pieces where they lie" (
+  tears: List<(Int, Bool)>,
+  venue: Venue,
+) {
+  game = after_tears(tears, venue)
   screen = drawn(game)
   for spot in stage.all_spots() {
     if is_in_plain_sight(game, spot) {
@@ -273,4 +277,9 @@ test "an absent watcher isn't drawn" {
 
   // Nobody reads the slide in an empty hall.
   expect screen.legible(3).contains("▄".repeat(10)) == (heads > 0)
+}
+
+test "each venue has its own backdrop, slides and lines" {
+  row = each(1, 2, 4, 19)
+  expect Set.of(Venue.all.map(venue => drawn(Game.new(1, venue)).legible(row))).size == 4
 }

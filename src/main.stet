@@ -7,14 +7,18 @@ import screen_io { ScreenIo }
 import terminal
 import extra/term_ui as ui
 import ./app { App }
+import ./venue { Venue }
 import ./view
+
+type VenueNumber = Int where 1 <= it <= 4
 
 // Get the toilet paper off the keynote speaker's shoe before anyone notices.
 data Options {
-  seed: u32?,  // play the same keynote each time
+  seed: u32?,           // play the same keynote each time
+  venue: VenueNumber?,  // 1 Rehearsal, 2 Town Hall, 3 Trade Fair or 4 Flow Summit
 }
 
-Options is cli.Cli { seed as "--seed N" }
+Options is cli.Cli { seed as "--seed N", venue as "--venue V" }
 
 // How long the program has to finish after a signal such as SIGTERM.
 const time_to_stop = 5s
@@ -36,7 +40,8 @@ fn run_on_screen(edit app: App) -> ui.Ending {
 
 pub fn main() -> u8 {
   options = cli.read<Options>("shoe") catch e { return cli.report(e) }
-  var app = App.new(options.seed else u32(Random.below(1_000_000)), :flow_summit)
+  var app =
+    App.new(options.seed else u32(Random.below(1_000_000)), Venue.all[(options.venue else 4) - 1])
   ending = run_on_screen(edit app) catch e {
     return io.report(1, "shoe: can't use the terminal: {e}")
   }

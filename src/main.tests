@@ -44,3 +44,16 @@ test "--seed chooses the keynote" {
   Stdin.after(130s, "q")
   expect main() == 0 and Stdout.out.contains("(seed 7)")
 }
+
+test "a venue that doesn't exist is refused in one line" {
+  Env.arguments = ["--venue", each("0", "5", "x", "-1")]
+  expect main() == 2 and Log.lines.size == 1 and Stdout.out.is_empty()
+}
+
+test "--venue alone chooses the venue, and --seed alone plays the Flow Summit" {
+  run_as_written()
+  (option, title) = each(("--venue", "Town Hall"), ("--seed", "Flow Summit"))
+  Env.arguments = [option, "2"]
+  Stdin.after(1s, "q")
+  expect main() == 0 and Stdout.out.contains("At the {title}.")
+}

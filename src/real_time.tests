@@ -70,8 +70,8 @@ fn signs_on(screen: Str) -> Signs {
   rows = screen.lines().map(line => line.pad_end(80).char_list())
   for row in 5..13 {
     for column in 0..76 {
-      // His shoulders are the only ones that shape above the row of plants.
-      if rows[row][column..column + 3] == ['▟', '█', '█'] {
+      // His shoulders are just the shape of a plant, but have no leaves over them.
+      if rows[row][column..column + 3] == ['▟', '█', '█'] and rows[row - 1][column] != '▚' {
         return Signs {
           eyes: "{rows[row - 1][column + 1]}{rows[row - 1][column + 2]}",
           arrows: ["←", "→", "↑", "↓"].filter(arrow => screen.contains(arrow)).join(""),
@@ -84,11 +84,25 @@ fn signs_on(screen: Str) -> Signs {
   panic("the speaker isn't on the screen")
 }
 
+// His eyes, when he faces each way.
+const left = "• "
+const right = " •"
+const upstage = "██"
+const audience = "••"
+
+// Each spell lasts until the tick that it's paired with.
+fn Watched.expect_signs(self, spells: [(Signs, Int)]) {
+  var tick = 0
+  for (signs, until) in spells {
+    while tick < until {
+      expect signs_on(@screen_at(100ms * tick + 50ms)) == signs
+      tick += 1
+    }
+  }
+}
+
 test "with seed 1 the arrows and the turns come on time, with color or without" with scenarios {
   run_as_written()  // A lost key or a late timer would rightly change these times.
-  (left, right, upstage, audience) = ("• ", " •", "██", "••")
-
-  // Each of these lasts until the tick that it's paired with.
   spells = [
     (Signs { eyes: audience }, 40),
     (Signs { eyes: audience, arrows: "↑" }, 50),
@@ -107,10 +121,39 @@ test "with seed 1 the arrows and the turns come on time, with color or without" 
   ]
 
   scenarios.run(shoe.main, autostart: false, settings: [each("NO_COLOR=", "NO_COLOR=1")], () => {
-    talk = watch("--seed 1")
-    for tick in 0..210 {
-      (signs, _) = spells.first_where(((_, until)) => tick < until) else panic("it's not listed")
-      expect signs_on(talk.screen_at(100ms * tick + 50ms)) == signs
-    }
+    watch("--seed 1").expect_signs(spells)
+  })
+}
+
+test "in the slower venues, the same arrows and turns come later" with scenarios {
+  run_as_written()  // A lost key or a late timer would rightly change these times.
+  (venue, clock, corner, stop) =
+    each((1, "3:00", 80, 110), (2, "3:00", 80, 110), (3, "2:30", 74, 98))
+  scenarios.run(shoe.main, autostart: false, () => {
+    notches = watch("--seed 1").screen_at(50ms).lines()[20]
+    talk = watch("--venue {venue} --seed 1")
+    opening = talk.screen_at(40ms)
+    expect opening.contains("Photo {clock}") and opening.lines()[20] == notches
+    talk.expect_signs([
+      (Signs { eyes: audience }, 40),
+      (Signs { eyes: audience, arrows: "↑" }, 50),
+      (Signs { eyes: upstage }, corner - 10),
+      (Signs { eyes: upstage, arrows: "←" }, corner),
+      (Signs { eyes: left }, stop - 10),
+      (Signs { eyes: left, arrows: "↓" }, stop),
+      (Signs { eyes: audience }, stop + 2),
+    ])
+  })
+}
+
+test "after a practice talk, Enter plays the next seed in the same venue" with scenarios {
+  run_as_written()  // A lost key would rightly leave the photograph up.
+  scenarios.run(shoe.main, autostart: false, () => {
+    talk = watch("--venue 3 --seed 7")
+    expect talk.screen_at(151s).contains("(seed 7)")
+    talk.program.type_text("\r")
+    expect talk.screen_at(151.05s).contains("Photo 2:30")
+    photo = talk.screen_at(302s)
+    expect photo.contains("(seed 8)") and photo.contains("TRADE FAIR")
   })
 }

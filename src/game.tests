@@ -522,3 +522,14 @@ test time_text {
   600  => "1:00.0"
   1299 => "2:09.9"
 }
+
+// For the tests of the tour. The next tick ends this talk, with these sheets pocketed. Short of
+// twenty, `ticks` has to be the venue's whole time.
+pub fn about_to_end(take game: Game, sheets: Size, ticks: Size, level: Level) -> Game {
+  game.paper = even_game(game.venue).paper
+  expect game.paper.pull_against(max(20 - sheets, 2)) == :tear(sheets)
+  for _ in 0..5 { game.paper.flutter(:left) }
+  game.stagehand.at = game.paper.pieces[0].sheets[0]
+  (game.now, game.suspicion) = (ticks - 1, level)
+  game
+}

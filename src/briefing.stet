@@ -34,12 +34,16 @@ pub fn watchers_in_words(venue: Venue) -> Text {
   names.join(", ")
 }
 
-pub fn draw(edit canvas: Picture, venue: Venue, prompt: Str) {
+pub fn draw_title(edit canvas: Picture) {
   canvas.write_centered(1, "S O M E T H I N G   O N   Y O U R   S H O E", :gold)
-  canvas.write_centered(2, "At the {venue.title}. Watching: {watchers_in_words(venue)}.", :crew)
   canvas.write(6, 4, "▇▇▃".repeat(20), :white)
   canvas.write(66, 3, "███", :suit)
   canvas.write(66, 4, "████▆▄▖", :clay)
+}
+
+pub fn draw(edit canvas: Picture, venue: Venue, prompt: Str) {
+  draw_title(edit canvas)
+  canvas.write_centered(2, "At the {venue.title}. Watching: {watchers_in_words(venue)}.", :crew)
   canvas.write_centered(
     6,
     "The keynote speaker has walked on trailing twenty sheets of toilet paper.",

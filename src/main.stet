@@ -6,7 +6,9 @@ import io
 import screen_io { ScreenIo }
 import terminal
 import extra/term_ui as ui
-import ./app { App }
+import ./app { App, random_seed }
+import ./record { Record }
+import ./tour { Tour }
 import ./venue { Venue }
 import ./view
 
@@ -40,8 +42,12 @@ fn run_on_screen(edit app: App) -> ui.Ending {
 
 pub fn main() -> u8 {
   options = cli.read<Options>("shoe") catch e { return cli.report(e) }
-  var app =
-    App.new(options.seed else u32(Random.below(1_000_000)), Venue.all[(options.venue else 4) - 1])
+  var app = if options.seed is none and options.venue is none {
+    App.on_tour(Tour.new(Record.new()))
+  } else {
+    App.new(options.seed else random_seed(), Venue.all[(options.venue else 4) - 1])
+  }
+
   ending = run_on_screen(edit app) catch e {
     return io.report(1, "shoe: can't use the terminal: {e}")
   }

@@ -4,6 +4,7 @@ import ./game { Ending, Game, time_text }
 import ./paper { Paper }
 import ./picture { Ink, Picture }
 import ./script
+import ./tour { Verdict }
 
 // The part of the print that's inside its white border.
 const left = 4
@@ -168,11 +169,12 @@ fn headline(game: Game, ending: Ending) -> Str {
   }
 }
 
+pub fn stars_text(stars: Size) -> Text { "{"★ ".repeat(stars)}{"☆ ".repeat(3 - stars)}" }
+
 fn draw_caption(edit canvas: Picture, game: Game, ending: Ending) {
   paper = game.paper
-  stars = game.stars()
   canvas.write_centered(18, headline(game, ending), :black)
-  canvas.write_centered(19, "{"★ ".repeat(stars)}{"☆ ".repeat(3 - stars)}", :clay)
+  canvas.write_centered(19, stars_text(game.stars()), :clay)
   counts =
     "{paper.ribbon.size} on the shoe, {paper.loose()} on the floor, {paper.pocketed} in your pocket"
   canvas.write_centered(
@@ -180,4 +182,12 @@ fn draw_caption(edit canvas: Picture, game: Game, ending: Ending) {
     "{counts}. Suspicion {game.suspicion}%. Time {time_text(game.now)}.",
     :white,
   )
+}
+
+// On tour, this goes under the caption.
+pub fn draw_verdict(edit canvas: Picture, verdict: Verdict) {
+  var news = List<Text>()
+  if verdict.is_new_best { news.push("A new best!") }
+  if verdict.opened is some(venue) { news.push("The {venue.title} is now open.") }
+  canvas.write_centered(22, news.join(" "), :green)
 }

@@ -1,10 +1,11 @@
 // Which screen is shown, and what each key does.
 import extra/term_ui as ui
 import extra/tui { Key }
-import ./app { App }
+import ./app { App, random_seed }
 import ./briefing
 import ./dashboard
 import ./game { tick_time }
+import ./itinerary
 import ./photograph
 import ./picture { Picture }
 import ./scene
@@ -20,6 +21,10 @@ table keys_for(direction: Direction) -> [Key; 3] {
 // A small letter stands for its capital too, so that Caps Lock makes no difference.
 fn is_pressed(key: Key) -> Bool {
   ui.is_pressed(key) or (key is :char(letter) and ui.is_pressed(:char(letter.upper_ascii())))
+}
+
+fn is_direction_pressed(direction: Direction) -> Bool {
+  keys_for(direction).any(key => is_pressed(key))
 }
 
 // This runs again after every key or timer, so the state changes only inside a handler.
@@ -40,21 +45,37 @@ fn handle_events(edit app: App) {
   if app.mode is :playing and app.game.ending() is none { return play(edit app) }
 
   if is_pressed(:char('q')) { ui.quit() }
-  if app.mode is not :playing {
-    if is_pressed(:char(' ')) or is_pressed(:enter) or is_pressed(:char('p')) { app.resume() }
-    if app.mode is :paused and is_pressed(:escape) { app.resume() }
-  } else {
-    // These aren't keys of the game, so one that's still held can't dismiss the photograph.
-    if is_pressed(:enter) { app.next_keynote() }
-    if is_pressed(:char('r')) { app.retry() }
+  match app.mode {
+    :choosing => choose_venue(edit app)
+    :briefing | :paused => {
+      if is_pressed(:char(' ')) or is_pressed(:enter) or is_pressed(:char('p')) { app.resume() }
+      if app.mode is :paused and is_pressed(:escape) { app.resume() }
+      if is_pressed(:char('t')) { app.return_to_tour() }
+    }
+    :playing => {
+      // These aren't keys of the game, so one that's still held can't dismiss the photograph.
+      if is_pressed(:enter) {
+        if app.tour is none { app.next_keynote() } else { app.return_to_tour() }
+      }
+
+      if is_pressed(:char('r')) { app.retry() }
+    }
   }
+}
+
+fn choose_venue(edit app: App) {
+  edit tour = app.tour else panic("only a tour has this screen")
+  if is_direction_pressed(:upstage) { tour.choose_earlier() }
+  if is_direction_pressed(:downstage) { tour.choose_later() }
+
+  (venue, best) = (tour.chosen, tour.record.best(tour.chosen))
+  if is_pressed(:enter) or is_pressed(:char(' ')) { app.brief(random_seed(), venue) }
+  if best is some(score) and is_pressed(:char('r')) { app.brief(score.seed, venue) }
 }
 
 fn play(edit app: App) {
   for direction in Direction.all {
-    for key in keys_for(direction) {
-      if is_pressed(key) { app.game.creep(direction) }
-    }
+    if is_direction_pressed(direction) { app.game.creep(direction) }
   }
 
   if is_pressed(:char(' ')) { app.game.pin() }
@@ -62,13 +83,20 @@ fn play(edit app: App) {
   // q is next to w and a, so a slip of the finger mustn't end the talk.
   if is_pressed(:char('p')) or is_pressed(:char('q')) or is_pressed(:escape) { app.pause() }
   if ui.every("tick", tick_time) { app.game.tick() }
+
+  // A step can end the talk too. Its result counts before the photograph is drawn.
+  if app.game.ending() is not none { app.finish_talk() }
 }
 
 fn picture_of(app: App) -> Picture {
   var canvas = Picture.new()
+  ways_out = if app.tour is none { "q quit" } else { "t tour   q quit" }
   match (app.mode, app.game.ending()) {
-    (:briefing, _) => briefing.draw(edit canvas, app.game.venue, "Space start   q quit")
-    (:paused, _) => briefing.draw(edit canvas, app.game.venue, "Paused.   Space carry on   q quit")
+    (:choosing, _) =>
+      itinerary.draw(edit canvas, app.tour else panic("only a tour has this screen"))
+    (:briefing, _) => briefing.draw(edit canvas, app.game.venue, "Space start   {ways_out}")
+    (:paused, _) =>
+      briefing.draw(edit canvas, app.game.venue, "Paused.   Space carry on   {ways_out}")
     (:playing, none) => {
       scene.draw(edit canvas, app.game)
       dashboard.draw(edit canvas, app.game)
@@ -76,11 +104,9 @@ fn picture_of(app: App) -> Picture {
     }
     (:playing, some(ending)) => {
       photograph.draw(edit canvas, app.game, ending)
-      canvas.write_centered(
-        23,
-        "Enter next keynote   r retry this one (seed {app.seed})   q quit",
-        :gray,
-      )
+      if app.tour is some(tour) { photograph.draw_verdict(edit canvas, tour.verdict) }
+      next = if app.tour is none { "next keynote" } else { "back to the tour" }
+      canvas.write_centered(23, "Enter {next}   r retry this one (seed {app.seed})   q quit", :gray)
     }
   }
 

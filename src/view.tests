@@ -1,8 +1,10 @@
 // A Session runs the view with no terminal.
 import extra/tui { Frame }
 import ./cells
-import ./game { after_tears }
+import ./game { about_to_end, after_tears, watched_from }
+import ./record { Record, earned }
 import ./stage { Spot }
+import ./tour { Tour }
 import ./venue { Venue }
 
 type Player { app: App = App.new(1, :flow_summit), session: ui.Session = ui.Session.new((80, 24)) }
@@ -228,7 +230,7 @@ test "Caps Lock doesn't turn off creeping, pausing or quitting" {
   expect player.session.has_quit()
 }
 
-type Screen = briefing | talk | pause | photograph | too_small
+type Screen = briefing | talk | pause | photograph | too_small | tour | pause_on_tour
 
 fn looking_at(screen: Screen) -> Player {
   var player = if screen is :briefing { Player {} } else { started() }
@@ -237,6 +239,11 @@ fn looking_at(screen: Screen) -> Player {
     :pause => player.press("p")
     :photograph => while player.app.game.ending() is none { player.app.game.tick() }
     :too_small => player.session.resize((79, 24))
+    :tour => player = touring(with_stars(2))
+    :pause_on_tour => {
+      player = touring(with_stars(2))
+      player.press("wr p")
+    }
   }
 
   _ = player.screen()
@@ -324,4 +331,137 @@ fn expect_retry_and_next(seed: u32, next_seed: u32) {
 test "r plays the same keynote and Enter the next, and each photograph names the seed played" {
   (seed, next_seed) = each((1, 2), (7, 8), (4_294_967_295, 0))
   expect_retry_and_next(u32(seed), u32(next_seed))
+}
+
+const up_arrow = "\x1b[A"
+const down_arrow = "\x1b[B"
+
+// A record with a win in each of the first few venues, on seeds 40, 41 and so on.
+fn with_stars(venues: Size) -> Record {
+  var record = Record.new()
+  for index, venue in Venue.all[..venues] {
+    _ = record.offer(venue, earned(20, 905, 33, seed: u32(40 + index)))
+  }
+
+  record
+}
+
+fn touring(record: Record) -> Player { Player { app: App.on_tour(Tour.new(record)) } }
+
+// The lines of the tour screen that list the venues, with single spaces.
+fn Player.itinerary(edit self) -> List<Text> {
+  lines = @screen().lines()[6..22].map(line => line.cut_text("Watching").0.words().list().join(" "))
+  lines.filter(line => not line.is_empty())
+}
+
+fn Player.chosen(edit self) -> Text {
+  @itinerary().first_where(line => line.starts_with(">")) else panic("nothing is chosen")
+}
+
+// Has the talk end this way, and returns what its photograph announces.
+fn Player.finish(edit self, sheets: Size, ticks: Size, suspicion: Int) -> Text {
+  expect @screen().contains("Space pin")
+  @app.game = about_to_end(@app.game, sheets, ticks, suspicion)
+  @wait(1)
+  expect @screen().contains("{sheets} in your pocket. Suspicion {suspicion}%.")
+  @screen().lines()[22].trim()
+}
+
+test "the tour screen lists each venue, open or locked, with its best result" {
+  var player = touring(with_stars(2))
+  expect player.itinerary() == [
+    "1 Rehearsal open",
+    "★ ★ ☆ 20 sheets 1:30.5 33% suspicion seed 40",
+    "2 Town Hall open",
+    "★ ★ ☆ 20 sheets 1:30.5 33% suspicion seed 41",
+    "> 3 Trade Fair open",
+    "No result yet",
+    "4 Flow Summit locked",
+    "No result yet",
+  ]
+}
+
+test "the last open venue is chosen, and up and down stay among open ones without wrapping" {
+  (stars, last) = each((0, 1), (1, 2), (2, 3), (3, 4), (4, 4))
+  (earlier, later) = each((up_arrow, down_arrow), ("w", "s"), ("k", "j"))
+  var player = touring(with_stars(stars))
+  for presses in 0..6 {
+    expect player.chosen().starts_with("> {max(last - presses, 1)}")
+    player.press(earlier)
+  }
+
+  for presses in 0..6 {
+    expect player.chosen().starts_with("> {min(1 + presses, last)}")
+    player.press(later)
+  }
+}
+
+test "Enter or Space briefs a new seed in the chosen venue, and r the best result's" {
+  (key, seed) = each(("\r", 777), (" ", 777), ("r", 41))
+  var player = touring(with_stars(2))
+  if key != "r" { Random.below.answer_next(777) }
+  player.press("{up_arrow}{key}")
+  expect player.screen().contains("At the Town Hall.") and player.app.seed == seed
+  player.press("t")
+  expect player.chosen() == "> 2 Town Hall open"
+}
+
+test "t does nothing in practice, or in mid-talk" {
+  var player = looking_at(each(Screen.briefing, :talk, :pause, :photograph))
+  var on_tour = touring(with_stars(0))
+  before = player.screen()
+  player.press("t")
+  on_tour.press("  t")
+  expect player.screen() == before and on_tour.screen().contains("Photo 3:00")
+}
+
+test "an abandoned talk earns nothing, however well it was going" {
+  var player = touring(with_stars(0))
+  afresh = player.screen()
+  player.press("{down_arrow}r")
+  expect player.screen() == afresh
+  player.press("  ")
+  player.app.game = about_to_end(player.app.game, 17, 1800, 0)
+  player.press("pt")
+  player.wait(5)
+  expect player.screen() == afresh
+}
+
+test "a win counts when it's a step that ends the talk, and not a tick" {
+  var player = touring(with_stars(0))
+  player.press("  ")
+  game = about_to_end(player.app.game, 20, 901, 0)
+  beside = game.stagehand.at.step(:downstage, game.venue) else panic("it's open")
+  player.app.game = watched_from(game, beside)
+  player.press("w")
+  expect player.screen().contains("A new best! The Town Hall is now open.")
+}
+
+test "the photograph announces each new best, and a venue only as it opens" {
+  var player = touring(with_stars(0))
+  player.press("  ")
+  expect player.finish(14, 1800, 0) == ""
+  player.press("r")
+  expect player.finish(15, 1800, 0) == "A new best! The Town Hall is now open."
+  player.press("\r")
+  for seed, (sheets, ticks, suspicion, is_best) in [
+    (17, 1800, 60, true),
+    (20, 900, 21, true),
+    (20, 1300, 20, true),
+    (20, 600, 30, false),
+    (20, 1300, 5, true),
+    (20, 1300, 5, false),
+    (20, 1299, 20, true),
+  ] {
+    before = player.itinerary()[1]
+    Random.below.answer_next(seed)
+    player.press("\r ")
+    expect player.finish(sheets, ticks, suspicion) == if is_best { "A new best!" } else { "" }
+    player.press("\r")
+    after = player.itinerary()[1]
+    expect if is_best { after.ends_with("seed {seed}") } else { after == before }
+  }
+
+  expect player.itinerary()[1] == "★ ★ ★ 20 sheets 2:09.9 20% suspicion seed 6"
+  expect player.itinerary().has("3 Trade Fair locked")
 }

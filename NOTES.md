@@ -50,7 +50,7 @@ Each of these holds in every venue.
 - W and K are up on the tour screen, and S and J are down, as they are on the stage.
 - A game reads the record when it starts and each time that it saves, and takes in another game's results then. A result that the other game has already equaled or beaten isn't announced as a best, nor is a venue that it has already opened.
 - A result that couldn't be saved is tried again at each later photograph, which says so if that fails too. The reason is printed when I quit.
-- Saving fails if the file has stopped being a record, if its folder is missing, or if another game keeps it busy for five seconds.
-- An empty file isn't a record, and nor is one with a result that no talk could earn.
+- Saving fails if the file has stopped being a record, or if its folder is missing.
+- An empty file isn't a record, and nor is one with a result whose stars don't fit its sheets and suspicion.
 - With no home folder and no `--save`, the tour doesn't start: the game prints one line and exits with status 1.
 - The screen that asks for a larger terminal isn't the talk, so q quits there.

@@ -1,4 +1,5 @@
 // The player's best result in each venue, and the venues that those have opened.
+import json { Json }
 import ./game { Game }
 import ./suspicion { Level }
 import ./venue { Venue }
@@ -35,7 +36,10 @@ pub spec fn is_better(a: Score?, b: Score?) -> Bool {
   new.suspicion < best.suspicion
 }
 
+// The results are in the venues' order.
 pub type Record { bests: [Score?; 4] }
+
+pub Record is Json { is_saved = true }
 
 pub fn Record.new() -> Record { Record { bests: [none; 4] } }
 
@@ -72,4 +76,16 @@ pub fn Record.offer(edit self, venue: Venue, score: Score?) -> Bool {
   if @best(venue) is some(best) and offered.rank() <= best.rank() { return false }
   @bests[Int(venue)] = offered
   true
+}
+
+// Takes each of the other record's results that's better than this one's.
+pub fn Record.improved_by(self, other: Record) -> Record {
+  claim every venue: Venue {
+    result.best(venue)
+      == if is_better(other.best(venue), @best(venue)) { other.best(venue) } else { @best(venue) }
+  }
+
+  var merged = copy self
+  for venue in Venue.all { _ = merged.offer(venue, other.best(venue)) }
+  merged
 }

@@ -1,0 +1,77 @@
+import cli
+import system { FakeDisk }
+import server/scenarios {
+  check_all_or_nothing, check_concurrent, read_file, run_command, write_file,
+}
+import ./record { Score, earned }
+
+fn only(venue: Venue, score: Score?) -> Record {
+  var record = Record.new()
+  _ = record.offer(venue, score)
+  record
+}
+
+test "with no file the record is empty, and none is made"
+    with Fs, Disk, FileInfo, FileControl = FakeDisk.new() {
+  expect load("record") == Record.new() and Fs.files.is_empty()
+}
+
+test "a record that was saved in this form still opens" {
+  saved = `{"bests":[{"stars":1,"sheets":15,"ticks":1800,"suspicion":9,"seed":7},null,null,null]}`
+  expect parse(saved.bytes) == only(:rehearsal, earned(15, 1800, 9, seed: 7))
+}
+
+test "what isn't a record is refused, and is never saved over"
+    with Fs, Disk, FileInfo, FileControl = FakeDisk.new() {
+  good = json.encode(only(:rehearsal, earned(15, 1800, 9)))
+  others: List<Text> = [
+    "hello",
+    "\{}",
+    `{"bests":[]}`,
+    good + good,
+    good.replace(`"stars":1`, `"stars":3`),
+    good.replace(`"sheets":15`, `"sheets":14`),
+    good.replace(`"seed"`, `"encore":1,"seed"`),
+  ]
+  for contents in others + List.filled_by(good.size, size => Text(good[..size])) {
+    io.save("record", contents)
+    expect load("record") fails NotARecord {}
+    expect improve("record", only(:rehearsal, earned(20, 900, 0))) fails NotARecord {}
+    expect io.read_text("record") == contents
+  }
+}
+
+// Stands in for a game that saves one win, or without a venue prints the record.
+data Win { venue: u8?, suspicion: u8 = 0 }
+
+Win is cli.Cli
+
+fn main() -> u8 {
+  win = cli.read<Win>("win") catch e { return cli.report(e) }
+  {
+    match win.venue {
+      some(venue) => _ = improve("record", only(Venue.all[venue], earned(20, 900, win.suspicion)))
+      none => Console.print(json.encode(load("record")))
+    }
+  } catch _ {
+    return 1
+  }
+
+  0
+}
+
+test "a kill, a power cut or a failing disk leaves the old record or the new" with scenarios {
+  has_record = each(false, true)
+  scenarios.run(main, autostart: false, () => {
+    if has_record {
+      expect run_command("--venue 0 --suspicion 50").exit_code == 0
+    }
+
+    check_all_or_nothing("--venue 0", reads: [""])
+  })
+}
+
+test "two games that save at the same moment keep each other's results" with scenarios {
+  other = each("--venue 1", "--venue 0 --suspicion 50")
+  scenarios.run(main, autostart: false, () => check_concurrent("--venue 0", other, reads: [""]))
+}

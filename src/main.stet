@@ -4,10 +4,11 @@
 import cli
 import io
 import screen_io { ScreenIo }
+import settings
 import terminal
 import extra/term_ui as ui
 import ./app { App, random_seed }
-import ./record { Record }
+import ./record_file
 import ./tour { Tour }
 import ./venue { Venue }
 import ./view
@@ -16,11 +17,16 @@ type VenueNumber = Int where 1 <= it <= 4
 
 // Get the toilet paper off the keynote speaker's shoe before anyone notices.
 data Options {
-  seed: u32?,           // play the same keynote each time
-  venue: VenueNumber?,  // 1 Rehearsal, 2 Town Hall, 3 Trade Fair or 4 Flow Summit
+  seed: u32?,           // practice the same keynote each time
+  venue: VenueNumber?,  // practice in 1 Rehearsal, 2 Town Hall, 3 Trade Fair or 4 Flow Summit
+  save: cli.File?,      // keep the tour's record in this file
 }
+  where save is none or (seed is none and venue is none),
+    "--save is for the tour, and can't go with --seed or --venue"
 
-Options is cli.Cli { seed as "--seed N", venue as "--venue V" }
+Options is cli.Cli {
+  seed as "--seed N", venue as "--venue V", save as "--save FILE"
+}
 
 // How long the program has to finish after a signal such as SIGTERM.
 const time_to_stop = 5s
@@ -43,7 +49,14 @@ fn run_on_screen(edit app: App) -> ui.Ending {
 pub fn main() -> u8 {
   options = cli.read<Options>("shoe") catch e { return cli.report(e) }
   var app = if options.seed is none and options.venue is none {
-    App.on_tour(Tour.new(Record.new()))
+    path = options.save?.path()
+      else settings.path("HOME/.something-on-your-shoe.json")
+      else return io.report(1, "shoe: HOME isn't set, so name a file for the record with --save")
+    record = record_file.load(path) catch e {
+      return io.report(1, "shoe: can't read the record in {e}")
+    }
+
+    App.on_tour(Tour.new(record, path))
   } else {
     App.new(options.seed else random_seed(), Venue.all[(options.venue else 4) - 1])
   }

@@ -1,9 +1,12 @@
 // These tests run the real main on a fake terminal. Time is simulated, so waiting takes no time.
 import sockets { FakeSignals }
-import system { FakeEnv, FakeLog, FakeStdin, FakeStdout }
+import system { FakeDisk, FakeEnv, FakeLog, FakeStdin, FakeStdout }
 import unix { FakeTerminal }
 
-with Env = FakeEnv.new(),
+const home_record = "/home/ada/.something-on-your-shoe.json"
+
+with Env = FakeEnv { vars: Map.of_pairs([("HOME", "/home/ada")]) },
+  Fs, Disk, FileInfo, FileControl = FakeDisk.new(),
   Log = FakeLog.new(),
   Signals = FakeSignals.new(),
   Stdin = FakeStdin { input: [], stays_open: true },
@@ -56,4 +59,38 @@ test "--venue alone chooses the venue, and --seed alone plays the Flow Summit" {
   Env.arguments = [option, "2"]
   Stdin.after(1s, "q")
   expect main() == 0 and Stdout.out.contains("At the {title}.")
+}
+
+test "--save can't go with either option for practice" {
+  Env.arguments = ["--save", "record", each("--seed", "--venue"), "2"]
+  expect main() == 2 and Log.lines.size == 1 and Stdout.out.is_empty() and Fs.files.is_empty()
+}
+
+test "a file that's unreadable or isn't a record is named in one line, and left as it was" {
+  run_as_written()
+  path = each("mine.txt", home_record)
+  if path != home_record { Env.arguments = ["--save", path] }
+  (contents, is_denied) = each(
+    ("hello", false),
+    (`{"bests":[{"stars":1,"sheets":15,"ticks":1800,`, false),
+    (`{"bests":[null,null,null,null]}`, true),
+  )
+  Fs.write_file(path, contents)
+  if is_denied { Fs.denied = [path] }
+  expect main() == 1 and Stdout.out.is_empty()
+  expect Log.lines.size == 1 and Log.lines[0].contains(path)
+  expect Fs.files.values() == [copy contents.bytes]
+}
+
+test "with no home folder, the tour asks for --save" {
+  Env.vars = Map()
+  expect main() == 1 and Log.lines.size == 1 and Log.lines[0].contains("--save")
+}
+
+test "practice doesn't read the record" {
+  run_as_written()
+  Fs.write_file(home_record, "hello")
+  Env.arguments = [each("--seed", "--venue"), "1"]
+  Stdin.after(1s, "q")
+  expect main() == 0 and Stdout.out.contains("Space start   q quit")
 }

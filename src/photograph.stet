@@ -189,5 +189,6 @@ pub fn draw_verdict(edit canvas: Picture, verdict: Verdict) {
   var news = List<Text>()
   if verdict.is_new_best { news.push("A new best!") }
   if verdict.opened is some(venue) { news.push("The {venue.title} is now open.") }
-  canvas.write_centered(22, news.join(" "), :green)
+  if verdict.is_unsaved { news.push("Your record wasn't saved.") }
+  canvas.write_centered(22, news.join(" "), if verdict.is_unsaved { :red } else { :green })
 }

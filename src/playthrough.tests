@@ -125,3 +125,30 @@ test "the paper behaves, whatever the stagehand does" (seed: u32, venue: Venue, 
     check_paper(game)
   }
 }
+
+// For the tests of the whole program. These are the keys that he presses in each tick of a win.
+pub fn winning_keys(seed: Int, venue: Venue) -> List<Text> {
+  var game = Game.new(seed, venue), keys = List<Text>()
+  while game.ending() is none {
+    was = game.stagehand
+    take_turn(edit game)
+    step = if game.stagehand.at == was.at {
+      ""
+    } else {
+      key_for(was.at.direction_to(game.stagehand.at))
+    }
+
+    keys.push(if game.stagehand.is_pinning { "{step} " } else { step })
+    game.tick()
+  }
+
+  expect game.ending() == :spotless
+  keys
+}
+
+table key_for(direction: Direction) -> Str {
+  :left      => "a"
+  :right     => "d"
+  :upstage   => "w"
+  :downstage => "s"
+}

@@ -1,17 +1,18 @@
 // Talks played on the real main, by the clock and not by ticks. The clock is simulated, so waiting
 // takes no time.
 import extra/tui
-import server/scenarios { HostProcess, start_command }
+import server/scenarios { HostProcess, read_file, start_command }
 import ./main as shoe
+import ./playthrough { winning_keys }
 
 // The whole program, and its terminal as a player sees it. Times are from the Space that starts the
 // talk.
 type Watched { program: HostProcess, began: MonotonicTime }
 
-fn watch(arguments: Str) -> Watched {
+fn watch(arguments: Str, keys: Str = " ") -> Watched {
   program = start_command(arguments, has_terminal: true)
   scenarios.wait(1s)
-  program.type_text(" ")
+  program.type_text(keys)
   Watched { program, began: Clock.monotonic() }
 }
 
@@ -155,5 +156,48 @@ test "after a practice talk, Enter plays the next seed in the same venue" with s
     expect talk.screen_at(151.05s).contains("Photo 2:30")
     photo = talk.screen_at(302s)
     expect photo.contains("(seed 8)") and photo.contains("TRADE FAIR")
+  })
+}
+
+const home = "HOME=/home/ada"
+const home_record = "/home/ada/.something-on-your-shoe.json"
+
+const one_star =
+  `{"bests":[{"stars":1,"sheets":15,"ticks":1800,"suspicion":9,"seed":7},null,null,null]}`
+
+// Wins the Rehearsal of seed 7, and returns the photograph as soon as it's up.
+fn Watched.win(self) -> Text {
+  keys = winning_keys(7, :rehearsal)
+  for tick, pressed in keys {
+    @wait_until(100ms * tick + 50ms)
+    if not pressed.is_empty() { @program.type_text(pressed) }
+  }
+
+  expect scenarios.becomes_true(1s, () => @program.terminal_output().contains("VISIONARY"))
+  @screen_at(Clock.monotonic() - @began)
+}
+
+test "a win on tour outlasts a kill at its photograph" with scenarios {
+  run_as_written()  // A lost key or a late timer would rightly spoil the win.
+  (arguments, path) = each(("", home_record), ("--save record", "record"))
+  scenarios.run(shoe.main, autostart: false, settings: [home], files: [(path, one_star)], () => {
+    talk = watch(arguments, "wr ")
+    expect talk.win().contains("A new best!")
+    talk.program.signal(:kill)
+    expect watch(arguments, "").screen_at(0s).contains("★ ★ ★   20 sheets")
+  })
+}
+
+test "a win in practice neither makes a record nor changes one" with scenarios {
+  run_as_written()  // A lost key or a late timer would rightly spoil the win.
+  has_record = each(false, true)
+  files = [(if has_record { home_record } else { "/home/ada/notes" }, one_star.bytes)]
+  scenarios.run(shoe.main, autostart: false, settings: [home], files: files, () => {
+    talk = watch("--venue 1 --seed 7")
+    photo = talk.win()
+    expect photo.contains("★ ★ ★") and not photo.contains("best")
+    talk.program.type_text("q")
+    expect talk.program.wait_for_exit(1s) == 0
+    expect read_file(home_record) == if has_record { one_star } else { none }
   })
 }

@@ -4,15 +4,19 @@ import json
 import ./record { Record, is_better }
 import ./venue { Venue }
 
-pub data NotARecord {}
+pub data NotARecord { path: Path }
+
+pub NotARecord is Shown {
+  fn text(self) -> LogLine { "{@path}: it isn't a record of the tour" }
+}
 
 // A record takes under a kilobyte, so there's no need to read all of some huge file to refuse it.
 const max_bytes = 1 << 20
 
 // `contents` is none if there's no file.
-fn parse(contents: [u8]?) -> Record {
+fn parse(path: Path, contents: [u8]?) -> Record {
   saved = contents else return Record.new()
-  json.decode_saved<Record>(saved) catch _ { fail NotARecord {} }
+  json.decode_saved<Record>(saved) catch _ { fail NotARecord { path } }
 }
 
 pub fn load(path: Path) -> Record {
@@ -22,7 +26,7 @@ pub fn load(path: Path) -> Record {
     return Record.new()
   }
 
-  parse(contents)
+  parse(path, contents)
 }
 
 // Saves each result in `mine` that's better than the file's, and returns what the file had before.
@@ -30,7 +34,7 @@ pub fn load(path: Path) -> Record {
 pub fn improve(path: Path, mine: Record) -> Record {
   var found = Record.new()
   io.update(path, max_bytes, f: contents => {
-    found = parse(contents)
+    found = parse(path, contents)
     copy json.encode(found.improved_by(mine)).bytes
   })
 

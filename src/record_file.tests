@@ -18,7 +18,7 @@ test "with no file the record is empty, and none is made"
 
 test "a record that was saved in this form still opens" {
   saved = `{"bests":[{"stars":1,"sheets":15,"ticks":1800,"suspicion":9,"seed":7},null,null,null]}`
-  expect parse(saved.bytes) == only(:rehearsal, earned(15, 1800, 9, seed: 7))
+  expect parse("record", saved.bytes) == only(:rehearsal, earned(15, 1800, 9, seed: 7))
 }
 
 test "what isn't a record is refused, and is never saved over"
@@ -35,8 +35,8 @@ test "what isn't a record is refused, and is never saved over"
   ]
   for contents in others + List.filled_by(good.size, size => Text(good[..size])) {
     io.save("record", contents)
-    expect load("record") fails NotARecord {}
-    expect improve("record", only(:rehearsal, earned(20, 900, 0))) fails NotARecord {}
+    expect load("record") fails NotARecord { .. }
+    expect improve("record", only(:rehearsal, earned(20, 900, 0))) fails NotARecord { .. }
     expect io.read_text("record") == contents
   }
 }

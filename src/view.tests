@@ -1,11 +1,16 @@
 // A Session runs the view with no terminal.
+import io
+import system { FakeDisk }
 import extra/tui { Frame }
 import ./cells
 import ./game { about_to_end, after_tears, watched_from }
 import ./record { Record, earned }
+import ./record_file
 import ./stage { Spot }
 import ./tour { Tour }
 import ./venue { Venue }
+
+with Fs, Disk, FileInfo, FileControl = FakeDisk.new()
 
 type Player { app: App = App.new(1, :flow_summit), session: ui.Session = ui.Session.new((80, 24)) }
 
@@ -346,7 +351,7 @@ fn with_stars(venues: Size) -> Record {
   record
 }
 
-fn touring(record: Record) -> Player { Player { app: App.on_tour(Tour.new(record)) } }
+fn touring(record: Record) -> Player { Player { app: App.on_tour(Tour.new(record, "record")) } }
 
 // The lines of the tour screen that list the venues, with single spaces.
 fn Player.itinerary(edit self) -> List<Text> {
@@ -464,4 +469,63 @@ test "the photograph announces each new best, and a venue only as it opens" {
 
   expect player.itinerary()[1] == "★ ★ ★ 20 sheets 2:09.9 20% suspicion seed 6"
   expect player.itinerary().has("3 Trade Fair locked")
+}
+
+// Starts a game on this file, as `--save` does.
+fn saving_to(path: Path) -> Player {
+  Player { app: App.on_tour(Tour.new(record_file.load(path), path)) }
+}
+
+test "a first star is saved by the time its photograph shows, and r plays that keynote again" {
+  var player = saving_to("record")
+  player.press("  ")
+  (seed, opening) = (player.app.seed, player.screen())
+  expect player.finish(14, 1800, 0) == "" and Fs.files.is_empty()
+  player.press("r")
+  expect player.finish(15, 1800, 12) == "A new best! The Town Hall is now open."
+
+  var restarted = saving_to("record")
+  expect restarted.chosen() == "> 2 Town Hall open"
+  expect restarted.itinerary()[1] == "★ ☆ ☆ 15 sheets 3:00.0 12% suspicion seed {seed}"
+  restarted.press("{up_arrow}r ")
+  expect restarted.app.seed == seed and restarted.screen() == opening
+}
+
+test "two games on one record keep each other's results" {
+  var earlier = saving_to("record")
+  earlier.press("  ")
+  _ = earlier.finish(15, 1800, 0)
+
+  var first = saving_to("record"), second = saving_to("record")
+  first.press("w  ")
+  expect first.finish(20, 900, 0) == "A new best!"
+  second.press("w  ")
+  expect second.finish(20, 800, 50) == ""
+  second.press("\rs  ")
+  expect second.finish(16, 1800, 0) == "A new best! The Trade Fair is now open."
+
+  var third = saving_to("record")
+  listed = third.itinerary()
+  expect listed[1].starts_with("★ ★ ★ 20 sheets") and listed[3].starts_with("★ ☆ ☆ 16 sheets")
+  expect third.chosen() == "> 3 Trade Fair open"
+}
+
+test "a result that can't be saved says so, still counts, and is saved at a later photograph" {
+  io.make_folders("saves")
+  _ = record_file.improve("saves/record", with_stars(1))
+  var player = saving_to("saves/record")
+  player.press("  ")
+  io.rename("saves", "elsewhere")
+  io.save("saves", "a plain file")
+  expect player.finish(15, 1800, 0)
+    == "A new best! The Trade Fair is now open. Your record wasn't saved."
+  player.press("\r")
+  expect player.itinerary()[3].starts_with("★ ☆ ☆ 15 sheets")
+    and player.itinerary()[4] == "3 Trade Fair open"
+
+  io.remove("saves")
+  io.rename("elsewhere", "saves")
+  player.press("  ")
+  expect player.finish(14, 1800, 0) == ""
+  expect record_file.load("saves/record").best(:town_hall)?.sheets == 15
 }

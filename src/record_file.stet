@@ -29,13 +29,28 @@ pub fn load(path: Path) -> Record {
   parse(path, contents)
 }
 
+// What's saved over a file that holds `found`.
+fn rewritten(found: Record, mine: Record) -> List<u8> {
+  // It reads back, and each saved result stays unless one of mine is better.
+  claim json.try_decode<Record>(result) is some(saved) and every venue: Venue {
+    saved.best(venue)
+      == if is_better(mine.best(venue), found.best(venue)) {
+        mine.best(venue)
+      } else {
+        found.best(venue)
+      }
+  }
+
+  json.encode(found.improved_by(mine)).into_bytes()
+}
+
 // Saves each result in `mine` that's better than the file's, and returns what the file had before.
 // It waits for any other game that's saving.
 pub fn improve(path: Path, mine: Record) -> Record {
   var found = Record.new()
   io.update(path, max_bytes, f: contents => {
     found = parse(path, contents)
-    copy json.encode(found.improved_by(mine)).bytes
+    rewritten(found, mine)
   })
 
   found

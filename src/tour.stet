@@ -1,5 +1,5 @@
 // The tour: the player's record, where it's saved, and which venue is chosen.
-import ./record { Record, Score }
+import ./record { Record, Score, is_better }
 import ./record_file
 import ./venue { Venue }
 
@@ -31,6 +31,16 @@ pub fn Tour.choose_later(edit self) {
 // Takes the result of a talk, which is none if it earned no star. A new best is saved at once,
 // along with any that couldn't be saved before.
 pub fn Tour.finish_talk(edit self, venue: Venue, score: Score?) {
+  // Whether or not it's saved, the result counts, and no best gets worse.
+  claim not is_better(score, @record.best(venue))
+  claim every other: Venue {
+    not is_better((old @record).best(other), @record.best(other))
+  }
+
+  claim if @verdict.is_new_best {
+    @record.best(venue) == score and is_better(score, (old @record).best(venue))
+  }
+
   var mine = copy @record, is_unsaved = false
   if mine.offer(venue, score) or @verdict.is_unsaved {
     // Another game may have saved results, which this one has to beat too.

@@ -143,7 +143,9 @@ pub fn Game.stars(self) -> Size {
   claim (result >= 2) == (@paper.pocketed == 20 and @suspicion < 100)
   claim (result == 3) == (@paper.pocketed == 20 and @suspicion <= 20)
   claim (result == 1)
-    == (@now >= @venue.talk_time and 15 <= @paper.pocketed < 20 and @suspicion < 100)
+    == (@now >= [1800, 1800, 1500, 1200][Int(@venue)]
+      and 15 <= @paper.pocketed < 20
+      and @suspicion < 100)
 
   match @ending() {
     some(:spotless) => if @suspicion <= 20 { 3 } else { 2 }
@@ -342,6 +344,9 @@ pub fn Game.tick(edit self) {
   @pick_up()
   if @paper.pocketed == paper.length { return }
 
+  prove @paper.ribbon == old @paper.ribbon and identical(@speaker, old @speaker)
+  prove @paper.perforations() == (old @paper).perforations()
+  prove @pulled_sheet() == (old self).strained_sheet(self)
   @move_speaker()
   @count_sightings()
 }
@@ -370,8 +375,43 @@ fn Game.count_sightings(edit self) {
 
 fn Game.announce(edit self, news: News) { (@news, @news_since) = (news, @now) }
 
+// The sheet that the speaker is about to walk against, once the stagehand has had his move.
+spec fn Game.pulled_sheet(self) -> Size? {
+  next = try @speaker.due_step()
+  if @stagehand.is_pinning and next != @stagehand.at { @sheet_underfoot() } else { none }
+}
+
+// These are the speaker's parts of the claims on `tick`, which are too much to prove in one piece.
 fn Game.move_speaker(edit self) {
   proved require @slides_shown < @now
+  claim @venue == old @venue
+    and @stagehand.at == old @stagehand.at
+    and @paper.pocketed == old @paper.pocketed
+  claim @speaker.fairly_follows(old @speaker)
+  claim match (old self).pulled_sheet() {
+    none => @paper.ribbon.size == old @paper.ribbon.size
+      and @paper.pieces == old @paper.pieces
+      and @suspicion == old @suspicion
+      and @listening_left == old @listening_left
+      and (not old @stagehand.is_pinning or @paper.ribbon == old @paper.ribbon)
+    some(foot) if foot < 2 => @paper.ribbon == old @paper.ribbon
+      and @paper.pieces == old @paper.pieces
+      and @speaker.at == old @speaker.at
+      and @news == :tugged
+      and @suspicion == min(old @suspicion + 20, 100)
+      and @listening_left == old @listening_left
+    some(foot) => {
+      torn = old @paper.ribbon.size - @paper.ribbon.size
+      haste = if old @listening_left > 0 { 10 } else { 0 }
+      @paper.ribbon.size <= foot
+        and tearing.tear_point((old @paper).perforations(), foot) == @paper.ribbon.size
+        and @paper.pieces.size == old @paper.pieces.size + 1
+        and @paper.pieces[..old @paper.pieces.size] == old @paper.pieces
+        and @paper.pieces[old @paper.pieces.size].sheets.size == torn
+        and @suspicion == min(old @suspicion + 10 * max(torn - 3, 0) + haste, 100)
+        and @listening_left == 50
+    }
+  }
 
   next = @speaker.tick() else return
   if next == @stagehand.at { return }

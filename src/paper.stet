@@ -33,6 +33,7 @@ pub type Paper {
   }
   // Each piece has a sheet to step on, and is at most five gusts from landing.
   claim every piece in @pieces { piece.sheets.size > 0 and piece.flutters_left <= 5 }
+  claim every method { @venue == old @venue }
 
 pub fn Paper.new(take ribbon: List<Sheet>, venue: Venue) -> Paper {
   require ribbon.size == length, ribbon.all(sheet => sheet.at.is_open(venue))

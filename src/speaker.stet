@@ -62,6 +62,7 @@ pub type Speaker {
   claim 20 <= @plan.pause <= 35 and 1 <= @wait <= 50
   claim if @at.y != @mark.y or @heading != way_to(@mark, @at) { (@mark.x - @at.x).abs() >= 7 }
   claim if @pose is :walking and @at.y != @mark.y { @heading == way_to(@mark, @at) }
+  claim every method { @venue == old @venue }
   // He hesitates before he stops to look round.
   claim every method {
     if @pose is :looking(way) { old @pose == :looking(way) or old @pose == :hesitating(way) }

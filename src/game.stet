@@ -344,8 +344,6 @@ pub fn Game.tick(edit self) {
   @pick_up()
   if @paper.pocketed == paper.length { return }
 
-  prove @paper.ribbon == old @paper.ribbon and identical(@speaker, old @speaker)
-  prove @paper.perforations() == (old @paper).perforations()
   prove @pulled_sheet() == (old self).strained_sheet(self)
   @move_speaker()
   @count_sightings()

@@ -99,8 +99,8 @@ pub fn draw(edit canvas: Picture, game: Game, ending: Ending) {
   backdrop.draw(edit canvas, game.venue, left, 1, width, 10)
   canvas.fill(left, 11, width, 6, :boards)
 
-  slogan = "  {script.slogan(game.venue)}  "
-  canvas.fill((picture.columns - slogan.size) / 2, 2, slogan.size, 3, :cloth)
+  slogan = script.slogan(game.venue)
+  canvas.fill((picture.columns - slogan.size) / 2 - 2, 2, slogan.size + 4, 3, :cloth)
   canvas.write_centered(3, slogan, :gold)
 
   draw_figure(edit canvas, shoe_column, shoe_row - 9, waving_speaker)

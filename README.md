@@ -1,12 +1,29 @@
 # Something on Your Shoe
 
-A stealth game for the terminal. The keynote speaker has walked on trailing twenty sheets of toilet paper, and you are the stagehand. You have two minutes to tear it off in pieces too small to notice, and to pocket them. Then comes the photograph.
+A stealth game for the terminal. The keynote speaker has walked on trailing twenty sheets of toilet paper, and you are the stagehand. You have until the end of his talk to tear it off in pieces too small to notice, and to pocket them. Then comes the photograph.
 
     stet build
-    tmp/main              # a new keynote
-    tmp/main --seed 7     # the same keynote each time
+    tmp/main                       # the tour
+    tmp/main --save FILE           # the tour, with its record in FILE
+    tmp/main --venue 1 --seed 7    # practice
 
 It needs a terminal of at least 80 by 24, and looks best in 256 colors.
+
+## The tour
+| Venue | Watchers | Each of his steps | Talk |
+|-|-|-|-|
+| 1 Rehearsal | speaker | 0.5 s | 3:00 |
+| 2 Town Hall | speaker, audience | 0.5 s | 3:00 |
+| 3 Trade Fair | speaker, audience, camera | 0.4 s | 2:30 |
+| 4 Flow Summit | speaker, audience, camera | 0.3 s | 2:00 |
+
+The Rehearsal is always open, and a star in a venue opens the next. On the tour screen, up and down choose a venue. Enter or Space brings up a new keynote there, and r the keynote of your best result.
+
+A result needs a star to count. More stars is better, then more sheets, then less time, then less suspicion. In a tie, the old one stays. The time leaves out pauses.
+
+**Your record** is kept in `~/.something-on-your-shoe.json`, or in the file named by `--save`. Delete it to start afresh. A new best is saved before its photograph shows, and games that run at once keep each other's results. If saving fails, the photograph says so, and the result still counts until you quit. If the file is unreadable or isn't a record, the game names it, leaves it untouched and exits with status 1.
+
+**To practice,** give `--seed N`, `--venue V` or both. That skips the tour screen, and neither reads nor writes the record. Any venue is allowed, and the default is 4. A venue outside 1 to 4, or `--save` with either option, is refused with status 2.
 
 ## How to play
 | Key | What it does |
@@ -14,7 +31,9 @@ It needs a terminal of at least 80 by 24, and looks best in 256 colors.
 | Arrows, WASD or HJKL | Creep. Walk onto a loose piece to pocket it. |
 | Space | Pin the ribbon under your foot. A step lets go of it. |
 | p or Esc | Pause and show the instructions, or carry on. |
-| Enter, r | After the photograph, play the next keynote or retry this one. |
+| t | At the briefing or in a pause, return to the tour screen. The talk earns nothing. |
+| Enter | After the photograph, return to the tour screen. In practice, play the next seed. |
+| r | After the photograph, retry the keynote. |
 | q | Pause in mid-talk. On any other screen, quit. |
 
 Every letter key does the same in either case, on every screen.
@@ -28,7 +47,7 @@ Before every turn, an arrow over his head points the way that he's about to face
 Suspicion rises if you linger in the light, tear off more than three sheets, tear again while he's still listening (`((`), or pin one of the two sheets at his heel, which tugs his shoe. At 100% you're in the photograph too. Pocket all twenty with no more than 20% for three stars. No keynote is promised to be winnable.
 
 ## What's proved
-These hold for every seed and any keys. They're about the game's state from one tick to the next, and stop short of the keyboard, the timer and the drawing. A tick is a tenth of a second.
+These hold for every venue, every seed and any keys. They're about the game's state and the record, and stop short of the keyboard, the timer, the disk and the drawing. A tick is a tenth of a second.
 
 **The paper**
 - The sheets on the shoe, on the floor and in your pocket always total twenty. None leaves your pocket.
@@ -40,7 +59,7 @@ These hold for every seed and any keys. They're about the game's state from one 
 
 **Being seen**
 - Nobody sees a spot if the straight line to it touches scenery. Nothing directly behind scenery is seen by the audience or the camera.
-- You and the large pieces are noticed only by that sight. Where each watcher looks, and that scenery hides no more than it should, is only tested.
+- You and the large pieces are noticed only by that sight, and never by a watcher who isn't at the venue. Where each watcher looks, and that scenery hides no more than it should, is only tested.
 - Whatever you do, he never faces a new way until his arrow has pointed that way for the last eight ticks. Drawing the arrow is only tested. So is that it shows for no more than a second unless you hold him up, and never when he'll go on facing the same way.
 - He hesitates before he stops to look round. That he doesn't turn until the hesitation ends is only tested.
 
@@ -49,8 +68,15 @@ These hold for every seed and any keys. They're about the game's state from one 
 - It rises by exactly the costs in NOTES.md, up to 100%, and never falls. He listens for fifty ticks after each rip. Pocketing the last sheet ends the talk before anything more is added.
 - The stars go by the marks given here and in NOTES.md, and nothing changes once the talk has ended.
 
+**The record**
+- A talk has a result just when it has a star, and the result has that talk's stars, sheets, time and suspicion.
+- A result becomes the best just when it's better by the order above. That changes no other venue's best, never costs a star or a sheet, and never locks a venue.
+- A venue is open just when it's the Rehearsal or the one before it has a result, and a locked one is never the chosen one.
+- The new contents that a save works out read back as a record. In each venue they have the result that was found in the file, unless this game's is better. Reading and replacing the file is only tested.
+- After a talk on tour, the game's best there is at least as good as that talk's result, even if saving fails, and no other best is worse. Only a result that improved it counts as a new best.
+
 **The rest**
-- A retry starts just the game that its seed starts, and keeps that seed's number. The next keynote is that of the next seed. That the photograph prints the number is only tested.
+- A retry starts just the game that its seed starts in that venue, and keeps that seed's number. In practice, the next keynote is that of the next seed, in the same venue. That the photograph prints the number is only tested.
 - The photograph's layout gives every loose piece a place inside the print, clear of the others. Drawing them there is only tested.
 - A key never wipes out the news of a rip or a tug, unless it pockets something. Which message is then shown is only tested.
 - Starting a talk, creeping, pinning and each tick never crash.
@@ -61,10 +87,13 @@ Besides what's named above:
 - That the floor is lit just where you can be seen, in the watcher's color, and that the scenery and the paper are drawn where they are.
 - The close-up's notches and colors, the advice, the meter and the warning signs, and that no warning sign covers another.
 - What each key does, in either case, that stepping on a piece pockets it, the stagehand's speed, and pausing.
-- That a talk lasts two minutes by the clock. The test runs the whole program on a simulated clock.
+- That a Flow Summit lasts two minutes by the clock, and each venue's first steps and turns come on time. These tests run the whole program on a simulated clock. The other venues' lengths are tested in ticks.
 - That the speaker keeps pacing, how long he hesitates, and the timing of the slides and the camera.
-- That a seed gives the speaker the same route and stops, whatever you do, and the same timing if he's left alone.
-- That some keynotes can be won. A simulated stagehand plays several whole talks.
+- That a seed gives the speaker the same route and stops in every venue, whatever you do, and the same timing in a venue if he's left alone.
+- That the venues get harder. At three and a third keys a second, over seeds 0 to 39, a simulated stagehand wins 40, 39, 18 and 7 talks. The test asks for at least 36 Rehearsals, and no more in any venue than in the one before.
+- That you start unseen and off the speaker's paths in the first three venues, and that an absent watcher isn't drawn.
+- The tour screen, the briefing, the photograph's announcements and the options, and that practice and abandoned talks earn nothing.
+- That a kill, a power cut or a failing disk leaves the old record or the new, that two games keep each other's results, and that a file that isn't a record is left alone. These run on a simulated disk.
 
 ## What's checked as it runs
 The code that draws the screens isn't proved free of crashes. Its indexes and arithmetic are checked as it runs.

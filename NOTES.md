@@ -16,6 +16,8 @@ Each of these holds in every venue.
 8. Whatever I do, the speaker never faces a new way until his arrow has pointed that way for 0.8 seconds.
 9. A seed, or a retry, gives me the same keynote: the same perforations, route and stops, whatever the venue.
 10. A saved result is only ever replaced by a better one that I earned on tour, even if the game is killed while saving.
+11. A cue never makes him leave later than he would have, however often I press it.
+12. Cues change when he walks, and never his route or what he does at each mark.
 
 ## Other rules
 - The stagehand takes at most one step in each tick, a tenth of a second, however fast the keyboard repeats.
@@ -33,11 +35,14 @@ Each of these holds in every venue.
 - A tug costs 20%, and a rip within five seconds of the last costs 10%. Scenery doesn't muffle these or a big rip, and after each the speaker turns to look.
 - Suspicion never falls.
 - The audience reads each new slide for six seconds.
-- A seed fixes the perforations, the speaker's route and what he does at each mark. The stagehand can only delay him.
+- A seed fixes the perforations, the speaker's route and what he does at each mark. The stagehand can only delay him, or cut a stop short with a cue.
+- A cue counts only while he's talking or presenting, and only the first at each stop matters.
+- If he's already facing the way that he'll go, his first step comes one step's time after the cue, on the talk's clock.
+- If he has to turn first, rule 8 still holds: he stays as he is until his arrow has had 0.8 seconds. An arrow that's already up counts from when it came up, and any other comes up at the next tick.
 - The speaker waits if the stagehand is in his way.
-- The arrow comes up a second before he turns, or at his last turn if that was less than a second before. It stays longer only if the stagehand holds him up, by standing in his way or with a tug or a rip.
+- The arrow comes up a second before he turns, or at his last turn if that was less than a second before. A cue can cut that to 0.8 seconds. It stays longer only if the stagehand holds him up, by standing in his way or with a tug or a rip.
 - There's no arrow when he'll go on facing the same way, even if `??` shows.
-- After a tug or a rip he may walk on too near a corner or a mark to warn of it. He then puts off his first step until the arrow can have its 0.8 seconds. Left alone, he never waits for the arrow.
+- After a tug or a rip he may walk on too near a corner or a mark to warn of it. He then puts off his first step until the arrow can have its 0.8 seconds. With no tug, rip or cue, he never waits for the arrow.
 - The arrow covers no other warning sign, and none covers it. `!!` moves up a row to make room.
 - The talk ends as soon as all twenty sheets are pocketed, for at least two stars. Running out of time with fifteen or more pocketed earns one.
 - No keynote is promised to be winnable.

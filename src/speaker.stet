@@ -48,6 +48,8 @@ pub type Speaker {
   pub readonly pose: Pose = :talking,
   // The time until the pose ends, or until his next step.
   pub readonly wait: Size = opening_pause,
+  // He's been told to cut this stop short.
+  is_cued: Bool = false,
   plan: Plan,
   // Only he draws from this, so nothing else that happens can change his route.
   rng: Rng,
@@ -123,7 +125,7 @@ fn way_to(mark: Spot, from: Spot) -> Direction {
   if mark.x < from.x { :left } else { :right }
 }
 
-// He'll face that way in this many ticks, unless the stagehand holds him up.
+// He'll face that way in this many ticks, unless the stagehand holds him up or cues him.
 data Turn { way: Direction, ticks: Int }
 
 // This may be none while the turn is still too far off to warn of.
@@ -188,6 +190,7 @@ pub fn Speaker.tick(edit self) -> Spot? {
   claim result == (old self).due_step() and @at == old @at
   claim never panics
 
+  if @is_cued { @cut_stop_short() }
   if @wait > 1 {
     @wait -= 1
     return none
@@ -205,9 +208,25 @@ pub fn Speaker.tick(edit self) -> Spot? {
   none
 }
 
+// Tells him to move on, if he's talking or presenting. He acts on it in the next tick, since an
+// arrow that came up between two ticks wouldn't get all of its time.
+pub fn Speaker.cue(edit self) {
+  if @pose is :talking | :presenting { @is_cued = true }
+}
+
+// This comes before the tick is counted off his wait.
+fn Speaker.cut_stop_short(edit self) {
+  if @facing() == way_to(@mark, @at) { return @set_off() }
+
+  // He has to turn, so he skips to where his arrow comes up, and goes once it's given fair warning.
+  @wait = min(@wait, longest_warning + 1)
+  arrow_shown_for = longest_warning + 1 - @wait
+  if arrow_shown_for >= shortest_warning { @wait = 1 }
+}
+
 fn Speaker.set_off(edit self) {
   is_turning = @facing() != way_to(@mark, @at)
-  (@pose, @wait) = (:walking, @venue.stride_time)
+  (@pose, @wait, @is_cued) = (:walking, @venue.stride_time, false)
   @heading = way_to(@mark, @at)
 
   // His arrow has been busy with this turn, and after a startle the next may be only a step away.
@@ -237,5 +256,5 @@ pub fn Speaker.step_to(edit self, next: Spot) {
 
 // Makes him stop, and then look that way.
 pub fn Speaker.startle(edit self, direction: Direction) {
-  (@pose, @wait) = (:hesitating(direction), hesitation_time)
+  (@pose, @wait, @is_cued) = (:hesitating(direction), hesitation_time, false)
 }

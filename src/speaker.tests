@@ -57,14 +57,29 @@ fn mark_after(from: Spot, edit rng: Rng) -> Spot {
 }
 
 // A plain model of the keynote that each seed has always given, with a beat for each tick. It
-// shares no code or constants with the speaker, so that a change in his route or timing shows.
-fn timetable(seed: u32, venue: Venue, ticks: Size) -> List<Beat> {
+// shares no code or constants with the speaker, so that a change in his route or timing shows. Each
+// of the `cues` is the beat after which he's cued.
+fn timetable(seed: u32, venue: Venue, ticks: Size, cues: [Int] = []) -> List<Beat> {
   stride = [5, 5, 4, 3][Int(venue)]
   var rng = random.new(seed), at = Spot { x: 23, y: 6 }, mark = mark_after(at, edit rng)
   var beats = List.filled(50, Beat { at, facing: :downstage, pose: :talking })
+  var stop_began: Int? = 0  // There's none if he only looked round.
   while beats.size < ticks {
     along: Direction = if mark.y < at.y { :upstage } else { :downstage }
     across: Direction = if mark.x < at.x { :left } else { :right }
+    if stop_began is some(began)
+        and cues.filter(cue => began <= cue < beats.size).min() is some(cue) {
+      if beats[cue].facing == along {
+        // He goes at once, so the cue's own beat is the first of his stride.
+        beats.truncate(cue + 1)
+        beats.grow_by(stride - 1, Beat { at, facing: along, pose: :walking })
+        at = Spot { x: at.x, y: at.y + along.dy }
+      } else {
+        arrow_comes_up = min(cue + 1, beats.size - 10)
+        beats.truncate(max(arrow_comes_up + 8, cue + 1))
+      }
+    }
+
     var facing = along
     while at != mark {
       beats.grow_by(stride, Beat { at, facing, pose: :walking })
@@ -74,11 +89,13 @@ fn timetable(seed: u32, venue: Venue, ticks: Size) -> List<Beat> {
 
     mark = mark_after(at, edit rng)
     pause = rng.between(20, 35)
+    stop_began = beats.size
     match rng.below(5) {
       0 | 1 => beats.grow_by(pause, Beat { at, facing: :downstage, pose: :talking })
       2 | 3 => beats.grow_by(pause, Beat { at, facing: :upstage, pose: :presenting })
       else => {
         back = across.opposite()
+        stop_began = none
         beats.grow_by(10, Beat { at, facing: across, pose: :hesitating(back) })
         beats.grow_by(14, Beat { at, facing: back, pose: :looking(back) })
       }
@@ -94,6 +111,58 @@ test "left alone, he keeps to his seed's route and timing" (seed: u32, venue: Ve
     expect speaker.beat() == beat
     speaker.carry_on()
   }
+}
+
+test "cued at any times, he cuts short just the stops that he's cued in" (
+  seed: u32,
+  venue: Venue,
+  gaps: List<u8>,
+) {
+  var speaker = Speaker.new(random.new(seed), venue), cues = List<Int>()
+  for gap in gaps { cues.push((cues.last() else 0) + gap % 64) }
+
+  // The model cuts a stop short only when it plans the next walk, so it has to run on past the end.
+  for now, beat in timetable(seed, venue, 1850, cues)[..1800] {
+    expect speaker.beat() == beat
+    for _ in 0..cues.count(cue => cue == now) { speaker.cue() }
+    speaker.carry_on()
+  }
+}
+
+// The ticks until his next step, if he's cued in each of these.
+fn Speaker.time_to_step(self, cues: [Int]) -> Int {
+  var speaker = copy self, ticks = 0
+  while speaker.at == @at {
+    if cues.has(ticks) { speaker.cue() }
+    speaker.carry_on()
+    ticks += 1
+  }
+
+  ticks
+}
+
+test "a cue at any moment never delays him, and holding it down makes no difference" {
+  var speaker = Speaker.new(random.new(each(0..4)), each(Venue.all))
+  held = List.filled_by(60, tick => tick)
+  for _ in 0..600 {
+    expect speaker.time_to_step([0]) <= speaker.time_to_step([])
+    expect speaker.time_to_step(held) == speaker.time_to_step([0])
+    speaker.carry_on()
+  }
+}
+
+test "cued before he has to turn, he goes once his arrow has had eight ticks" {
+  // With this seed he turns upstage at tick 50, and his arrow comes up at 40.
+  (cue, turn) = each((0, 9), (10, 19), (38, 47), (39, 48), (40, 48), (47, 48), (48, 49), (49, 50))
+  var speaker = Speaker.new(random.new(7), each(Venue.all))
+  for now in 0..turn {
+    expect speaker.pose == :talking
+    expect speaker.arrow() == if now > cue or now >= 40 { :upstage } else { none }
+    if now >= cue { speaker.cue() }
+    speaker.carry_on()
+  }
+
+  expect speaker.facing() == :upstage and speaker.pose == :walking
 }
 
 test "left alone, his arrow points to any turn in the next second, and to nothing else" (
@@ -149,6 +218,19 @@ test "startled at any step and from any side, he still gives each turn its warni
 
       speaker.step_to(next)
     }
+  }
+}
+
+test "cued at any moment, he still gives each turn its warning" {
+  var speaker = Speaker.new(random.new(each(0..4)), each(Venue.all))
+  for _ in 0..600 {
+    if speaker.arrow() is none {
+      var cued = copy speaker
+      cued.cue()
+      cued.expect_fair_warnings(60)
+    }
+
+    speaker.carry_on()
   }
 }
 

@@ -10,6 +10,7 @@ const steps: List<(Text, Text)> = [
   ("Creep", "onto the ribbon with the arrows, WASD or HJKL."),
   ("Pin", "it with Space. When he walks on, the most strained perforation"),
   ("", "between your foot and his shoe tears. The close-up shows which."),
+  ("Cue", "him with c to cut his talking or his slide short, and walk on."),
   ("Keep", "each piece to {small_piece} sheets, and let him stop listening between rips."),
   ("Don't", "pin the two sheets at his heel, or you'll tug his shoe."),
   ("Pocket", "each loose piece by walking onto it."),

@@ -243,6 +243,11 @@ pub fn Game.pin(edit self) {
   @stagehand.next_step = none
 }
 
+// Signs to the speaker to move on. It isn't a step, so any pin holds.
+pub fn Game.cue(edit self) {
+  if @ending() is none { @speaker.cue() }
+}
+
 // Any pin is clear of the shoe, and the speaker has stopped listening.
 spec fn Game.is_careful(self) -> Bool {
   if @stagehand.is_pinning and @sheet_underfoot() is some(foot) {

@@ -189,6 +189,7 @@ test "the talk ends when its venue's time is up, and then nothing moves" {
   ended = game
   game.creep(:right)
   game.pin()
+  game.cue()
   game.tick()
   expect (game.stagehand, game.now, game.news) == (ended.stagehand, ended.now, ended.news)
 }
@@ -364,10 +365,11 @@ test "tearing off a sheet doesn't change where he goes next" {
 // A mark that the speaker reaches, what he does there and for how long, and where he goes next.
 data Stop { at: Spot, pose: speaker.Pose, ticks: Size, next: Spot }
 
-fn Game.stops_within(edit self, ticks: Int) -> List<Stop> {
+fn Game.stops_within(edit self, ticks: Int, is_cueing: Bool = false) -> List<Stop> {
   var stops = List<Stop>()
   for _ in 0..ticks {
     mark = @speaker.mark
+    if is_cueing { @cue() }
     @tick_unsuspected()
     if @speaker.mark != mark {
       stops.push(Stop { at: mark, pose: @speaker.pose, ticks: @speaker.wait, next: @speaker.mark })
@@ -396,6 +398,39 @@ test "the stagehand can delay a keynote, but never change it" (
   (game.stagehand, undisturbed.stagehand) = (in_the_wings, in_the_wings)
   stops.append(game.stops_within(game.venue.talk_time))
   expect stops == undisturbed.stops_within(game.venue.talk_time).first_items(stops.size)
+}
+
+test "cues get him through more stops, but the same ones" (seed: u32, venue: Venue) {
+  var uncued = Game.new(seed, venue)
+  uncued.stagehand.at = Spot { x: 0, y: 0 }
+  var cued = copy uncued
+  (stops, hurried) = (uncued.stops_within(1200), cued.stops_within(1200, is_cueing: true))
+  expect hurried.size > stops.size and hurried[..stops.size] == stops
+}
+
+test "a pin holds through a cue, and tears or tugs at the usual cost" {
+  (foot, news, cost) = each((17, News.tore(3), 0), (16, :tore(4), 10), (1, :tugged, 20))
+  var game = pinned_at(foot)
+  game.cue()
+
+  // He has to turn upstage, so his step comes after his arrow and a stride.
+  game.wait(11)
+  expect game.stagehand.is_pinning and game.news is none
+  before = game.suspicion
+  game.tick()
+  expect game.news == news and game.suspicion - before == cost
+}
+
+test "a cue neither uses up the stagehand's step nor cancels one that's waiting" {
+  var game = Game.new(1, :flow_summit)
+  for _ in 0..2 {
+    game.cue()
+    game.creep(:right)
+  }
+
+  game.cue()
+  game.tick()
+  expect game.stagehand.at.x == 6
 }
 
 test "a seed gives the same perforations and stops in every venue" (seed: u32, venue: Venue) {
@@ -472,7 +507,7 @@ test "after a tug a step short of his mark, he warns of each turn, and waits to 
 }
 
 // A startle has him look at the stagehand, wherever that is.
-type Mischief = tug | pin(u8) | startle(Direction) | block | hide
+type Mischief = tug | pin(u8) | startle(Direction) | block | hide | cue
 
 fn Game.make_mischief(edit self, mischief: Mischief) {
   spot = match mischief {
@@ -481,10 +516,12 @@ fn Game.make_mischief(edit self, mischief: Mischief) {
     :startle(way) => @speaker.at.step(way, @venue)
     :block => @speaker.at.step(@speaker.heading, @venue)
     :hide => Spot { x: 0, y: 0 }
+    :cue => none
   }
 
   if spot is some(at) and at != @speaker.at { @stagehand = Stagehand { at } }
   if mischief is :tug | :pin(_) { @pin() }
+  if mischief is :cue { @cue() }
   if mischief is :startle(_) and @speaker.pose is :walking { @startle_speaker() }
 }
 

@@ -2,6 +2,7 @@
 import sockets { FakeSignals }
 import system { FakeDisk, FakeEnv, FakeLog, FakeStdin, FakeStdout }
 import unix { FakeTerminal }
+import extra/tui
 
 const home_record = "/home/ada/.something-on-your-shoe.json"
 
@@ -40,12 +41,20 @@ test "it says so if there's no terminal" {
   expect main() == 1 and Log.lines.any(line => line.contains("can't use the terminal"))
 }
 
+// What was showing as the program gave the terminal back. Only the cells that change are sent, so
+// words on the screen may be in pieces in the output.
+fn last_screen() -> Text {
+  var pane = tui.Pane.new(80, 24, 0)
+  _ = pane.push(Stdout.out.cut_bytes("\x1b[?1049l").0)
+  pane.frame(0).text()
+}
+
 test "--seed chooses the keynote" {
   run_as_written()
   Env.arguments = ["--seed", "7"]
   Stdin.after(1s, " ")
   Stdin.after(130s, "q")
-  expect main() == 0 and Stdout.out.contains("(seed 7)")
+  expect main() == 0 and last_screen().contains("(seed 7)")
 }
 
 test "a venue that doesn't exist is refused in one line" {

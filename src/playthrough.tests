@@ -89,7 +89,7 @@ test "at three and a third keys a second, he wins 36 Rehearsals in 40, and no la
   expect wins[0] >= 36 and wins.reversed().is_sorted()
 }
 
-type Move = creep(Direction) | pin | dawdle(u8) | play_well(u8)
+type Move = creep(Direction) | pin | cue | dawdle(u8) | play_well(u8)
 
 fn check_paper(game: Game) {
   paper = game.paper
@@ -115,6 +115,7 @@ test "the paper behaves, whatever the stagehand does" (seed: u32, venue: Venue, 
     match move {
       :creep(direction) => game.creep(direction)
       :pin => game.pin()
+      :cue => game.cue()
       :dawdle(ticks) => for _ in 0..ticks { checked_tick(edit game) }
       :play_well(ticks) => for _ in 0..ticks % 16 {
         take_turn(edit game)

@@ -79,6 +79,7 @@ fn play(edit app: App) {
   }
 
   if is_pressed(:char(' ')) { app.game.pin() }
+  if is_pressed(:char('c')) { app.game.cue() }
 
   // q is next to w and a, so a slip of the finger mustn't end the talk.
   if is_pressed(:char('p')) or is_pressed(:char('q')) or is_pressed(:escape) { app.pause() }
@@ -100,7 +101,11 @@ fn picture_of(app: App) -> Picture {
     (:playing, none) => {
       scene.draw(edit canvas, app.game)
       dashboard.draw(edit canvas, app.game)
-      canvas.write_centered(23, "arrows/WASD creep   Space pin   p or q pause and help", :gray)
+      canvas.write_centered(
+        23,
+        "arrows/WASD creep   Space pin   c cue him   p or q pause and help",
+        :gray,
+      )
     }
     (:playing, some(ending)) => {
       photograph.draw(edit canvas, app.game, ending)

@@ -127,19 +127,37 @@ test "the paper behaves, whatever the stagehand does" (seed: u32, venue: Venue, 
   }
 }
 
+// He may also cue the speaker whenever he has a pin, or begin with a rip that costs him a star.
+pub type Manner = patient | cueing | clumsy
+
+fn go_for_big_rip(edit game: Game) {
+  match game.sheet_underfoot() {
+    none => game.creep(:upstage)
+    some(foot) => if foot > 14 { game.creep(:right) } else { game.pin() }
+  }
+}
+
 // For the tests of the whole program. These are the keys that he presses in each tick of a win.
-pub fn winning_keys(seed: Int, venue: Venue) -> List<Text> {
+pub fn winning_keys(seed: Int, venue: Venue, manner: Manner) -> List<Text> {
   var game = Game.new(seed, venue), keys = List<Text>()
   while game.ending() is none {
     was = game.stagehand
-    take_turn(edit game)
+    if manner is :clumsy and game.paper.ribbon.size == 20 {
+      go_for_big_rip(edit game)
+    } else {
+      take_turn(edit game)
+    }
+
     step = if game.stagehand.at == was.at {
       ""
     } else {
       key_for(was.at.direction_to(game.stagehand.at))
     }
 
-    keys.push(if game.stagehand.is_pinning { "{step} " } else { step })
+    pin = if game.stagehand.is_pinning { " " } else { "" }
+    is_cueing = manner is :cueing and game.stagehand.is_pinning
+    if is_cueing { game.cue() }
+    keys.push("{step}{pin}{if is_cueing { "c" } else { "" }}")
     game.tick()
   }
 

@@ -3,7 +3,7 @@
 import extra/tui
 import server/scenarios { HostProcess, read_file, start_command }
 import ./main as shoe
-import ./playthrough { winning_keys }
+import ./playthrough { Manner, winning_keys }
 
 // The whole program, and its terminal as a player sees it. Times are from the Space that starts the
 // talk.
@@ -147,6 +147,23 @@ test "in the slower venues, the same arrows and turns come later" with scenarios
   })
 }
 
+test "a cue between two ticks still gives the arrow 0.8 seconds, even if it's held down"
+    with scenarios {
+  run_as_written()  // A lost key or a late timer would rightly change these times.
+  scenarios.run(shoe.main, autostart: false, () => {
+    talk = watch("--seed 1")
+    for ms in 1085..2000 by 30 {
+      talk.wait_until(1ms * ms)
+      talk.program.type_text("C")
+      expect signs_on(talk.screen_at(1ms * (ms + 1))) == match ms {
+        1085 => Signs { eyes: audience }
+        1100..=1899 => Signs { eyes: audience, arrows: "↑" }
+        else => Signs { eyes: upstage }
+      }
+    }
+  })
+}
+
 test "after a practice talk, Enter plays the next seed in the same venue" with scenarios {
   run_as_written()  // A lost key would rightly leave the photograph up.
   scenarios.run(shoe.main, autostart: false, () => {
@@ -166,8 +183,8 @@ const one_star =
   `{"bests":[{"stars":1,"sheets":15,"ticks":1800,"suspicion":9,"seed":7},null,null,null]}`
 
 // Wins the Rehearsal of seed 7, and returns the photograph as soon as it's up.
-fn Watched.win(self) -> Text {
-  keys = winning_keys(7, :rehearsal)
+fn Watched.win(self, manner: Manner = :patient) -> Text {
+  keys = winning_keys(7, :rehearsal, manner)
   for tick, pressed in keys {
     @wait_until(100ms * tick + 50ms)
     if not pressed.is_empty() { @program.type_text(pressed) }
@@ -186,6 +203,29 @@ test "a win on tour outlasts a kill at its photograph" with scenarios {
     talk.program.signal(:kill)
     expect watch(arguments, "").screen_at(0s).contains("★ ★ ★   20 sheets")
   })
+}
+
+test "a win with cues counts on tour, and outlasts a lesser win in another game" with scenarios {
+  run_as_written()  // A lost key or a late timer would rightly spoil the wins.
+  scenarios.run(
+    shoe.main,
+    autostart: false,
+    settings: [home],
+    files: [(home_record, one_star)],
+    () => {
+      second = watch("", "wr")
+      first = watch("", "wr ")
+      best = first.win(:cueing)
+      expect best.contains("★ ★ ★") and best.contains("A new best!")
+      saved = read_file(home_record)
+
+      second.program.type_text(" ")
+      lesser = Watched { ..second, began: Clock.monotonic() }.win(:clumsy)
+      expect lesser.contains("★ ★ ☆") and not lesser.contains("best")
+      expect read_file(home_record) == saved
+      expect watch("", "").screen_at(0s).lines()[8].contains("★ ★ ★   20 sheets")
+    },
+  )
 }
 
 test "a win in practice neither makes a record nor changes one" with scenarios {

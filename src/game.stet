@@ -83,12 +83,13 @@ pub type Game {
   // A key by itself tears nothing and costs nothing, so the claims on `tick` cover the whole talk.
   claim every pub method except [tick] {
     @paper.ribbon == old @paper.ribbon
-      and identical(@speaker, old @speaker)
+      and @speaker.differs_only_by_cue(old @speaker)
       and @suspicion == old @suspicion
       and @now == old @now
       and @listening_left == old @listening_left
       and @exposure == old @exposure
   }
+  claim every pub method except [tick, cue] { identical(@speaker, old @speaker) }
   // Paper has to be fetched. A piece that has landed stays there until the stagehand stands on it.
   claim every pub method {
     every piece in old @paper.pieces {
@@ -245,6 +246,9 @@ pub fn Game.pin(edit self) {
 
 // Signs to the speaker to move on. It isn't a step, so any pin holds.
 pub fn Game.cue(edit self) {
+  claim identical(self, Game { ..old self, speaker: @speaker })
+  claim never panics
+
   if @ending() is none { @speaker.cue() }
 }
 

@@ -64,7 +64,17 @@ pub type Speaker {
   claim 20 <= @plan.pause <= 35 and 1 <= @wait <= 50
   claim if @at.y != @mark.y or @heading != way_to(@mark, @at) { (@mark.x - @at.x).abs() >= 7 }
   claim if @pose is :walking and @at.y != @mark.y { @heading == way_to(@mark, @at) }
+  // He talks and presents only in a lane that he's going to leave, and a cue doesn't outlast that.
+  claim if @pose is :talking | :presenting { lanes.has(@at.y) and @at.y != @mark.y }
+  claim if @is_cued { @pose is :talking | :presenting }
   claim every method { @venue == old @venue }
+  // His route and his plans change only as he steps onto a mark, however soon he's cued to go.
+  claim every method {
+    @at == old @mark or (@mark == old @mark and @plan == old @plan and identical(@rng, old @rng))
+  }
+  claim every method except [step_to] {
+    @at == old @at and if @pose is :talking | :presenting { @pose == old @pose }
+  }
   // He hesitates before he stops to look round.
   claim every method {
     if @pose is :looking(way) { old @pose == :looking(way) or old @pose == :hesitating(way) }
@@ -157,7 +167,10 @@ pub fn Speaker.arrow(self) -> Direction? {
   if turn.ticks <= longest_warning { turn.way } else { none }
 }
 
-spec fn Speaker.ticks_to_turn(self) -> Int { @next_turn()?.ticks else 0 }
+// The soonest that he could turn. A cue can take two ticks off an arrow that's up at a stop.
+spec fn Speaker.ticks_to_turn(self) -> Int {
+  (@next_turn()?.ticks else 0) - if @pose is :talking | :presenting { 2 } else { 0 }
+}
 
 // What one tick may do to his arrow. He turns only the way that it points, when its time is up. Its
 // time runs no faster than the clock, and a new arrow has at least eight ticks.
@@ -177,6 +190,22 @@ pub proof fn every_turn_is_warned(talk: [Speaker], now: Int) {
   claim now >= 8 and every tick in now - 8..now { talk[tick].arrow() == talk[now].facing() }
 }
 
+pub spec fn Speaker.differs_only_by_cue(self, other: Speaker) -> Bool {
+  identical(self, Speaker { ..other, is_cued: @is_cued })
+}
+
+// So a cue between two ticks leaves no gap in the talk that `every_turn_is_warned` is about.
+pub proof fn cue_leaves_warning_alone(before: Speaker, cued: Speaker, after: Speaker) {
+  require cued.differs_only_by_cue(before)
+  claim cued.arrow() == before.arrow() and cued.facing() == before.facing()
+  claim after.fairly_follows(cued) == after.fairly_follows(before)
+}
+
+// How long it is until he tries his next step, if he's talking, presenting or walking.
+spec fn Speaker.ticks_to_step(self) -> Int {
+  if @pose is :walking { @wait } else { @wait + @venue.stride_time }
+}
+
 // The next spot on his route.
 pub spec fn Speaker.spot_ahead(self) -> Spot? { @at.step(way_to(@mark, @at), @venue) }
 
@@ -188,6 +217,19 @@ pub spec fn Speaker.due_step(self) -> Spot? {
 // Lets one tick pass, and returns the spot that he's now trying to step to, if any.
 pub fn Speaker.tick(edit self) -> Spot? {
   claim result == (old self).due_step() and @at == old @at
+
+  // Each tick of a stop brings his first step a tick nearer. A cue can only bring it nearer still.
+  claim if old @pose is :talking | :presenting {
+    gained = (old self).ticks_to_step() - @ticks_to_step()
+    (@pose == old @pose or @pose is :walking)
+      and if old @is_cued { gained >= 1 } else { gained == 1 }
+  }
+
+  // Once he's cued, he stays only to show his arrow for a turn.
+  claim if old @is_cued and @pose is not :walking {
+    @is_cued and @arrow() == way_to(@mark, @at) and @arrow() != @facing() and @wait >= 3
+  }
+
   claim never panics
 
   if @is_cued { @cut_stop_short() }
@@ -211,6 +253,8 @@ pub fn Speaker.tick(edit self) -> Spot? {
 // Tells him to move on, if he's talking or presenting. He acts on it in the next tick, since an
 // arrow that came up between two ticks wouldn't get all of its time.
 pub fn Speaker.cue(edit self) {
+  claim @differs_only_by_cue(old self) and @is_cued == (@pose is :talking | :presenting)
+
   if @pose is :talking | :presenting { @is_cued = true }
 }
 
@@ -240,6 +284,15 @@ pub fn Speaker.step_to(edit self, next: Spot) {
   proved require @due_step() == next, @at.step(@heading, @venue) == next
   claim never panics
   claim @at == next and @spot_ahead() != old @at
+
+  // At a mark, he does what he'd planned, and heads for the mark that he'd planned.
+  claim if next == old @mark {
+    @mark == old @plan.next_mark and not @is_cued and match old @plan.business {
+      :talk => @pose is :talking and @wait == old @plan.pause
+      :present => @pose is :presenting and @wait == old @plan.pause
+      :look_round => @pose is :hesitating(_)
+    }
+  }
 
   (@at, @wait) = (next, @venue.stride_time)
   if @at != @mark { return }

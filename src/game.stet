@@ -247,6 +247,10 @@ pub fn Game.pin(edit self) {
 // Signs to the speaker to move on. It isn't a step, so any pin holds.
 pub fn Game.cue(edit self) {
   claim identical(self, Game { ..old self, speaker: @speaker })
+  claim if @ending() is none {
+    @speaker.is_cued == (@speaker.pose is :talking | :presenting)
+  }
+
   claim never panics
 
   if @ending() is none { @speaker.cue() }

@@ -49,7 +49,7 @@ pub type Speaker {
   // The time until the pose ends, or until his next step.
   pub readonly wait: Size = opening_pause,
   // He's been told to cut this stop short.
-  is_cued: Bool = false,
+  pub readonly is_cued: Bool = false,
   plan: Plan,
   // Only he draws from this, so nothing else that happens can change his route.
   rng: Rng,

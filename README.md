@@ -30,6 +30,7 @@ A result needs a star to count. More stars is better, then more sheets, then les
 |-|-|
 | Arrows, WASD or HJKL | Creep. Walk onto a loose piece to pocket it. |
 | Space | Pin the ribbon under your foot. A step lets go of it. |
+| c | Cue the speaker to cut his talking or his slide short, and walk on. A pin holds. |
 | p or Esc | Pause and show the instructions, or carry on. |
 | t | At the briefing or in a pause, return to the tour screen. The talk earns nothing. |
 | Enter | After the photograph, return to the tour screen. In practice, play the next seed. |
@@ -39,6 +40,8 @@ A result needs a star to count. More stars is better, then more sheets, then les
 Every letter key does the same in either case, on every screen.
 
 When he walks on, pinned paper tears at the perforation with the most pull for its strength. The pull is greatest at your foot, and where the ribbon turns a corner. The close-up below the stage shows weak perforations as deep notches, and colors the piece that would come away.
+
+A cue works from anywhere and costs nothing, and on tour a talk with cues counts like any other. He sets off at once, or if he has to turn, as soon as his arrow has had 0.8 seconds. While he's walking, showing `??` or looking round, c does nothing and isn't saved up. It doesn't shorten the audience's reading or his listening, so mind the `((`.
 
 You can be seen only where the floor is lit: red by the speaker, yellow by the audience and blue by the camera. Scenery blocks all three, and the audience looks away at each new slide. The speaker is heading for the `><`, and shows `??` just before he stops to look round.
 
@@ -63,6 +66,12 @@ These hold for every venue, every seed and any keys. They're about the game's st
 - Whatever you do, he never faces a new way until his arrow has pointed that way for the last eight ticks. Drawing the arrow is only tested. So is that it shows for no more than a second unless you hold him up, and never when he'll go on facing the same way.
 - He hesitates before he stops to look round. That he doesn't turn until the hesitation ends is only tested.
 
+**Cues**
+- A cue counts just when he's talking or presenting, and is forgotten when he sets off. By itself it changes nothing else, so it lifts no pin and costs nothing.
+- Each tick of a stop brings his first step one tick nearer, or with a cue at least one. So no number of cues makes him leave later.
+- Once cued, he stays only while his arrow shows a turn that he has to make. Just when he then goes, and that his steps take their usual time, is only tested.
+- Nothing changes the mark that he's heading for, what he'll do there or the mark after it, until he steps onto it. He then starts what was planned. That the whole keynote has the same stops with cues as without is only tested.
+
 **Suspicion**
 - It doesn't rise at a moment when you're unseen, every loose piece is small, and you aren't pinning at the heel or while he listens.
 - It rises by exactly the costs in NOTES.md, up to 100%, and never falls. He listens for fifty ticks after each rip. Pocketing the last sheet ends the talk before anything more is added.
@@ -79,7 +88,7 @@ These hold for every venue, every seed and any keys. They're about the game's st
 - A retry starts just the game that its seed starts in that venue, and keeps that seed's number. In practice, the next keynote is that of the next seed, in the same venue. That the photograph prints the number is only tested.
 - The photograph's layout gives every loose piece a place inside the print, clear of the others. Drawing them there is only tested.
 - A key never wipes out the news of a rip or a tug, unless it pockets something. Which message is then shown is only tested.
-- Starting a talk, creeping, pinning and each tick never crash.
+- Starting a talk, creeping, pinning, cueing and each tick never crash.
 
 ## What's only tested
 Besides what's named above:
@@ -90,7 +99,8 @@ Besides what's named above:
 - That a Flow Summit lasts two minutes by the clock, and each venue's first steps and turns come on time. These tests run the whole program on a simulated clock. The other venues' lengths are tested in ticks.
 - That the speaker keeps pacing, how long he hesitates, and the timing of the slides and the camera.
 - That a seed gives the speaker the same route and stops in every venue, whatever you do, and the same timing in a venue if he's left alone.
-- That the venues get harder. At three and a third keys a second, over seeds 0 to 39, a simulated stagehand wins 40, 39, 18 and 7 talks. The test asks for at least 36 Rehearsals, and no more in any venue than in the one before.
+- That cues leave the slides' six seconds and the camera as they were, and that a win with cues is saved.
+- That the venues get harder. At three and a third keys a second, over seeds 0 to 39, a simulated stagehand who gives no cues wins 40, 39, 18 and 7 talks. The test asks for at least 36 Rehearsals, and no more in any venue than in the one before.
 - That you start unseen and off the speaker's paths in the first three venues, and that an absent watcher isn't drawn.
 - The tour screen, the briefing, the photograph's announcements and the options, and that practice and abandoned talks earn nothing.
 - That a kill, a power cut or a failing disk leaves the old record or the new, that two games keep each other's results, and that a file that isn't a record is left alone. These run on a simulated disk.

@@ -400,12 +400,22 @@ test "the stagehand can delay a keynote, but never change it" (
   expect stops == undisturbed.stops_within(game.venue.talk_time).first_items(stops.size)
 }
 
-test "cues get him through more stops, but the same ones" (seed: u32, venue: Venue) {
+fn expect_same_stops_sooner(seed: u32, venue: Venue) {
   var uncued = Game.new(seed, venue)
   uncued.stagehand.at = Spot { x: 0, y: 0 }
   var cued = copy uncued
-  (stops, hurried) = (uncued.stops_within(1200), cued.stops_within(1200, is_cueing: true))
-  expect hurried.size > stops.size and hurried[..stops.size] == stops
+
+  // Cutting his opening remarks alone gains 41 ticks.
+  (stops, hurried) = (uncued.stops_within(1200), cued.stops_within(1200 - 41, is_cueing: true))
+  expect stops.size >= 6 and hurried.first_items(stops.size) == stops
+}
+
+test "cues get him to the same stops, and sooner" (seed: u32, venue: Venue) {
+  expect_same_stops_sooner(seed, venue)
+}
+
+test "they do so even if he gains too little for one more stop" {
+  expect_same_stops_sooner(4_032_295_872, :rehearsal)
 }
 
 test "a pin holds through a cue, and tears or tugs at the usual cost" {

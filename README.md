@@ -63,26 +63,29 @@ These hold for every venue, every seed and any keys. They're about the game's st
 **Being seen**
 - Nobody sees a spot if the straight line to it touches scenery. Nothing directly behind scenery is seen by the audience or the camera.
 - You and the large pieces are noticed only by that sight, and never by a watcher who isn't at the venue. Where each watcher looks, and that scenery hides no more than it should, is only tested.
-- Whatever you do, he never faces a new way until his arrow has pointed that way for the last eight ticks. Drawing the arrow is only tested. So is that it shows for no more than a second unless you hold him up, and never when he'll go on facing the same way.
+- Whatever you do, he never faces a new way until his arrow has pointed that way for the last eight ticks. It's only tested that the arrow is drawn, that it lasts no more than a second unless you hold him up, and that there's none when he won't turn.
 - He hesitates before he stops to look round. That he doesn't turn until the hesitation ends is only tested.
 
 **Cues**
 - A cue counts just when he's talking or presenting, and is forgotten when he sets off. By itself it changes nothing else, so it lifts no pin and costs nothing.
-- Each tick of a stop brings his first step one tick nearer, or with a cue at least one. So no number of cues makes him leave later.
+- No number of cues makes him leave later: each tick of a stop brings his first step one tick nearer, or at least one if he's cued.
 - Once cued, he stays only while his arrow shows a turn that he has to make. Just when he then goes, and that his steps take their usual time, is only tested.
-- Nothing changes the mark that he's heading for, what he'll do there or the mark after it, until he steps onto it. He then starts what was planned. That the whole keynote has the same stops with cues as without is only tested.
+- Until he reaches a mark, nothing changes that mark, what he'll do there or the mark after it. He then does what was planned. That the whole keynote has the same stops with cues as without is only tested.
+
+The last three are proved of the speaker by himself. That the game moves him on once in every tick, and doesn't otherwise hold him up because of a cue, is only tested.
 
 **Suspicion**
 - It doesn't rise at a moment when you're unseen, every loose piece is small, and you aren't pinning at the heel or while he listens.
 - It rises by exactly the costs in NOTES.md, up to 100%, and never falls. He listens for fifty ticks after each rip. Pocketing the last sheet ends the talk before anything more is added.
-- The stars go by the marks given here and in NOTES.md, and nothing changes once the talk has ended.
+- Pocketing all twenty sheets earns two stars, or three with no more than 20% suspicion. Running out of time with fifteen or more earns one, and being caught earns none.
+- Nothing changes once the talk has ended.
 
 **The record**
 - A talk has a result just when it has a star, and the result has that talk's stars, sheets, time and suspicion.
 - A result becomes the best just when it's better by the order above. That changes no other venue's best, never costs a star or a sheet, and never locks a venue.
 - A venue is open just when it's the Rehearsal or the one before it has a result, and a locked one is never the chosen one.
-- The new contents that a save works out read back as a record. In each venue they have the result that was found in the file, unless this game's is better. Reading and replacing the file is only tested.
-- After a talk on tour, the game's best there is at least as good as that talk's result, even if saving fails, and no other best is worse. Only a result that improved it counts as a new best.
+- What's written in a save reads back as a record. It keeps the file's result in each venue, unless this game's is better. Reading and replacing the file is only tested.
+- Once the tour is given a talk's result, your best in that venue is at least as good, even if saving fails, and no other best is worse. Only a better result counts as a new best. That each finished talk's result is given to the tour, under the right venue and seed, is only tested.
 
 **The rest**
 - A retry starts just the game that its seed starts in that venue, and keeps that seed's number. In practice, the next keynote is that of the next seed, in the same venue. That the photograph prints the number is only tested.
@@ -106,4 +109,4 @@ Besides what's named above:
 - That a kill, a power cut or a failing disk leaves the old record or the new, that two games keep each other's results, and that a file that isn't a record is left alone. These run on a simulated disk.
 
 ## What's checked as it runs
-The code that draws the screens isn't proved free of crashes. Its indexes and arithmetic are checked as it runs.
+The code that takes the keys, draws the screens and saves the record isn't proved free of crashes. Its indexes and arithmetic are checked as it runs.

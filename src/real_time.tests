@@ -1,7 +1,8 @@
 // Talks played on the real main, by the clock and not by ticks. The clock is simulated, so waiting
 // takes no time.
+import io
 import extra/tui
-import server/scenarios { HostProcess, read_file, start_command }
+import server/scenarios { HostProcess, main_host, read_file, start_command, write_file }
 import ./main as shoe
 import ./playthrough { Manner, winning_keys }
 
@@ -239,5 +240,86 @@ test "a win in practice neither makes a record nor changes one" with scenarios {
     talk.program.type_text("q")
     expect talk.program.wait_for_exit(1s) == 0
     expect read_file(home_record) == if has_record { one_star } else { none }
+  })
+}
+
+const saved_record = "saves/tour.json"
+const save_option = "--save saves/tour.json"
+
+fn move_folder(from: Path, to: Path) { main_host().run_function(() => io.rename(from, to)) }
+
+// Wins three stars while the record's folder is away, and leaves the photograph up.
+fn unsaved_win() -> Watched {
+  talk = watch(save_option, "wr ")
+  move_folder("saves", "away")
+  expect talk.win(:cueing).contains("A new best! Your record wasn't saved.")
+  talk
+}
+
+fn Watched.press(self, keys: Str) {
+  @program.type_text(keys)
+  scenarios.wait(1s)
+}
+
+fn tour_screen() -> Text { watch(save_option, "").screen_at(0s) }
+
+fn with_one_star(scene: fn()) {
+  run_as_written()  // A lost key or a late timer would rightly spoil the win.
+  scenarios.run(shoe.main, autostart: false, files: [(saved_record, one_star)], scene: scene)
+}
+
+test "leaving saves a win that couldn't be saved before, and prints nothing" with scenarios {
+  status = each(0, 130, 143, 129)
+  with_one_star(() => {
+    talk = unsaved_win()
+    move_folder("away", "saves")
+    talk.press(if status == 0 { "\r" } else { "r" })
+    match status {
+      0 => talk.press("q")
+      130 => talk.press("\x03")
+      143 => talk.program.signal(:term)
+      else => talk.program.signal(:hup)
+    }
+
+    expect talk.program.wait_for_exit(1s) == status
+    expect tour_screen().contains("★ ★ ★   20 sheets") and talk.program.stderr().is_empty()
+  })
+}
+
+fn Watched.expect_one_line(self, why: Str) {
+  lines = @program.stderr().lines()
+  expect lines.size == 1 and lines[0].contains(saved_record) and lines[0].contains(why)
+}
+
+test "if the last try fails too, one line names the file and says why" with scenarios {
+  (is_back, why) = each((false, "folder"), (true, "it isn't a record"))
+  with_one_star(() => {
+    talk = unsaved_win()
+    talk.press("r")
+    second_photo = talk.screen_at(250s)
+    expect second_photo.contains("☆ ☆ ☆") and second_photo.contains("Your record wasn't saved.")
+    if is_back {
+      move_folder("away", "saves")
+      write_file(saved_record, "hello")
+    }
+
+    talk.press("q")
+    expect talk.program.wait_for_exit(1s) == 0
+    talk.expect_one_line(why)
+    expect read_file(saved_record) == if is_back { "hello" } else { none }
+  })
+}
+
+test "the last try keeps the better results that another game has saved" with scenarios {
+  faster = `{"stars":3,"sheets":20,"ticks":300,"suspicion":0,"seed":1}`
+  star = `{"stars":1,"sheets":15,"ticks":1800,"suspicion":9,"seed":2}`
+  others = `{"bests":[` + "{faster},{star},null,null]}"
+  with_one_star(() => {
+    talk = unsaved_win()
+    move_folder("away", "saves")
+    write_file(saved_record, others)
+    talk.press("q")
+    expect talk.program.wait_for_exit(1s) == 0 and talk.program.stderr().is_empty()
+    expect read_file(saved_record) == others
   })
 }

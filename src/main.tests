@@ -3,6 +3,8 @@ import sockets { FakeSignals }
 import system { FakeDisk, FakeEnv, FakeLog, FakeStdin, FakeStdout }
 import unix { FakeTerminal }
 import extra/tui
+import ./game { about_to_end }
+import ./record { Record, score_of }
 
 const home_record = "/home/ada/.something-on-your-shoe.json"
 
@@ -102,4 +104,92 @@ test "practice doesn't read the record" {
   Env.arguments = [each("--seed", "--venue"), "1"]
   Stdin.after(1s, "q")
   expect main() == 0 and Stdout.out.contains("Space start   q quit")
+}
+
+const shared_record: Path = "saves/tour.json"
+
+type Trouble = folder_away | garbled | disk_full
+
+// Runs `f` while the record can't be saved, and then mends it.
+fn during(trouble: Trouble?, f: fn()) {
+  (saved, room) = (io.read(shared_record), Fs.free_bytes)
+  match trouble {
+    none => f()
+    some(:folder_away) => {
+      io.rename("saves", "away")
+      f()
+      io.rename("away", "saves")
+    }
+    some(:garbled) => {
+      io.save(shared_record, "hello")
+      f()
+      expect io.read_text(shared_record) == "hello"
+      io.save(shared_record, saved)
+    }
+    some(:disk_full) => {
+      Fs.free_bytes = 0
+      f()
+      Fs.free_bytes = room
+    }
+  }
+}
+
+// Fourteen sheets earn nothing.
+type Haul = Size where 14 <= it <= 17
+
+data Talk { venue: Venue, sheets: Haul, trouble: Trouble? }
+
+type Screen = photograph | tour | briefing | talk | pause | too_small
+type WayOut = q | ctrl_c | term | hup | input_ends
+
+fn leave(edit app: App, screen: Screen, way: WayOut) {
+  match screen {
+    :photograph => {}
+    :tour => app.return_to_tour()
+    :briefing => app.brief(1, :rehearsal)
+    :talk | :pause | :too_small => app.retry()
+  }
+
+  if screen is :pause { app.pause() }
+  if screen is :too_small { Terminal.columns = 40 }
+  match way {
+    :q => Stdin.after(1s, "qq")
+    :ctrl_c => Stdin.after(1s, "\x03")
+    :term => Signals.after(1s, :term)
+    :hup => Signals.after(1s, :hup)
+    :input_ends => Stdin.stays_open = false
+  }
+
+  expect (run_on_screen(edit app) is :quit) == (way is :q)
+}
+
+test "however I leave, each best is in my record, or one line says that it isn't" (
+  talks: List<Talk>,
+  last_trouble: Trouble?,
+  screen: Screen,
+  way: WayOut,
+) {
+  run_as_written()  // If the key or the signal were lost, the program would rightly keep running.
+  Fs.write_file("saves/tour.json", `{"bests":[null,null,null,null]}`)
+  var app = App.on_tour(Tour.new(Record.new(), shared_record)), earned = Record.new()
+  for talk in talks {
+    app.brief(1, talk.venue)
+    app.resume()
+    app.game = about_to_end(app.game, talk.sheets, talk.venue.talk_time, 0)
+    app.game.tick()
+    _ = earned.offer(talk.venue, score_of(app.game, 1))
+    during(talk.trouble, () => app.finish_talk())
+  }
+
+  was_saved = record_file.load(shared_record) == earned
+  during(last_trouble, () => {
+    changes = Fs.changes_tried
+    leave(edit app, screen, way)
+    if was_saved { expect Fs.changes_tried == changes }
+  })
+
+  is_saved = record_file.load(shared_record) == earned
+  expect is_saved == (was_saved or last_trouble is none)
+  expect Log.lines.size == (if is_saved { 0 } else { 1 })
+  expect Log.lines.all(line => line.contains("saves/tour.json"))
 }

@@ -34,11 +34,15 @@ const time_to_stop = 5s
 // Takes over the terminal, runs the view until it ends, and then puts the terminal back.
 fn run_on_screen(edit app: App) -> ui.Ending {
   (ending, received) = terminal.full_screen(time_to_stop, screen => with ScreenIo = screen.io() {
-    ui.run(
+    ending = ui.run(
       edit app,
       ui.Options { uses_mouse: false, uses_alt: false },
       (edit draft, edit provider) => with ui.View = edit provider { view.show(edit draft) },
     )
+
+    // Signals are still caught here, so one can't end the program in the middle of this last save.
+    if app.tour is some(tour) { as_cleanup(() => tour.leave()) }
+    ending
   })
 
   // If a signal stopped the program, it exits by that signal once main has returned.

@@ -46,9 +46,8 @@ pub fn Tour.finish_talk(edit self, venue: Venue, score: Score?) {
     // Another game may have saved results, which this one has to beat too.
     {
       @record = record_file.improve(@path, mine).improved_by(@record)
-    } catch e {
-      Log.line("shoe: couldn't save the record in {e}")
-      is_unsaved = true
+    } catch _ {
+      is_unsaved = true  // If it's still unsaved at the end, `leave` says why.
     }
   }
 
@@ -56,4 +55,18 @@ pub fn Tour.finish_talk(edit self, venue: Venue, score: Score?) {
   is_new_best = @record.offer(venue, score)
   opened = Venue.all.first_where(next => @record.is_open(next) and not before.is_open(next))
   @verdict = Verdict { is_new_best, opened, is_unsaved }
+}
+
+// Call this as the program ends. It tries once more to save any result that couldn't be saved.
+pub fn Tour.leave(self) {
+  claim if @verdict.is_unsaved {
+    record_file.improve(mine: @record) returned _ or Log.line called
+  } else {
+    record_file.improve never called and Log.line never called
+  }
+
+  if not @verdict.is_unsaved { return }
+  _ = record_file.improve(@path, @record) catch e {
+    Log.line("shoe: couldn't save the record in {e}")
+  }
 }

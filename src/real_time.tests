@@ -1,6 +1,7 @@
 // Talks played on the real main, by the clock and not by ticks. The clock is simulated, so waiting
 // takes no time.
 import io
+import tasks
 import extra/tui
 import server/scenarios { HostProcess, main_host, read_file, start_command, write_file }
 import ./main as shoe
@@ -183,15 +184,23 @@ const home_record = "/home/ada/.something-on-your-shoe.json"
 const one_star =
   `{"bests":[{"stars":1,"sheets":15,"ticks":1800,"suspicion":9,"seed":7},null,null,null]}`
 
-// Wins the Rehearsal of seed 7, and returns the photograph as soon as it's up.
-fn Watched.win(self, manner: Manner = :patient) -> Text {
+// Plays the Rehearsal of seed 7, up to the winning step.
+fn Watched.play_to_win(self, manner: Manner) {
   keys = winning_keys(7, :rehearsal, manner)
   for tick, pressed in keys {
     @wait_until(100ms * tick + 50ms)
     if not pressed.is_empty() { @program.type_text(pressed) }
   }
+}
 
-  expect scenarios.becomes_true(1s, () => @program.terminal_output().contains("VISIONARY"))
+// Returns the photograph as soon as it's up.
+fn Watched.win(self, manner: Manner = :patient) -> Text {
+  @play_to_win(manner)
+  @photo_within(1s)
+}
+
+fn Watched.photo_within(self, time: Duration) -> Text {
+  expect scenarios.becomes_true(time, () => @program.terminal_output().contains("VISIONARY"))
   @screen_at(Clock.monotonic() - @began)
 }
 
@@ -263,9 +272,27 @@ fn Watched.press(self, keys: Str) {
 
 fn tour_screen() -> Text { watch(save_option, "").screen_at(0s) }
 
+// Stands in for a game that's suspended in mid-save.
+fn stuck_save(_name: Str) -> u8 {
+  io.update("saves/tour.json", contents => {
+    _ = tasks.sleep(1h)
+    copy (contents else [])
+  }) catch _ {
+    return 1
+  }
+
+  0
+}
+
 fn with_one_star(scene: fn()) {
   run_as_written()  // A lost key or a late timer would rightly spoil the win.
-  scenarios.run(shoe.main, autostart: false, files: [(saved_record, one_star)], scene: scene)
+  scenarios.run(
+    shoe.main,
+    autostart: false,
+    files: [(saved_record, one_star)],
+    other_programs: stuck_save,
+    scene: scene,
+  )
 }
 
 test "leaving saves a win that couldn't be saved before, and prints nothing" with scenarios {
@@ -321,5 +348,63 @@ test "the last try keeps the better results that another game has saved" with sc
     talk.press("q")
     expect talk.program.wait_for_exit(1s) == 0 and talk.program.stderr().is_empty()
     expect read_file(saved_record) == others
+  })
+}
+
+// Returns at the winning step, with the game that holds the record's lock.
+fn locked_win() -> (Watched, HostProcess) {
+  other = start_command("", program: "stuck")
+  scenarios.wait(1s)
+  expect tour_screen().contains("★ ☆ ☆   15 sheets")
+  talk = watch(save_option, "wr ")
+  talk.play_to_win(:cueing)
+  (talk, other)
+}
+
+test "a save gives up on a lock after two seconds, and so does the last try" with scenarios {
+  is_freed = each(true, false)
+  with_one_star(() => {
+    (talk, other) = locked_win()
+    expect talk.photo_within(2.2s).contains("A new best! Your record wasn't saved.")
+    if is_freed { other.signal(:kill) }
+    talk.program.type_text("q")
+    expect talk.program.wait_for_exit(2.1s) == 0
+    if is_freed {
+      expect tour_screen().contains("★ ★ ★   20 sheets") and talk.program.stderr().is_empty()
+    } else {
+      talk.expect_one_line("busy")
+      expect read_file(saved_record) == one_star
+    }
+  })
+}
+
+test "a win is saved with no warning if the lock is freed within two seconds" with scenarios {
+  delay = each(1s, 1.8s)
+  with_one_star(() => {
+    (talk, other) = locked_win()
+    scenarios.wait(delay)
+    other.signal(:kill)
+    expect talk.photo_within(200ms).lines()[22].trim() == "A new best!"
+    expect tour_screen().contains("★ ★ ★   20 sheets")
+  })
+}
+
+test "signals that come while a save waits for the lock don't lose the win unsaid" with scenarios {
+  is_freed = each(true, false)
+  with_one_star(() => {
+    (talk, other) = locked_win()
+    for _ in 0..2 {
+      scenarios.wait(500ms)
+      talk.program.signal(:hup)
+    }
+
+    scenarios.wait(500ms)
+    if is_freed { other.signal(:kill) }
+    expect talk.program.wait_for_exit(1.1s) == 129
+    if is_freed {
+      expect tour_screen().contains("★ ★ ★   20 sheets") and talk.program.stderr().is_empty()
+    } else {
+      talk.expect_one_line("busy")
+    }
   })
 }

@@ -13,6 +13,9 @@ import ./tour { Tour }
 import ./venue { Venue }
 import ./view
 
+// Every save goes through `improve`, which limits its wait for another game.
+claim never uses files except [files.read, record_file.improve]
+
 type VenueNumber = Int where 1 <= it <= 4
 
 // Get the toilet paper off the keynote speaker's shoe before anyone notices.

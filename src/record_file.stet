@@ -47,6 +47,11 @@ fn rewritten(found: Record, mine: Record) -> List<u8> {
 // Saves each result in `mine` that's better than the file's, and returns what the file had before.
 // It waits for any other game that's saving.
 pub fn improve(path: Path, mine: Record) -> Record {
+  // No other game can hold this one up for more than two seconds.
+  claim before io.update(wait: limit) { limit <= 2s }
+  claim io.update.calls.size <= 1
+  claim never uses files except [files.read, io.update]
+
   var found = Record.new()
   io.update(path, max_bytes, f: contents => {
     found = parse(path, contents)

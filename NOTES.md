@@ -19,6 +19,7 @@ Each of these holds in every venue.
 11. A cue never makes him leave later than he would have, however often I press it.
 12. Cues change when he walks, and never his route or what he does at each mark.
 13. A best that I earned on tour is in my record once I've left, or else I'm told that it isn't.
+14. No other game can hold mine up for more than two seconds at a save.
 
 ## Other rules
 - The stagehand takes at most one step in each tick, a tenth of a second, however fast the keyboard repeats.
@@ -56,7 +57,8 @@ Each of these holds in every venue.
 - W and K are up on the tour screen, and S and J are down, as they are on the stage.
 - A game reads the record when it starts and each time that it saves, and takes in another game's results then. A result that the other game has already equaled or beaten isn't announced as a best, nor is a venue that it has already opened.
 - A result that couldn't be saved is tried again at each later photograph, which says so if that fails too. It's tried once more when I leave, from any screen, by q, Ctrl-C or a signal that can be caught. Only that last try's failure is printed, and it doesn't change the exit status.
-- Saving fails if the file has stopped being a record, or if its folder is missing.
+- Saving fails if the file has stopped being a record, if its folder is missing, or if another game keeps it locked for two seconds.
+- The screen stands still while a save waits, and keys pressed meanwhile count afterward. A signal ends the wait, and the last try then has its own two seconds.
 - An empty file isn't a record, and nor is one with a result whose stars don't fit its sheets and suspicion.
 - With no home folder and no `--save`, the tour doesn't start: the game prints one line and exits with status 1.
 - The screen that asks for a larger terminal isn't the talk, so q quits there.

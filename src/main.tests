@@ -1,9 +1,11 @@
 // These tests run the real main on a fake terminal. Time is simulated, so waiting takes no time.
 import sockets { FakeSignals }
 import system { FakeDisk, FakeEnv, FakeLog, FakeStdin, FakeStdout }
+import tasks
 import unix { FakeTerminal }
 import extra/tui
 import ./game { about_to_end }
+import ./record_file { save_slowly }
 import ./record { Record, score_of }
 
 const home_record = "/home/ada/.something-on-your-shoe.json"
@@ -108,7 +110,7 @@ test "practice doesn't read the record" {
 
 const shared_record: Path = "saves/tour.json"
 
-type Trouble = folder_away | garbled | disk_full
+type Trouble = folder_away | garbled | disk_full | locked
 
 // Runs `f` while the record can't be saved, and then mends it.
 fn during(trouble: Trouble?, f: fn()) {
@@ -131,6 +133,13 @@ fn during(trouble: Trouble?, f: fn()) {
       f()
       Fs.free_bytes = room
     }
+    some(:locked) => tasks.cancel_when(
+      () => {
+        _ = tasks.sleep(1s)  // The other save takes the lock first.
+        f()
+      },
+      () => save_slowly(shared_record) catch _ {},
+    )
   }
 }
 

@@ -1,11 +1,11 @@
 // Talks played on the real main, by the clock and not by ticks. The clock is simulated, so waiting
 // takes no time.
 import io
-import tasks
 import extra/tui
 import server/scenarios { HostProcess, main_host, read_file, start_command, write_file }
 import ./main as shoe
 import ./playthrough { Manner, winning_keys }
+import ./record_file { save_slowly }
 
 // The whole program, and its terminal as a player sees it. Times are from the Space that starts the
 // talk.
@@ -272,15 +272,8 @@ fn Watched.press(self, keys: Str) {
 
 fn tour_screen() -> Text { watch(save_option, "").screen_at(0s) }
 
-// Stands in for a game that's suspended in mid-save.
 fn stuck_save(_name: Str) -> u8 {
-  io.update("saves/tour.json", contents => {
-    _ = tasks.sleep(1h)
-    copy (contents else [])
-  }) catch _ {
-    return 1
-  }
-
+  save_slowly("saves/tour.json") catch _ { return 1 }
   0
 }
 

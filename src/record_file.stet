@@ -13,6 +13,9 @@ pub NotARecord is Shown {
 // A record takes under a kilobyte, so there's no need to read all of some huge file to refuse it.
 const max_bytes = 1 << 20
 
+// The screen is frozen while a save waits, and the game that it waits for may be suspended.
+const max_wait = 2s
+
 // `contents` is none if there's no file.
 fn parse(path: Path, contents: [u8]?) -> Record {
   saved = contents else return Record.new()
@@ -45,7 +48,7 @@ fn rewritten(found: Record, mine: Record) -> List<u8> {
 }
 
 // Saves each result in `mine` that's better than the file's, and returns what the file had before.
-// It waits for any other game that's saving.
+// It waits for any other game that's saving, and fails if that takes more than `max_wait`.
 pub fn improve(path: Path, mine: Record) -> Record {
   // No other game can hold this one up for more than two seconds.
   claim before io.update(wait: limit) { limit <= 2s }
@@ -53,7 +56,7 @@ pub fn improve(path: Path, mine: Record) -> Record {
   claim never uses files except [files.read, io.update]
 
   var found = Record.new()
-  io.update(path, max_bytes, f: contents => {
+  io.update(path, max_bytes, max_wait, contents => {
     found = parse(path, contents)
     rewritten(found, mine)
   })

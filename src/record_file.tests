@@ -1,5 +1,6 @@
 import cli
 import system { FakeDisk }
+import tasks
 import server/scenarios {
   check_all_or_nothing, check_concurrent, read_file, run_command, write_file,
 }
@@ -53,8 +54,8 @@ fn main() -> u8 {
       some(venue) => _ = improve("record", only(Venue.all[venue], earned(20, 900, win.suspicion)))
       none => Console.print(json.encode(load("record")))
     }
-  } catch _ {
-    return 1
+  } catch e {
+    return io.report(1, "{e}")
   }
 
   0
@@ -73,5 +74,16 @@ test "a kill, a power cut or a failing disk leaves the old record or the new" wi
 
 test "two games that save at the same moment keep each other's results" with scenarios {
   other = each("--venue 1", "--venue 0 --suspicion 50")
-  scenarios.run(main, autostart: false, () => check_concurrent("--venue 0", other, reads: [""]))
+  scenarios.run(main, autostart: false, () => {
+    // A save that's locked out for two seconds gives way, and is run again as the game's would be.
+    check_concurrent("--venue 0", other, reads: [""], busy: ["busy"])
+  })
+}
+
+// Holds the file's lock for an hour, as a game does that's suspended in mid-save.
+pub fn save_slowly(path: Path) {
+  io.update(path, contents => {
+    _ = tasks.sleep(1h)
+    copy (contents else [])
+  })
 }

@@ -10,8 +10,14 @@ import ./record { Record, score_of }
 
 const home_record = "/home/ada/.something-on-your-shoe.json"
 
+fn disk_with_home() -> FakeDisk {
+  var disk = FakeDisk.new()
+  disk.folders["/home/ada"] = true
+  disk
+}
+
 with Env = FakeEnv { vars: Map.of_pairs([("HOME", "/home/ada")]) },
-  Fs, Disk, FileInfo, FileControl = FakeDisk.new(),
+  Fs, Disk, FileInfo, FileControl = disk_with_home(),
   Log = FakeLog.new(),
   Signals = FakeSignals.new(),
   Stdin = FakeStdin { input: [], stays_open: true },
@@ -98,6 +104,38 @@ test "a file that's unreadable or isn't a record is named in one line, and left 
 test "with no home folder, the tour asks for --save" {
   Env.vars = Map()
   expect main() == 1 and Log.lines.size == 1 and Log.lines[0].contains("--save")
+}
+
+fn expect_missing_folder(path: Str) {
+  folders = Fs.folders
+  expect main() == 1 and Stdout.out.is_empty()
+  expect Log.lines.size == 1 and Log.lines[0].contains(path)
+  expect Log.lines[0].contains("its folder is missing")
+  expect Fs.folders == folders and Fs.files.is_empty()
+}
+
+test "a mistyped folder is refused in one line, and isn't made" {
+  run_as_written()
+  Env.arguments = ["--save", "svaes/tour.json"]
+  Stdin.after(1s, "q")
+  expect_missing_folder("svaes/tour.json")
+}
+
+test "a home folder that doesn't exist stops the tour, but not practice" {
+  run_as_written()
+  Env.vars["HOME"] = "/home/nobody"
+  Stdin.after(1s, "q")
+  expect_missing_folder("/home/nobody/.something-on-your-shoe.json")
+  Env.arguments = ["--seed", "1"]
+  expect main() == 0 and Stdout.out.contains("Space start")
+}
+
+test "a missing file in a folder that's there is a fresh tour, and leaving doesn't make it" {
+  run_as_written()
+  Env.arguments = ["--save", "tour.json"]
+  Stdin.after(1s, "q")
+  expect main() == 0 and last_screen().count("No result yet") == 4
+  expect Fs.files.is_empty() and Log.lines.is_empty()
 }
 
 test "practice doesn't read the record" {

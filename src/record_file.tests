@@ -1,4 +1,5 @@
 import cli
+import file_details
 import system { FakeDisk }
 import tasks
 import server/scenarios {
@@ -15,6 +16,28 @@ fn only(venue: Venue, score: Score?) -> Record {
 test "with no file the record is empty, and none is made"
     with Fs, Disk, FileInfo, FileControl = FakeDisk.new() {
   expect load("record") == Record.new() and Fs.files.is_empty()
+}
+
+test "a tour starts on just the paths where a file could be saved"
+    with Fs, Disk, FileInfo, FileControl = FakeDisk.new() {
+  io.make_folders("there")
+  io.save("plain", json.encode(Record.new()))
+  file_details.make_symlink("there", "to_there")
+  file_details.make_symlink("gone", "to_gone")
+  file_details.make_symlink("there/record", "into_there")
+  file_details.make_symlink("gone/record", "into_gone")
+
+  names: [Path; 9] = [
+    ".", "there", "gone", "gone/deeper", "plain", "to_there", "to_gone", "into_there", "into_gone",
+  ]
+  start = names[each(0..names.size)]
+  endings: [Path; 5] = [start, "{start}/", "{start}/.", "{start}/record", "{start}/../record"]
+  path = endings[each(0..endings.size)]
+
+  var starts = true, saves = true
+  _ = load(path) catch _ { starts = false }
+  io.update(path, _ => []) catch _ { saves = false }
+  expect starts == saves
 }
 
 test "a record that was saved in this form still opens" {

@@ -60,5 +60,6 @@ Each of these holds in every venue.
 - Saving fails if the file has stopped being a record, if its folder is missing, or if another game keeps it locked for two seconds.
 - The screen stands still while a save waits, and keys pressed meanwhile count afterward. A signal ends the wait, and the last try then has its own two seconds.
 - An empty file isn't a record, and nor is one with a result whose stars don't fit its sheets and suspicion.
-- With no home folder and no `--save`, the tour doesn't start: the game prints one line and exits with status 1.
+- If the record is a link, its folder is the one that the link leads into.
+- With HOME unset and no `--save`, the tour doesn't start: the game prints one line and exits with status 1.
 - The screen that asks for a larger terminal isn't the talk, so q quits there.

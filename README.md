@@ -21,7 +21,7 @@ The Rehearsal is always open, and a star in a venue opens the next. On the tour 
 
 A result needs a star to count. More stars is better, then more sheets, then less time, then less suspicion. In a tie, the old one stays. The time leaves out pauses.
 
-**Your record** is kept in `~/.something-on-your-shoe.json`, or in the file named by `--save`. Delete it to start afresh. A new best is saved before its photograph shows, and games that run at once keep each other's results. A save waits two seconds at most for another game. If saving fails, the photograph says so and the result still counts. The game tries again at each later photograph, and once more when you leave, even by Ctrl-C, SIGTERM or SIGHUP. If that last try fails, one line names the file and says why. If the file is unreadable or isn't a record, the game names it, leaves it untouched and exits with status 1.
+**Your record** is kept in `~/.something-on-your-shoe.json`, or in the file named by `--save`. Delete it to start afresh. A new best is saved before its photograph shows, and games that run at once keep each other's results. A save waits two seconds at most for another game. If saving fails, the photograph says so and the result still counts. The game tries again at each later photograph, and once more when you leave, even by Ctrl-C, SIGTERM or SIGHUP. If that last try fails, one line names the file and says why. If the file is unreadable or isn't a record, the game names it, leaves it untouched and exits with status 1. It does the same if the file's folder is missing, and creates nothing. A missing file in a folder that's there is a fresh tour, and isn't made until there's a result to save.
 
 **To practice,** give `--seed N`, `--venue V` or both. That skips the tour screen, and neither reads nor writes the record. Any venue is allowed, and the default is 4. A venue outside 1 to 4, or `--save` with either option, is refused with status 2.
 

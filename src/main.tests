@@ -12,7 +12,7 @@ const home_record = "/home/ada/.something-on-your-shoe.json"
 
 fn disk_with_home() -> FakeDisk {
   var disk = FakeDisk.new()
-  disk.folders["/home/ada"] = true
+  for folder in ["/home", "/home/ada"] { disk.folders[folder] = true }
   disk
 }
 

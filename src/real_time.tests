@@ -312,7 +312,7 @@ fn Watched.expect_one_line(self, why: Str) {
 }
 
 test "if the last try fails too, one line names the file and says why" with scenarios {
-  (is_back, why) = each((false, "folder"), (true, "it isn't a record"))
+  (is_back, why) = each((false, "its folder is missing"), (true, "it isn't a record"))
   with_one_star(() => {
     talk = unsaved_win()
     talk.press("r")

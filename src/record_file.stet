@@ -1,4 +1,5 @@
 // Keeps the record in a file, which several games may share.
+import file_details
 import io
 import json
 import ./record { Record, is_better }
@@ -8,6 +9,12 @@ pub data NotARecord { path: Path }
 
 pub NotARecord is Shown {
   fn text(self) -> LogLine { "{@path}: it isn't a record of the tour" }
+}
+
+pub data NoFolder { path: Path }
+
+pub NoFolder is Shown {
+  fn text(self) -> LogLine { "{@path}: its folder is missing" }
 }
 
 // A record takes under a kilobyte, so there's no need to read all of some huge file to refuse it.
@@ -22,9 +29,21 @@ fn parse(path: Path, contents: [u8]?) -> Record {
   json.decode_saved<Record>(saved) catch _ { fail NotARecord { path } }
 }
 
+// Whether the file is there, or at least the folder that it would be made in. The program's limits
+// list only the file, so its folder can't be looked up by name.
+fn has_folder(path: Path) -> Bool {
+  if io.stat(path) is not none { return true }
+  if path.display().ends_with("/") { return false }
+
+  // The limits deny a link that leads into a missing folder.
+  file = file_details.resolve_link(path) catch io.Error { reason: :denied, .. } { return false }
+  FileInfo.open_parent(file, :read) is not :failed(:missing)
+}
+
 pub fn load(path: Path) -> Record {
   claim never uses files except [files.read]
 
+  if not has_folder(path) { fail NoFolder { path } }
   contents = io.read(path, max_bytes) catch io.Error { reason: :missing, .. } {
     return Record.new()
   }
@@ -55,6 +74,7 @@ pub fn improve(path: Path, mine: Record) -> Record {
   claim io.update.calls.size <= 1
   claim never uses files except [files.read, io.update]
 
+  if not has_folder(path) { fail NoFolder { path } }
   var found = Record.new()
   io.update(path, max_bytes, max_wait, contents => {
     found = parse(path, contents)

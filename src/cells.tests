@@ -27,8 +27,9 @@ pub fn of(canvas: Picture) -> Cells {
 
 pub fn Cells.at(self, column: Int, row: Int) -> Cell { @rows[row][column] }
 
-// A full block covers its background, so it shows whatever color that is.
-fn Cell.is_legible(self) -> Bool { @glyph == '█' or @color != @background }
+// A full block covers its background, so it shows whatever color that is. The terminal's usual
+// color for text isn't its usual background.
+fn Cell.is_legible(self) -> Bool { @glyph == '█' or @color != @background or @color is :usual }
 
 // A row's text, with a space for each character that can't be told from its background.
 pub fn Cells.legible(self, row: Int) -> Text {

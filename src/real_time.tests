@@ -3,6 +3,7 @@
 import io
 import extra/tui
 import server/scenarios { HostProcess, main_host, read_file, start_command, write_file }
+import ./cells
 import ./main as shoe
 import ./playthrough { Manner, winning_keys }
 import ./record_file { save_slowly }
@@ -20,12 +21,14 @@ fn watch(arguments: Str, keys: Str = " ") -> Watched {
 
 fn Watched.wait_until(self, time: Duration) { scenarios.wait(@began + time - Clock.monotonic()) }
 
-fn Watched.screen_at(self, time: Duration) -> Text {
+fn Watched.frame_at(self, time: Duration) -> tui.Frame {
   @wait_until(time)
   var pane = tui.Pane.new(80, 24, 0)
   _ = pane.push(@program.terminal_output().bytes)
-  pane.frame(0).text()
+  pane.frame(0)
 }
+
+fn Watched.screen_at(self, time: Duration) -> Text { @frame_at(time).text() }
 
 fn Watched.wait_behind_banner(self) {
   for index, key in "wwwwwwdddddd".char_list() {
@@ -175,6 +178,32 @@ test "after a practice talk, Enter plays the next seed in the same venue" with s
     expect talk.screen_at(151.05s).contains("Photo 2:30")
     photo = talk.screen_at(302s)
     expect photo.contains("(seed 8)") and photo.contains("TRADE FAIR")
+  })
+}
+
+const terminals = ["TERM=xterm", "TERM=screen", "TERM=xterm-256color", "NO_COLOR=1"]
+
+test "on any terminal, a new slide can be read and its bar runs down" with scenarios {
+  run_as_written()  // A lost key or a late timer would rightly change these times.
+  scenarios.run(shoe.main, autostart: false, settings: [each(terminals)], () => {
+    talk = watch("--venue 2 --seed 12")
+    for (time, bar) in [(10.05s, 28), (13.05s, 14), (15.55s, 0)] {
+      screen = cells.of_frame(talk.frame_at(time))
+      expect screen.legible(2).contains("A motion has been passed")
+      expect screen.legible(3).count("▄") == bar
+    }
+  })
+}
+
+test "in 16 colors, each backdrop has its pattern on the stage and in the photograph"
+    with scenarios {
+  run_as_written()  // A lost key would rightly leave the briefing up.
+  (venue, pattern) = each((1, "┬─┴─"), (2, "║   "), (3, `\/\/`), (4, "▌ ▐ "))
+  scenarios.run(shoe.main, autostart: false, settings: ["TERM=xterm"], () => {
+    talk = watch("--venue {venue} --seed 12")
+    expect cells.of_frame(talk.frame_at(1s)).legible(1).contains(pattern.repeat(4))
+    photo = cells.of_frame(talk.frame_at(181s))
+    expect photo.legible(23).contains("(seed 12)") and photo.legible(1).contains(pattern.repeat(4))
   })
 }
 

@@ -1,4 +1,5 @@
 // Reads a picture back as the terminal gets it, with its colors.
+import colors { ColorSupport }
 import extra/tui { Color, Frame }
 import ./picture { Picture }
 
@@ -19,6 +20,13 @@ pub fn of_frame(frame: Frame) -> Cells {
   Cells { rows }
 }
 
+// What a terminal with these colors shows, once it's been sent the frame.
+pub fn on_terminal(frame: Frame, palette: ColorSupport) -> Cells {
+  var display = tui.Display.new(tui.Modes { palette }), pane = tui.Pane.new(80, 24, 0)
+  _ = pane.push(display.draw(frame).bytes)
+  of_frame(pane.frame(0))
+}
+
 pub fn of(canvas: Picture) -> Cells {
   var frame = Frame.new((80, 24))
   canvas.paint(edit frame)
@@ -29,7 +37,7 @@ pub fn Cells.at(self, column: Int, row: Int) -> Cell { @rows[row][column] }
 
 // A full block covers its background, so it shows whatever color that is. The terminal's usual
 // color for text isn't its usual background.
-fn Cell.is_legible(self) -> Bool { @glyph == '█' or @color != @background or @color is :usual }
+pub fn Cell.is_legible(self) -> Bool { @glyph == '█' or @color != @background or @color is :usual }
 
 // A row's text, with a space for each character that can't be told from its background.
 pub fn Cells.legible(self, row: Int) -> Text {

@@ -7,7 +7,7 @@ A stealth game for the terminal. The keynote speaker has walked on trailing twen
     tmp/main --save FILE           # the tour, with its record in FILE
     tmp/main --venue 1 --seed 7    # practice
 
-It needs a terminal of at least 80 by 24, and looks best in 256 colors.
+It needs a terminal of at least 80 by 24, and looks best in 256 colors. In 16, the shades are plainer, but everything still differs from what's behind it.
 
 ## The tour
 | Venue | Watchers | Each of his steps | Talk |

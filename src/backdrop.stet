@@ -4,7 +4,7 @@ import ./venue { Venue }
 
 // A pattern that's four columns wide, with its ink and its background.
 table tile(venue: Venue) -> (Str, Ink, Ink) {
-  :rehearsal   => ("┬─┴─", :gray, :concrete)
+  :rehearsal   => ("┬─┴─", :mortar, :concrete)
   :town_hall   => ("║   ", :leaf, :baize)
   :trade_fair  => (`\/\/`, :truss, :plum)
   :flow_summit => ("▌ ▐ ", :fold, :curtain)

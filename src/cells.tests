@@ -29,7 +29,7 @@ pub fn on_terminal(frame: Frame, palette: ColorSupport) -> Cells {
 
 pub fn of(canvas: Picture) -> Cells {
   var frame = Frame.new((80, 24))
-  canvas.paint(edit frame)
+  canvas.paint(edit frame, :ansi256)
   of_frame(frame)
 }
 

@@ -70,7 +70,7 @@ table pixel_ink(pixel: Char) -> Ink? {
   's'  => :skin
   'k'  => :black
   'w'  => :white
-  'r'  => :red
+  'r'  => :tie
   'b'  => :suit
   'c'  => :clay
   't'  => :crew

@@ -6,7 +6,7 @@ import ./venue { Venue }
 
 fn text_of(canvas: Picture) -> Text {
   var frame = Frame.new((80, 24))
-  canvas.paint(edit frame)
+  canvas.paint(edit frame, :ansi256)
   frame.text()
 }
 

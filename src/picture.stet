@@ -1,40 +1,67 @@
 // A screenful of colored characters. Unlike a terminal's frame, it remembers each cell's
 // background, so that a figure can stand on whatever was drawn before it.
-import extra/tui { Frame, Style }
+import colors { ColorSupport }
+import extra/tui { Color, Frame, Style }
 
 pub const columns = 80
 pub const rows = 24
 
-// The game's palette, from the terminal's 256 colors.
-pub table Ink | code: u8 {
-  black       | 16
-  dark        | 234
-  boards      | 237
-  gray        | 244
-  white       | 231
-  tissue      | 252
-  suit        | 27
-  hair        | 94
-  red         | 196
-  green       | 83
-  light       | 101
-  gaze        | 131
-  lens        | 24
-  screen      | 153
-  cream       | 229
-  curtain     | 52
-  fold        | 88
-  skin        | 223
-  crew        | 44
-  leaf        | 34
-  clay        | 166
-  wood        | 130
-  cloth       | 55
-  gold        | 220
-  concrete    | 239
-  baize       | 22
-  plum        | 53
-  truss       | 133
+// The colors of a terminal that has only 16, in its own order.
+pub type BasicColor =
+  | black
+  | red
+  | green
+  | yellow
+  | blue
+  | magenta
+  | cyan
+  | white
+  | bright_black
+  | bright_red
+  | bright_green
+  | bright_yellow
+  | bright_blue
+  | bright_magenta
+  | bright_cyan
+  | bright_white
+
+// The game's palette, from the terminal's 256 colors and from its 16. The nearest of the 16 won't
+// do, since an ink and its background often have the same one.
+pub table Ink | code: u8 | basic: BasicColor {
+  black       | 16       | :black
+  dark        | 234      | :black
+  boards      | 237      | :black
+  gray        | 244      | :bright_black
+  white       | 231      | :bright_white
+  tissue      | 252      | :white
+  suit        | 27       | :bright_blue
+  hair        | 94       | :yellow
+  tie         | 196      | :red
+  red         | 196      | :bright_red
+  green       | 83       | :bright_green
+  light       | 101      | :yellow
+  gaze        | 131      | :red
+  lens        | 24       | :blue
+  screen      | 153      | :bright_cyan
+  cream       | 229      | :bright_yellow
+  curtain     | 52       | :red
+  fold        | 88       | :bright_red
+  skin        | 223      | :bright_red
+  crew        | 44       | :bright_cyan
+  leaf        | 34       | :bright_green
+  clay        | 166      | :bright_red
+  wood        | 130      | :yellow
+  cloth       | 55       | :magenta
+  gold        | 220      | :bright_yellow
+  concrete    | 239      | :bright_black
+  mortar      | 244      | :white
+  baize       | 22       | :green
+  plum        | 53       | :bright_magenta
+  truss       | 133      | :magenta
+}
+
+fn Ink.color(self, palette: ColorSupport) -> Color {
+  :numbered(if palette is :ansi16 { u8(Int(@basic)) } else { @code })
 }
 
 data Cell { glyph: Char, ink: Ink, background: Ink }
@@ -67,11 +94,11 @@ pub fn Picture.fill(edit self, left: Int, top: Int, width: Size, height: Size, b
 }
 
 // Copies the picture to the middle of the frame.
-pub fn Picture.paint(self, edit frame: Frame) {
+pub fn Picture.paint(self, edit frame: Frame, palette: ColorSupport) {
   left = (frame.columns - columns) / 2
   top = (frame.rows - rows) / 2
   for at, cell in @cells {
-    style = Style { color: :numbered(cell.ink.code), background: :numbered(cell.background.code) }
+    style = Style { color: cell.ink.color(palette), background: cell.background.color(palette) }
     frame.put(left + at % columns, top + at / columns, "{cell.glyph}", style)
   }
 }

@@ -1,4 +1,5 @@
 // Which screen is shown, and what each key does.
+import colors { ColorSupport }
 import extra/term_ui as ui
 import extra/tui { Key }
 import ./app { App, random_seed }
@@ -28,7 +29,7 @@ fn is_direction_pressed(direction: Direction) -> Bool {
 }
 
 // This runs again after every key or timer, so the state changes only inside a handler.
-pub fn show(edit app: App) {
+pub fn show(edit app: App, palette: ColorSupport) {
   ui.with_size((columns, rows) => {
     if columns < picture.columns or rows < picture.rows {
       // There's no timer here, so the talk waits until it can be seen.
@@ -36,7 +37,7 @@ pub fn show(edit app: App) {
       if is_pressed(:char('q')) { ui.quit() }
     } else {
       handle_events(edit app)
-      ui.canvas((edit frame) => picture_of(app).paint(edit frame))
+      ui.canvas((edit frame) => picture_of(app).paint(edit frame, palette))
     }
   })
 }

@@ -16,8 +16,8 @@ with Fs, Disk, FileInfo, FileControl = FakeDisk.new()
 
 type Player { app: App = App.new(1, :flow_summit), session: ui.Session = ui.Session.new((80, 24)) }
 
-fn Player.frame(edit self) -> Frame {
-  @session.render((edit provider) => with ui.View = edit provider { show(edit @app) })
+fn Player.frame(edit self, palette: ColorSupport = :ansi256) -> Frame {
+  @session.render((edit provider) => with ui.View = edit provider { show(edit @app, palette) })
 }
 
 fn Player.screen(edit self) -> Text { @frame().text() }
@@ -647,7 +647,7 @@ test "a result that can't be saved says so, still counts, and is saved at a late
 }
 
 fn Player.seen_in(edit self, palette: ColorSupport) -> Cells {
-  cells.on_terminal(@frame(), palette)
+  cells.on_terminal(@frame(palette), palette)
 }
 
 // Every character can be read in 256 colors, and none loses its contrast in 16.
@@ -700,6 +700,7 @@ test "in 16 colors as in 256, each photograph can be made out, and its banner st
   var player = touring(with_stars(0))
   player.app.brief(1, venue)
   player.app.resume()
+  player.wait(1)
   player.app.game = about_to_end(player.app.game, sheets, venue.talk_time, suspicion)
   player.wait(1)
   player.expect_legible()

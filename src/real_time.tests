@@ -207,6 +207,18 @@ test "in 16 colors, each backdrop has its pattern on the stage and in the photog
   })
 }
 
+test "without color, the sheets in the audience's light look different from the rest"
+    with scenarios {
+  run_as_written()  // A lost key or a late timer would rightly change these times.
+  scenarios.run(shoe.main, autostart: false, settings: ["NO_COLOR=1"], () => {
+    row = cells.of_frame(watch("--venue 2 --seed 1").frame_at(350ms)).rows[11]
+
+    // The first sheet is at the shoe, in columns 44 and 45.
+    sheets = List.filled_by(7, index => copy row[44 - 2 * index..46 - 2 * index])
+    for index, sheet in sheets { expect (sheet == sheets[0]) == (index is not 2..=4) }
+  })
+}
+
 const home = "HOME=/home/ada"
 const home_record = "/home/ada/.something-on-your-shoe.json"
 

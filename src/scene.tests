@@ -283,3 +283,47 @@ test "each venue has its own backdrop, slides and lines" {
   row = each(1, 2, 4, 19)
   expect Set.of(Venue.all.map(venue => drawn(Game.new(1, venue)).legible(row))).size == 4
 }
+
+type Cover = bare | ribbon | landed | flying
+
+fn cover_of(spot: Spot, paper: Paper) -> Cover {
+  if paper.pieces.last_where(piece => piece.sheets.has(spot)) is some(piece) {
+    return if piece.has_landed() { :landed } else { :flying }
+  }
+
+  if paper.sheet_at(spot) is none { :bare } else { :ribbon }
+}
+
+// Someone may be standing in front of half of a sheet, so each half has to tell by itself.
+test "the characters alone tell whether any sheet is lit, and whether it's on the shoe" {
+  var spots = Map<[Char; 2], (Cover, Bool)>(), halves = Map<Char, (Bool, Bool)>()
+  for seed, venue in Venue.all {
+    var game = Game.new(seed, venue)
+    while game.now < 600 {
+      // The stagehand tears off the end now and then, and leaves it lying.
+      if game.now % 100 == 0 { game = pinned_in(game, game.paper.ribbon.size - 1) }
+      if not game.stagehand.is_pinning { game = watched_from(game, Spot { x: 0, y: 0 }) }
+      for _ in 0..4 { game.tick() }
+      expect game.ending() is none
+
+      screen = drawn(game)
+      for spot in stage.all_spots() {
+        (cover, is_lit) = (cover_of(spot, game.paper), game.witness(spot) is not none)
+        is_marked = cover is :bare and spot == game.speaker.mark
+        if spot.is_open(venue) and is_in_plain_sight(game, spot) and not is_marked {
+          [left, right] = screen.halves(spot)
+          expect spots.get_or_insert([left.glyph, right.glyph], (cover, is_lit)) == (cover, is_lit)
+          if cover is not :bare {
+            meaning = (cover is :ribbon, is_lit)
+            for half in [left, right] {
+              expect halves.get_or_insert(half.glyph, meaning) == meaning
+            }
+          }
+        }
+      }
+    }
+  }
+
+  // Each kind of cover was seen in the light and in the dark.
+  expect Set.of(spots.values()).size == 8
+}

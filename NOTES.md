@@ -20,6 +20,7 @@ Each of these holds in every venue.
 12. Cues change when he walks, and never his route or what he does at each mark.
 13. A best that I earned on tour is in my record once I've left, or else I'm told that it isn't.
 14. No other game can hold mine up for more than two seconds at a save.
+15. In 256 colors, 16 or none, I can see whether any sheet in view is lit, and how long the audience will go on reading.
 
 ## Other rules
 - The stagehand takes at most one step in each tick, a tenth of a second, however fast the keyboard repeats.

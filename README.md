@@ -43,11 +43,18 @@ When he walks on, pinned paper tears at the perforation with the most pull for i
 
 A cue works from anywhere and costs nothing, and on tour a talk with cues counts like any other. He sets off at once, or if he has to turn, as soon as his arrow has had 0.8 seconds. While he's walking, showing `??` or looking round, c does nothing and isn't saved up. It doesn't shorten the audience's reading or his listening, so mind the `((`.
 
-You can be seen only where the floor is lit: red by the speaker, yellow by the audience and blue by the camera. Scenery blocks all three, and the audience looks away at each new slide. The speaker is heading for the `><`, and shows `??` just before he stops to look round.
+You can be seen only where the floor is lit: red by the speaker, yellow by the audience and blue by the camera. Lit floor also has a dot, and lit paper is speckled: the ribbon's `▇▇` becomes `▒▒`, and a loose piece's `▆▄` becomes `▓░`. Scenery blocks all three watchers, and the audience looks away at each new slide. The speaker is heading for the `><`, and shows `??` just before he stops to look round.
 
 Before every turn, an arrow over his head points the way that he's about to face: ← or →, ↑ for upstage, or ↓ for the audience. It gives you from 0.8 seconds to a second, or longer if you hold him up. If a tug or a rip changes what he'll do, the arrow changes with it, and he waits if he must to give you the whole warning.
 
 Suspicion rises if you linger in the light, tear off more than three sheets, tear again while he's still listening (`((`), or pin one of the two sheets at his heel, which tugs his shoe. At 100% you're in the photograph too. Pocket all twenty with no more than 20% for three stars. No keynote is promised to be winnable.
+
+**Without color** (`NO_COLOR=1`), you can still see what's lit, and the bar on the slide still counts down the audience's reading. You can't tell:
+- Whose light is whose, though the advice names whoever sees you on bare floor.
+- Whether the spot under the `><` is lit, or floor that someone is drawn over. `!!` still shows when your own spot is.
+- Whether `!!` is still gold, or has turned red because being seen has begun to cost.
+- Which sheets in the close-up would come away, though the advice says how many.
+- Where one sheet of the ribbon ends and the next begins. Each is two characters wide.
 
 ## What's proved
 These hold for every venue, every seed and any keys. They're about the game's state and the record, and stop short of the keyboard, the timer, the disk and the drawing. A tick is a tenth of a second.

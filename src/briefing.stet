@@ -1,6 +1,6 @@
 // Draws the page of instructions, which is shown at the start and during a pause.
 import ./picture { Picture }
-import ./scene
+import ./scene { SheetLook }
 import ./sight { Watcher }
 import ./stage { Spot }
 import ./suspicion { small_piece }
@@ -20,6 +20,18 @@ const steps: List<(Text, Text)> = [
 fn draw_legend(edit canvas: Picture, column: Int, watcher: Watcher) {
   canvas.write(column, 17, "· · ", :tissue, scene.glow(watcher))
   canvas.write(column + 5, 17, "the {watcher.name()}", :tissue)
+}
+
+// Paper in the speaker's light, and in the dark.
+fn draw_paper_legend(edit canvas: Picture) {
+  (ribbon, piece) = (SheetLook.attached, SheetLook.landed)
+  canvas.write(11, 18, ribbon.lit.repeat(2), :white, :gaze)
+  canvas.write(16, 18, "lit ribbon", :tissue)
+  canvas.write(32, 18, piece.lit.repeat(2), :cream, :gaze)
+  canvas.write(37, 18, "lit loose piece", :tissue)
+  canvas.write(54, 18, ribbon.dark, :white, :boards)
+  canvas.write(56, 18, piece.dark, :cream, :boards)
+  canvas.write(59, 18, "both in the dark", :tissue)
 }
 
 table length_in_words(venue: Venue) -> Str {
@@ -64,6 +76,7 @@ pub fn draw(edit canvas: Picture, venue: Venue, prompt: Str) {
   draw_legend(edit canvas, 11, :speaker(Spot { x: 0, y: 0 }, :right))
   if venue.has_audience { draw_legend(edit canvas, 32, :audience(0)) }
   if venue.has_camera { draw_legend(edit canvas, 54, :camera(0)) }
+  draw_paper_legend(edit canvas)
 
   slides = if venue.has_audience { " The audience looks away at each new slide." } else { "" }
   house = if venue.has_audience { "the audience" } else { "the seats" }

@@ -1,7 +1,6 @@
 // Draws the stage and everyone on it.
 import ./backdrop
 import ./game { Game }
-import ./paper { Paper }
 import ./picture { Ink, Picture, columns }
 import ./sight { Watcher }
 import ./speaker { Speaker }
@@ -21,7 +20,7 @@ pub fn draw(edit canvas: Picture, game: Game) {
   draw_floor(edit canvas, game)
   draw_house(edit canvas, game)
   canvas.write(column_of(game.speaker.mark), row_of(game.speaker.mark), "><", :gold)
-  draw_paper(edit canvas, game.paper)
+  draw_paper(edit canvas, game)
 
   // Whatever is nearer the audience is drawn later, and so in front.
   for y in 0..stage.depth {
@@ -87,21 +86,32 @@ fn draw_house(edit canvas: Picture, game: Game) {
   canvas.write_centered(house_top + 2, "“{script.line(game.venue, game.now)}”", :gray)
 }
 
-fn draw_paper(edit canvas: Picture, paper: Paper) {
-  for index, sheet in paper.ribbon {
+// Paper covers the floor's dot, so it's speckled where it's lit. The two looks share no character,
+// since someone may be standing in front of half of a sheet.
+pub table SheetLook | dark: Str | lit: Str {
+  attached          | "▇▇"      | "▒▒"
+  landed            | "▆▄"      | "▓░"
+  flapping_up       | "▀▄"      | "░▓"
+  flapping_down     | "▄▀"      | "░░"
+}
+
+fn draw_sheet(edit canvas: Picture, game: Game, spot: Spot, look: SheetLook, ink: Ink) {
+  glyphs = if game.witness(spot) is none { look.dark } else { look.lit }
+  canvas.write(column_of(spot), row_of(spot), glyphs, ink)
+}
+
+fn draw_paper(edit canvas: Picture, game: Game) {
+  for index, sheet in game.paper.ribbon {
     ink: Ink = if index % 2 == 0 { :white } else { :tissue }
-    canvas.write(column_of(sheet.at), row_of(sheet.at), "▇▇", ink)
+    draw_sheet(edit canvas, game, sheet.at, :attached, ink)
   }
 
-  for piece in paper.pieces {
+  for piece in game.paper.pieces {
     for index, spot in piece.sheets {
-      flapping = if (index + piece.flutters_left) % 2 == 0 { "▀▄" } else { "▄▀" }
-      canvas.write(
-        column_of(spot),
-        row_of(spot),
-        if piece.has_landed() { "▆▄" } else { flapping },
-        :cream,
-      )
+      is_up = (index + piece.flutters_left) % 2 == 0
+      flapping: SheetLook = if is_up { :flapping_up } else { :flapping_down }
+      look: SheetLook = if piece.has_landed() { :landed } else { flapping }
+      draw_sheet(edit canvas, game, spot, look, :cream)
     }
   }
 }

@@ -3,6 +3,7 @@ import ./cells { Cell, Cells }
 import ./game {
   about_to_tug_at_mark, after_tears, first_step, pinned_at, pinned_in, startled_from, watched_from,
 }
+import ./paper { Paper }
 import ./venue { Venue }
 
 fn drawn(game: Game) -> Cells {
@@ -84,8 +85,9 @@ test "the stage shows the ribbon and the loose pieces where they lie" (
     if is_in_plain_sight(game, spot) {
       shown = screen.legible(5 + spot.y).char_list()[2 * spot.x]
       is_loose = game.paper.pieces.any(piece => piece.sheets.has(spot))
-      expect (shown == '▆') == is_loose
-      expect (shown == '▇') == (game.paper.sheet_at(spot) is not none and not is_loose)
+      (piece, ribbon) = if game.witness(spot) is none { ('▆', '▇') } else { ('▓', '▒') }
+      expect (shown == piece) == is_loose
+      expect (shown == ribbon) == (game.paper.sheet_at(spot) is not none and not is_loose)
     }
   }
 }

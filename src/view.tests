@@ -52,7 +52,7 @@ test "the arrows, WASD and HJKL all move the stagehand" {
 
 test "the speaker has walked on trailing twenty sheets" {
   var player = started()
-  expect player.screen().lines()[11].contains(" {"▇▇".repeat(20)}▌▐")
+  expect player.screen().lines()[11].contains(" {"▇▇".repeat(19)}▒▒▌▐")  // The first is lit.
 }
 
 fn Player.walk(edit self, keys: Str) {
@@ -211,6 +211,12 @@ test "the briefing gives the venue's name, watchers and length, and the clock st
   for name in ["audience", "camera"] { expect screen.contains(name) == heading.contains(name) }
   player.press(" ")
   expect player.screen().contains("Photo {clock}")
+}
+
+test "the briefing shows what lit paper looks like" {
+  var player = Player { app: App.new(1, each(Venue.all)) }
+  expect player.screen().lines()[18].words().list().join(" ")
+    == "▒▒▒▒ lit ribbon ▓░▓░ lit loose piece ▇▇▆▄ both in the dark"
 }
 
 test "the briefing explains the arrow" {

@@ -93,6 +93,8 @@ The last three are proved of the speaker by himself. That the game moves him on 
 - A venue is open just when it's the Rehearsal or the one before it has a result, and a locked one is never the chosen one.
 - What's written in a save reads back as a record. It keeps the file's result in each venue, unless this game's is better. Reading and replacing the file is only tested.
 - Once the tour is given a talk's result, your best in that venue is at least as good, even if saving fails, and no other best is worse. Only a better result counts as a new best. That each finished talk's result is given to the tour, under the right venue and seed, is only tested.
+- If the tour has a result marked as unsaved, its last try saves all of your bests or prints a line. Otherwise it neither saves nor prints. That a failed save is marked, that each way of leaving makes the last try, and what the line says, are only tested.
+- The game writes files only by saving the record, and each save asks to wait at most two seconds for another game. That the wait then ends on time is only tested.
 
 **The rest**
 - A retry starts just the game that its seed starts in that venue, and keeps that seed's number. In practice, the next keynote is that of the next seed, in the same venue. That the photograph prints the number is only tested.
@@ -114,6 +116,9 @@ Besides what's named above:
 - That you start unseen and off the speaker's paths in the first three venues, and that an absent watcher isn't drawn.
 - The tour screen, the briefing, the photograph's announcements and the options, and that practice and abandoned talks earn nothing.
 - That a kill, a power cut or a failing disk leaves the old record or the new, that two games keep each other's results, and that a file that isn't a record is left alone. These run on a simulated disk.
+- That a missing folder stops the tour at the start, and that a missing file doesn't.
+- That every character differs from its background in 16 colors and in 256, and that the slide's bar shows in both and without color.
+- That the characters alone tell lit paper from dark, and the ribbon from a loose piece.
 
 ## What's checked as it runs
 The code that takes the keys, draws the screens and saves the record isn't proved free of crashes. Its indexes and arithmetic are checked as it runs.

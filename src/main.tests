@@ -1,4 +1,5 @@
 // These tests run the real main on a fake terminal. Time is simulated, so waiting takes no time.
+import clock { FakeRandom }
 import sockets { FakeSignals }
 import system { FakeDisk, FakeEnv, FakeLog, FakeStdin, FakeStdout }
 import tasks
@@ -215,7 +216,7 @@ test "however I leave, each best is in my record, or one line says that it isn't
   last_trouble: Trouble?,
   screen: Screen,
   way: WayOut,
-) {
+) with Random = FakeRandom.new() {  // A long tour's waits for the lock need too many to generate.
   run_as_written()  // If the key or the signal were lost, the program would rightly keep running.
   Fs.write_file("saves/tour.json", `{"bests":[null,null,null,null]}`)
   var app = App.on_tour(Tour.new(Record.new(), shared_record)), earned = Record.new()

@@ -16,51 +16,48 @@ Each of these holds in every venue.
 8. Whatever I do, the speaker never faces a new way until his arrow has pointed that way for 0.8 seconds.
 9. A seed, or a retry, gives me the same keynote: the same perforations, route and stops, whatever the venue.
 10. A saved result is only ever replaced by a better one that I earned on tour, even if the game is killed while saving.
-11. A cue never makes him leave later than he would have, however often I press it.
-12. Cues change when he walks, and never his route or what he does at each mark.
-13. A best that I earned on tour is in my record once I've left, or else I'm told that it isn't.
-14. No other game can hold mine up for more than two seconds at a save.
-15. In 256 colors, 16 or none, I can see whether any sheet in view is lit, and how long the audience will go on reading.
+11. However often I cue him, he never leaves later than he would have, and his route and what he does at each mark stay the same.
+12. A best that I earned on tour is in my record once I've left, or else I'm told that it isn't.
+13. No other game can hold mine up for more than two seconds at a save.
+14. In 256 colors, 16 or none, I can see whether any sheet in view is lit, and how long the audience will go on reading.
 
 ## Other rules
-- The stagehand takes at most one step in each tick, a tenth of a second, however fast the keyboard repeats.
-- A step that comes too fast waits for the next tick. A later step replaces it, and a pin on the ribbon cancels it.
+These are the rules that neither SPEC.md nor README.md gives.
+
+**The stagehand**
+- I take at most one step in each tick, however fast the keyboard repeats. A step that comes too fast waits for the next tick. A later step replaces it, and a pin on the ribbon cancels it.
 - A tug or a rip ends the pin. Holding Space down pins again at once, so it can tug again.
-- Space on bare floor is reported only when there's no other news, so holding it down can't wipe out a warning.
+- Space on bare floor is reported only when there's no other news.
+
+**The paper**
 - Where the ribbon crosses itself, a foot pins the sheet nearer the shoe.
-- The pull is 24 at the foot, then 18, 14, 10, 8 and 6 toward the shoe, and 4 beyond that. It's half as much again at a corner. A perforation's strength is from 3 to 7.
-- Of equally strained perforations, the one nearest the foot tears.
-- The ribbon has a perforation at the heel, so a clean shoe is possible. It's weak (3) and the next two are tough (9), so a pin on the third sheet takes the whole ribbon off.
+- The pull is 24 at the foot, then 18, 14, 10, 8 and 6 toward the shoe, and 4 beyond that. It's half as much again at a corner.
+- A perforation's strength is from 3 to 7. The one at the heel is weak (3) and the next two are tough (9), so a pin on the third sheet takes the whole ribbon off and leaves a clean shoe.
 - A torn piece blows about for a second, and can't be pocketed until it lands. Touching any sheet pockets all of it, and every other piece that has landed on that spot.
-- Only the spot under the stagehand's feet counts for being seen, and only at each tick. So a step into the light and straight back can go uncounted.
+- The scenery is cleared for the photograph, so a piece left behind a plant still counts.
+
+**Suspicion**
+- Only the spot under my feet counts for being seen, and only at each tick. So a step into the light and straight back can go uncounted.
 - The first 0.7 seconds in view are free, and that allowance comes back as fast in hiding. After it, being seen costs 10% a second, or 20% by the speaker.
 - A piece costs 10% for each sheet beyond three, and having any such pieces in view costs 2% a second in all, however many there are.
 - A tug costs 20%, and a rip within five seconds of the last costs 10%. Scenery doesn't muffle these or a big rip, and after each the speaker turns to look.
-- Suspicion never falls.
-- The audience reads each new slide for six seconds.
-- A seed fixes the perforations, the speaker's route and what he does at each mark. The stagehand can only delay him, or cut a stop short with a cue.
-- A cue counts only while he's talking or presenting, and only the first at each stop matters.
-- If he's already facing the way that he'll go, his first step comes one step's time after the cue, on the talk's clock.
-- If he has to turn first, rule 8 still holds: he stays as he is until his arrow has had 0.8 seconds. An arrow that's already up counts from when it came up, and any other comes up at the next tick.
-- The speaker waits if the stagehand is in his way.
-- The arrow comes up a second before he turns, or at his last turn if that was less than a second before. A cue can cut that to 0.8 seconds. It stays longer only if the stagehand holds him up, by standing in his way or with a tug or a rip.
-- There's no arrow when he'll go on facing the same way, even if `??` shows.
-- After a tug or a rip he may walk on too near a corner or a mark to warn of it. He then puts off his first step until the arrow can have its 0.8 seconds. With no tug, rip or cue, he never waits for the arrow.
-- The arrow covers no other warning sign, and none covers it. `!!` moves up a row to make room.
-- The talk ends as soon as all twenty sheets are pocketed, for at least two stars. Running out of time with fifteen or more pocketed earns one.
-- No keynote is promised to be winnable.
-- The scenery is cleared for the photograph, so a piece left behind a plant still counts.
-- The talk waits while the terminal is too small.
-- Outside the Flow Summit, the stagehand starts unseen, and off every path that the speaker can take.
-- At three and a third keys a second, over seeds 0 to 39, the simulated stagehand wins at least 36 Rehearsals, and no more in any venue than in the one before.
+
+**The speaker**
+- He waits if I'm in his way.
+- His arrow comes up a second before he turns, or at his last turn if that was less than a second before. There's none when he'll go on facing the same way, even if `??` shows. It stays up longer only if I hold him up, by standing in his way or with a tug or a rip. After one of those last two he may walk on too near a corner or a mark to warn of it, and he then puts off his first step until the arrow can have its 0.8 seconds. Only that or a cue makes him wait for the arrow.
+- Only the first cue at each stop matters. If he's already facing the way that he'll go, his first step comes one step's time after it, on the talk's clock. If he has to turn, an arrow that's already up counts from when it came up, and any other comes up at the next tick.
+
+**The screens**
+- `!!` moves up a row to make room for the speaker's signs.
+- While the terminal is too small, the talk waits, and q quits rather than pauses.
 - The time played is counted in whole ticks, so a win between two ticks has the time of the earlier one.
 - The tour screen chooses the last open venue only when the game starts. Coming back to it, the venue that I just left is still chosen.
 - W and K are up on the tour screen, and S and J are down, as they are on the stage.
+
+**The record**
 - A game reads the record when it starts and each time that it saves, and takes in another game's results then. A result that the other game has already equaled or beaten isn't announced as a best, nor is a venue that it has already opened.
-- A result that couldn't be saved is tried again at each later photograph, which says so if that fails too. It's tried once more when I leave, from any screen, by q, Ctrl-C or a signal that can be caught. Only that last try's failure is printed, and it doesn't change the exit status.
-- Saving fails if the file has stopped being a record, if its folder is missing, or if another game keeps it locked for two seconds.
+- Saving fails if the file has stopped being a record, if its folder is missing, or if the wait for another game runs out. Each photograph says so until a save works. The last try is made from any screen, only its failure is printed, and that doesn't change the exit status.
 - The screen stands still while a save waits, and keys pressed meanwhile count afterward. A signal ends the wait, and the last try then has its own two seconds.
 - An empty file isn't a record, and nor is one with a result whose stars don't fit its sheets and suspicion.
 - If the record is a link, its folder is the one that the link leads into.
 - With HOME unset and no `--save`, the tour doesn't start: the game prints one line and exits with status 1.
-- The screen that asks for a larger terminal isn't the talk, so q quits there.

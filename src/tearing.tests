@@ -54,7 +54,8 @@ test "a weak crease can tear four sheets from the foot, and holds at five" {
   expect tear_point(ribbon, 9) == 9
 }
 
-// The rule as NOTES.md gives it. This shares no amounts with the code, so keep it that way.
+// The rule as README.md gives it, with the amounts in NOTES.md. This shares no amounts with the
+// code, so keep it that way.
 fn plain_tear_point(ribbon: [Perforation], foot: Size) -> Int? {
   if foot < 2 { return none }
   strains = List.filled_by(foot + 1, at => {

@@ -5,6 +5,7 @@ import ./game { after_tears, first_step, pinned_at, pinned_in }
 // These are the terminal's own numbers, so that a slip in the palette shows too.
 const white = Color.numbered(231)
 const green = Color.numbered(83)
+const gold = Color.numbered(220)
 const red = Color.numbered(196)
 
 fn drawn(game: Game) -> Cells {
@@ -110,4 +111,11 @@ test "the meter fills as suspicion rises" {
   for _ in 0..first_step { game.tick() }
   meter = "{"█".repeat(blocks)}{"░".repeat(20 - blocks)}"
   expect drawn(game).legible(0).contains("Suspicion {meter} {level}%")
+}
+
+test "the meter's bar changes color at exactly 35% and 70%" {
+  (level, color) = each((1, green), (34, green), (35, gold), (69, gold), (70, red), (99, red))
+  var canvas = Picture.new()
+  draw_meter(edit canvas, level)
+  expect cells.of(canvas).at(54, 0).color == color
 }

@@ -2,8 +2,8 @@
 import colors { ColorSupport }
 import io
 import system { FakeDisk }
-import extra/tui { Frame }
-import ./cells { Cells }
+import extra/tui { Color, Frame }
+import ./cells { Cell, Cells }
 import ./game { Game, about_to_end, after_tears, startled_from, watched_from }
 import ./record { Record, earned }
 import ./record_file
@@ -744,4 +744,159 @@ test "in 16 colors, the watchers' light is red, yellow and blue, on a black floo
       }
     }
   }
+}
+
+// These are the terminal's own numbers, so that a slip in the palette shows too.
+const green = Color.numbered(83)
+const gold = Color.numbered(220)
+const red = Color.numbered(196)
+
+// The color and the background of the first character of `text`, which has to be on the screen.
+fn Player.look_of(edit self, text: Str) -> Cell {
+  screen = cells.of_frame(@frame())
+  for row in 0..24 {
+    if screen.legible(row).cut_text(text) is (before, some(_)) {
+      return screen.at(before.char_count(), row)
+    }
+  }
+
+  panic("the screen doesn't show {text}")
+}
+
+fn Player.line(edit self, row: Int) -> Text { @screen().lines()[row].trim() }
+
+fn Player.advice(edit self) -> Text { @line(22) }
+
+test "the clock is gold down to 0:16, and red from 0:15 on" {
+  var player = practicing(1, :flow_summit)
+  player.walk("wwwwwwdddddd")
+  for seconds in reverse 1..=118 {
+    player.wait(10)
+    clock = player.look_of("Photo {seconds / 60}:{(seconds % 60).zero_pad(2)}")
+    expect clock.color == if seconds >= 16 { gold } else { red }
+  }
+}
+
+test "my !! is gold at first, and turns red before suspicion starts to rise" {
+  var player = practicing(1, :flow_summit), warnings = List<Color>()
+  for _ in 0..40 {
+    if player.app.game.now < 19 { player.walk("d") } else { player.wait(1) }
+    if player.app.game.suspicion == 0 and player.screen().contains("!!") {
+      warnings.push(player.look_of("!!").background)
+    }
+  }
+
+  warnings.dedup()
+  expect warnings == [gold, red] and player.app.game.suspicion > 0
+}
+
+test "the meter's bar is green up to 34%, gold from 35% to 69%, and red from 70% on" {
+  var player = practicing(1, :flow_summit), colors = List<Color>()
+  player.walk("d".repeat(19))
+  while player.app.game.ending() is none {
+    level = player.app.game.suspicion
+    if level > 0 {
+      color = cells.of_frame(player.frame()).at(54, 0).color
+      expect color == if level <= 34 { green } else if level <= 69 { gold } else { red }
+      colors.push_unique(color)
+    }
+
+    player.wait(1)
+  }
+
+  expect colors == [green, gold, red]
+}
+
+test "Space on bare floor is reported, and three seconds later the usual advice is back" {
+  var player = practicing(3, :rehearsal)
+  player.press(" ")
+  expect player.advice() == "There's no ribbon under your foot."
+  player.wait(30)
+  expect player.advice() == "Creep onto the ribbon, near its far end."
+}
+
+test "the advice warns against a second rip while he listens, and then says that he heard it" {
+  var player = practicing(1, :rehearsal)
+  player.walk("wa ")
+  while player.app.game.speaker.at == entrance { player.wait(1) }
+  expect player.advice() == "rrip. Off goes a piece of 1 sheet. After it!"
+  player.walk("dd ")
+  expect player.advice() == "Not yet! He's still listening after that last rip."
+  player.wait(2)
+  expect player.advice() == "Another rip so soon? He heard that. Hide!"
+}
+
+test "with no audience, the advice says that it's the speaker who stares at a big piece" {
+  var player = practicing(2, :rehearsal)
+  player.walk("wddd ")
+  while player.app.game.paper.loose() == 0 { player.wait(1) }
+  expect player.app.game.paper.loose() == 5
+  player.walk("a".repeat(7))
+  while player.app.game.news is not none { player.wait(1) }
+  while not player.app.game.has_litter_in_view() {
+    expect player.advice() == "Walk onto a loose piece to pocket it."
+    player.wait(1)
+  }
+
+  expect player.advice() == "He's staring at that big piece. Fetch it!"
+  expect player.screen().contains("Photo 2:44")
+}
+
+// A record with one star in this venue, and nothing else.
+fn with_one_star_in(venue: Venue) -> Record {
+  var record = Record.new()
+  _ = record.offer(venue, earned(15, 1800, 9))
+  record
+}
+
+test "on tour, each screen lists its keys, and Enter starts the talk and ends a pause" {
+  var player = touring(with_one_star_in(:rehearsal))
+  expect player.line(22) == "up/down choose   Enter or Space new keynote   q quit"
+  player.press(up_arrow)
+  expect player.line(22)
+    == "up/down choose   Enter or Space new keynote   r replay the best   q quit"
+  player.press("\r")
+  expect player.line(22) == "Space start   t tour   q quit"
+  player.press("\r")
+  expect player.screen().contains("Photo 3:00")
+  player.press("p")
+  expect player.line(22) == "Paused.   Space carry on   t tour   q quit"
+  player.press("\r")
+  player.wait(10)
+  expect player.screen().contains("Photo 2:59")
+}
+
+test "a result in a locked venue is listed and opens the next, and up and down skip locked ones" {
+  var player = touring(with_one_star_in(:trade_fair))
+  expect player.itinerary() == [
+    "1 Rehearsal open",
+    "No result yet",
+    "2 Town Hall locked",
+    "No result yet",
+    "3 Trade Fair locked",
+    "★ ☆ ☆ 15 sheets 3:00.0 9% suspicion seed 1",
+    "> 4 Flow Summit open",
+    "No result yet",
+  ]
+  player.press(up_arrow)
+  expect player.chosen() == "> 1 Rehearsal open"
+  player.press(down_arrow)
+  expect player.chosen() == "> 4 Flow Summit open"
+}
+
+test "on a larger terminal the briefing is the same, in the middle, with any odd cell after it" {
+  var player = Player {}
+  smallest = cells.of_frame(player.frame())
+  player.session.resize(each((100, 30), (101, 31)))
+  for row, line in cells.of_frame(player.frame()).rows {
+    for column, cell in line {
+      if 3 <= row < 27 and 10 <= column < 90 {
+        expect cell == smallest.at(column - 10, row - 3)
+      } else {
+        expect cell.glyph == ' '
+      }
+    }
+  }
+
+  expect player.screen().lines()[4].starts_with("{" ".repeat(28)}S O M E")
 }

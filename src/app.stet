@@ -1,67 +1,68 @@
-// What's around the game: the tour screen, the briefing, pausing and playing again.
-import ./game { Game }
+// What's around the game: which screen is up, and the tour or the talk that it shows.
+import ./game { Ending, Game }
 import ./record { score_of }
 import ./tour { Tour }
 import ./venue { Venue }
 
-pub type Mode = choosing | briefing | playing | paused
+// There's one case for each screen.
+pub type App =
+  | choosing(Tour)
+  | briefing(Talk)
+  | playing(Talk)
+  | paused(Talk)
+  | photograph(Talk, Ending)
 
-pub type App {
+// One keynote, with the seed that it came from and the tour that it counts toward.
+pub type Talk {
   pub game: Game,
-  pub readonly mode: Mode = :briefing,
   pub readonly seed: u32,
-  pub tour: Tour? = none,  // There's none in practice.
+  pub readonly tour: Tour?,  // There's none in practice.
 }
 
 pub fn random_seed() -> u32 { u32(Random.below(1_000_000)) }
 
-// Starts at the briefing, for practice.
-pub fn App.new(seed: u32, venue: Venue) -> App {
+pub fn Talk.new(seed: u32, venue: Venue, take tour: Tour?) -> Talk {
   claim result.seed == seed and identical(result.game, Game.new(seed, venue))
-  claim result.tour is none
+  claim identical(result.tour, tour)
 
-  App { game: Game.new(seed, venue), seed }
+  Talk { game: Game.new(seed, venue), seed, tour }
 }
 
-// Starts at the tour screen. Its game isn't shown, and `brief` replaces it.
-pub fn App.on_tour(take tour: Tour) -> App {
-  App { game: Game.new(0, tour.chosen), mode: :choosing, seed: 0, tour }
+// Starts at the briefing, with no tour.
+pub fn App.practice(seed: u32, venue: Venue) -> App {
+  claim result is :briefing(talk)
+    and talk.seed == seed
+    and identical(talk.game, Game.new(seed, venue))
+    and talk.tour is none
+
+  :briefing(Talk.new(seed, venue, none))
 }
 
-pub fn App.brief(edit self, seed: u32, venue: Venue) {
-  claim @seed == seed and identical(@game, Game.new(seed, venue))
-
-  (@game, @seed, @mode) = (Game.new(seed, venue), seed, :briefing)
+// There's none in practice.
+pub fn App.tour(self) -> Tour? {
+  match self {
+    :choosing(tour) => tour
+    :briefing(talk) | :playing(talk) | :paused(talk) | :photograph(talk, _) => talk.tour
+  }
 }
 
-// A talk that's left this way earns nothing.
-pub fn App.return_to_tour(edit self) {
-  if @tour is not none { @mode = :choosing }
-}
-
-// Call this as a talk ends.
-pub fn App.finish_talk(edit self) {
+// Gives the tour this talk's result, and returns its photograph. A talk that's left any other way
+// earns nothing.
+pub fn Talk.finish(edit self, ending: Ending) -> App {
   if edit @tour is some(tour) { tour.finish_talk(@game.venue, score_of(@game, @seed)) }
+  :photograph(self, ending)
 }
 
-pub fn App.resume(edit self) { @mode = :playing }
-
-pub fn App.pause(edit self) {
-  if @mode is :playing and @game.ending() is none { @mode = :paused }
-}
-
-pub fn App.retry(edit self) {
+pub fn Talk.retry(self) -> Talk {
   // It's the keynote that `--seed` would start, under the same number.
-  claim @seed == old @seed and identical(@game, Game.new(@seed, old @game.venue))
+  claim result.seed == @seed and identical(result.game, Game.new(@seed, @game.venue))
 
-  @brief(@seed, @game.venue)
-  @resume()
+  Talk.new(@seed, @game.venue, @tour)
 }
 
 // The seeds go round in a circle.
-pub fn App.next_keynote(edit self) {
-  claim @seed == old @seed +% 1 and identical(@game, Game.new(@seed, old @game.venue))
+pub fn Talk.next_keynote(self) -> Talk {
+  claim result.seed == @seed +% 1 and identical(result.game, Game.new(result.seed, @game.venue))
 
-  @seed = @seed +% 1
-  @retry()
+  Talk.new(@seed +% 1, @game.venue, @tour)
 }

@@ -47,7 +47,7 @@ fn run_on_screen(edit app: App) -> ui.Ending {
     )
 
     // Signals are still caught here, so one can't end the program in the middle of this last save.
-    if app.tour is some(tour) { as_cleanup(() => tour.leave()) }
+    if app.tour() is some(tour) { as_cleanup(() => tour.leave()) }
     ending
   })
 
@@ -66,9 +66,9 @@ pub fn main() -> u8 {
       return io.report(1, "shoe: can't read the record in {e}")
     }
 
-    App.on_tour(Tour.new(record, path))
+    App.choosing(Tour.new(record, path))
   } else {
-    App.new(options.seed else random_seed(), Venue.all[(options.venue else 4) - 1])
+    App.practice(options.seed else random_seed(), Venue.all[(options.venue else 4) - 1])
   }
 
   ending = run_on_screen(edit app) catch e {

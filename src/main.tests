@@ -5,6 +5,7 @@ import system { FakeDisk, FakeEnv, FakeLog, FakeStdin, FakeStdout }
 import tasks
 import unix { FakeTerminal }
 import extra/tui
+import ./app { Talk }
 import ./game { about_to_end }
 import ./record_file { save_slowly }
 import ./record { Record, score_of }
@@ -185,20 +186,23 @@ fn during(trouble: Trouble?, f: fn()) {
 // Fourteen sheets earn nothing.
 type Haul = Size where 14 <= it <= 17
 
-data Talk { venue: Venue, sheets: Haul, trouble: Trouble? }
+data Attempt { venue: Venue, sheets: Haul, trouble: Trouble? }
 
 type Screen = photograph | tour | briefing | talk | pause | too_small
 type WayOut = q | ctrl_c | term | hup | input_ends
 
-fn leave(edit app: App, screen: Screen, way: WayOut) {
-  match screen {
-    :photograph => {}
-    :tour => app.return_to_tour()
-    :briefing => app.brief(1, :rehearsal)
-    :talk | :pause | :too_small => app.retry()
+// `latest` is the screen that the last talk left up.
+fn leave(latest: App, screen: Screen, way: WayOut) {
+  tour = latest.tour() else panic("it's a tour")
+  talk = Talk.new(1, :rehearsal, tour)
+  var app: App = match screen {
+    :photograph => latest
+    :tour => :choosing(tour)
+    :briefing => :briefing(talk)
+    :talk | :too_small => :playing(talk)
+    :pause => :paused(talk)
   }
 
-  if screen is :pause { app.pause() }
   if screen is :too_small { Terminal.columns = 40 }
   match way {
     :q => Stdin.after(1s, "qq")
@@ -212,27 +216,26 @@ fn leave(edit app: App, screen: Screen, way: WayOut) {
 }
 
 test "however I leave, each best is in my record, or one line says that it isn't" (
-  talks: List<Talk>,
+  attempts: List<Attempt>,
   last_trouble: Trouble?,
   screen: Screen,
   way: WayOut,
 ) with Random = FakeRandom.new() {  // A long tour's waits for the lock need too many to generate.
   run_as_written()  // If the key or the signal were lost, the program would rightly keep running.
   Fs.write_file("saves/tour.json", `{"bests":[null,null,null,null]}`)
-  var app = App.on_tour(Tour.new(Record.new(), shared_record)), earned = Record.new()
-  for talk in talks {
-    app.brief(1, talk.venue)
-    app.resume()
-    app.game = about_to_end(app.game, talk.sheets, talk.venue.talk_time, 0)
-    app.game.tick()
-    _ = earned.offer(talk.venue, score_of(app.game, 1))
-    during(talk.trouble, () => app.finish_talk())
+  var app = App.choosing(Tour.new(Record.new(), shared_record)), earned = Record.new()
+  for attempt in attempts {
+    var talk = Talk.new(1, attempt.venue, app.tour())
+    talk.game = about_to_end(talk.game, attempt.sheets, attempt.venue.talk_time, 0)
+    talk.game.tick()
+    _ = earned.offer(attempt.venue, score_of(talk.game, 1))
+    during(attempt.trouble, () => { app = talk.finish(:out_of_time) })
   }
 
   was_saved = record_file.load(shared_record) == earned
   during(last_trouble, () => {
     changes = Fs.changes_tried
-    leave(edit app, screen, way)
+    leave(app, screen, way)
     if was_saved { expect Fs.changes_tried == changes }
   })
 

@@ -2,7 +2,7 @@
 import colors { ColorSupport }
 import extra/term_ui as ui
 import extra/tui { Key }
-import ./app { App, random_seed }
+import ./app { App, Talk, random_seed }
 import ./briefing
 import ./dashboard
 import ./game { tick_time }
@@ -11,6 +11,7 @@ import ./photograph
 import ./picture { Picture }
 import ./scene
 import ./stage { Direction }
+import ./tour { Tour }
 
 table keys_for(direction: Direction) -> [Key; 3] {
   :left      => [:left, :char('a'), :char('h')]
@@ -42,77 +43,102 @@ pub fn show(edit app: App, palette: ColorSupport) {
   })
 }
 
+// Each screen takes its own keys, and returns the screen that they lead to, if any.
 fn handle_events(edit app: App) {
-  if app.mode is :playing and app.game.ending() is none { return play(edit app) }
-
-  if is_pressed(:char('q')) { ui.quit() }
-  match app.mode {
-    :choosing => choose_venue(edit app)
-    :briefing | :paused => {
-      if is_pressed(:char(' ')) or is_pressed(:enter) or is_pressed(:char('p')) { app.resume() }
-      if app.mode is :paused and is_pressed(:escape) { app.resume() }
-      if is_pressed(:char('t')) { app.return_to_tour() }
-    }
-    :playing => {
-      // These aren't keys of the game, so one that's still held can't dismiss the photograph.
-      if is_pressed(:enter) {
-        if app.tour is none { app.next_keynote() } else { app.return_to_tour() }
-      }
-
-      if is_pressed(:char('r')) { app.retry() }
-    }
+  if app is not :playing(_) and is_pressed(:char('q')) { ui.quit() }
+  next = match edit app {
+    :choosing(tour) => choose_venue(edit tour)
+    :briefing(talk) => read_instructions(talk)
+    :playing(talk) => play(edit talk)
+    :paused(talk) => if is_pressed(:escape) { :playing(talk) } else { read_instructions(talk) }
+    :photograph(talk, _) => look_at_photograph(talk)
   }
+
+  if next is some(screen) { app = screen }
 }
 
-fn choose_venue(edit app: App) {
-  edit tour = app.tour else panic("only a tour has this screen")
+fn choose_venue(edit tour: Tour) -> App? {
   if is_direction_pressed(:upstage) { tour.choose_earlier() }
   if is_direction_pressed(:downstage) { tour.choose_later() }
-
-  (venue, best) = (tour.chosen, tour.record.best(tour.chosen))
-  if is_pressed(:enter) or is_pressed(:char(' ')) { app.brief(random_seed(), venue) }
-  if best is some(score) and is_pressed(:char('r')) { app.brief(score.seed, venue) }
-}
-
-fn play(edit app: App) {
-  for direction in Direction.all {
-    if is_direction_pressed(direction) { app.game.creep(direction) }
+  if is_pressed(:enter) or is_pressed(:char(' ')) {
+    return :briefing(Talk.new(random_seed(), tour.chosen, tour))
   }
 
-  if is_pressed(:char(' ')) { app.game.pin() }
-  if is_pressed(:char('c')) { app.game.cue() }
+  if tour.record.best(tour.chosen) is some(best) and is_pressed(:char('r')) {
+    return :briefing(Talk.new(best.seed, tour.chosen, tour))
+  }
 
-  // q is next to w and a, so a slip of the finger mustn't end the talk.
-  if is_pressed(:char('p')) or is_pressed(:char('q')) or is_pressed(:escape) { app.pause() }
-  if ui.every("tick", tick_time) { app.game.tick() }
+  none
+}
+
+fn read_instructions(talk: Talk) -> App? {
+  if is_pressed(:char(' ')) or is_pressed(:enter) or is_pressed(:char('p')) {
+    return :playing(talk)
+  }
+
+  if is_pressed(:char('t')) and talk.tour is some(tour) { return :choosing(tour) }
+  none
+}
+
+fn play(edit talk: Talk) -> App? {
+  for direction in Direction.all {
+    if is_direction_pressed(direction) { talk.game.creep(direction) }
+  }
+
+  if is_pressed(:char(' ')) { talk.game.pin() }
+  if is_pressed(:char('c')) { talk.game.cue() }
+  if ui.every("tick", tick_time) { talk.game.tick() }
 
   // A step can end the talk too. Its result counts before the photograph is drawn.
-  if app.game.ending() is not none { app.finish_talk() }
+  if talk.game.ending() is some(ending) { return talk.finish(ending) }
+
+  // q is next to w and a, so a slip of the finger mustn't end the talk.
+  if is_pressed(:char('p')) or is_pressed(:char('q')) or is_pressed(:escape) {
+    return :paused(talk)
+  }
+
+  none
+}
+
+// These aren't keys of the game, so one that's still held can't dismiss the photograph.
+fn look_at_photograph(talk: Talk) -> App? {
+  if is_pressed(:enter) {
+    return if talk.tour is some(tour) { :choosing(tour) } else { :playing(talk.next_keynote()) }
+  }
+
+  if is_pressed(:char('r')) { return :playing(talk.retry()) }
+  none
+}
+
+fn ways_out(talk: Talk) -> Str {
+  if talk.tour is none { "q quit" } else { "t tour   q quit" }
 }
 
 fn picture_of(app: App) -> Picture {
   var canvas = Picture.new()
-  ways_out = if app.tour is none { "q quit" } else { "t tour   q quit" }
-  match (app.mode, app.game.ending()) {
-    (:choosing, _) =>
-      itinerary.draw(edit canvas, app.tour else panic("only a tour has this screen"))
-    (:briefing, _) => briefing.draw(edit canvas, app.game.venue, "Space start   {ways_out}")
-    (:paused, _) =>
-      briefing.draw(edit canvas, app.game.venue, "Paused.   Space carry on   {ways_out}")
-    (:playing, none) => {
-      scene.draw(edit canvas, app.game)
-      dashboard.draw(edit canvas, app.game)
+  match app {
+    :choosing(tour) => itinerary.draw(edit canvas, tour)
+    :briefing(talk) => briefing.draw(edit canvas, talk.game.venue, "Space start   {ways_out(talk)}")
+    :paused(talk) =>
+      briefing.draw(edit canvas, talk.game.venue, "Paused.   Space carry on   {ways_out(talk)}")
+    :playing(talk) => {
+      scene.draw(edit canvas, talk.game)
+      dashboard.draw(edit canvas, talk.game)
       canvas.write_centered(
         23,
         "arrows/WASD creep   Space pin   c cue him   p or q pause and help",
         :gray,
       )
     }
-    (:playing, some(ending)) => {
-      photograph.draw(edit canvas, app.game, ending)
-      if app.tour is some(tour) { photograph.draw_verdict(edit canvas, tour.verdict) }
-      next = if app.tour is none { "next keynote" } else { "back to the tour" }
-      canvas.write_centered(23, "Enter {next}   r retry this one (seed {app.seed})   q quit", :gray)
+    :photograph(talk, ending) => {
+      photograph.draw(edit canvas, talk.game, ending)
+      if talk.tour is some(tour) { photograph.draw_verdict(edit canvas, tour.verdict) }
+      next = if talk.tour is none { "next keynote" } else { "back to the tour" }
+      canvas.write_centered(
+        23,
+        "Enter {next}   r retry this one (seed {talk.seed})   q quit",
+        :gray,
+      )
     }
   }
 

@@ -14,7 +14,22 @@ import ./venue { Venue }
 
 with Fs, Disk, FileInfo, FileControl = FakeDisk.new()
 
-type Player { app: App = App.new(1, :flow_summit), session: ui.Session = ui.Session.new((80, 24)) }
+type Player {
+  app: App = App.practice(1, :flow_summit),
+  session: ui.Session = ui.Session.new((80, 24)),
+}
+
+// There's none on the tour screen.
+fn App.talk(self) -> edit Talk? {
+  match edit self {
+    :choosing(_) => none
+    :briefing(talk) | :playing(talk) | :paused(talk) | :photograph(talk, _) => talk
+  }
+}
+
+fn Player.game(self) -> edit Game { (@app.talk() else panic("there's no talk")).game }
+
+fn Player.seed(self) -> u32 { @app.talk()?.seed else panic("there's no talk") }
 
 fn Player.frame(edit self, palette: ColorSupport = :ansi256) -> Frame {
   @session.render((edit provider) => with ui.View = edit provider { show(edit @app, palette) })
@@ -40,13 +55,19 @@ fn Player.wait(edit self, ticks: Int) {
   }
 }
 
+// Presses nothing until the photograph is up.
+fn Player.stand_to_the_end(edit self) {
+  while @game().ending() is none { @game().tick() }
+  _ = @screen()
+}
+
 test "the arrows, WASD and HJKL all move the stagehand" {
   var player = started()
   (right, up) = each(("\x1b[C", "\x1b[A"), ("d", "w"), ("l", "k"))
   player.press(right)
   player.press(up)
   player.wait(1)
-  expect player.app.game.stagehand.at == Spot { x: 5, y: 7 }
+  expect player.game().stagehand.at == Spot { x: 5, y: 7 }
   expect player.screen().lines()[11].contains("(••)")
 }
 
@@ -79,8 +100,8 @@ test "the floor is marked just where someone can see it" {
     row = player.screen().lines()[5].pad_end(80).char_list()
     for x in 0..40 {
       // The speaker's body may be in the way.
-      if (x - player.app.game.speaker.at.x).abs() > 1 {
-        expect (row[x * 2] == '·') == (player.app.game.witness(Spot { x, y: 0 }) is not none)
+      if (x - player.game().speaker.at.x).abs() > 1 {
+        expect (row[x * 2] == '·') == (player.game().witness(Spot { x, y: 0 }) is not none)
       }
     }
   }
@@ -93,7 +114,7 @@ test "the talk ends with the photograph" {
   expect player.screen().contains("Photo 1:59")
 
   // He stands where he is until he's caught.
-  while player.app.game.ending() is none { player.app.game.tick() }
+  player.stand_to_the_end()
   expect player.screen().contains("STAGEHAND STEALS THE SHOW")
   expect player.screen().contains("20 on the shoe, 0 on the floor, 0 in your pocket")
 }
@@ -101,7 +122,7 @@ test "the talk ends with the photograph" {
 test "the talk doesn't begin until the briefing has been read" {
   var player = Player {}
   player.wait(20)
-  expect player.screen().contains("You are the stagehand") and player.app.game.now == 0
+  expect player.screen().contains("You are the stagehand") and player.game().now == 0
 }
 
 test "a pause stops the talk and the stagehand" {
@@ -109,10 +130,10 @@ test "a pause stops the talk and the stagehand" {
   player.press("p")
   player.walk("ddd")
   expect player.screen().contains("Paused")
-  expect player.app.game.now == 0 and player.app.game.stagehand.at.x == 4
+  expect player.game().now == 0 and player.game().stagehand.at.x == 4
   player.press(" ")
   player.wait(3)
-  expect player.app.game.now == 3
+  expect player.game().now == 3
 }
 
 test "the talk waits while the terminal is too small" {
@@ -120,21 +141,21 @@ test "the talk waits while the terminal is too small" {
   player.session.resize(each((79, 24), (80, 23)))
   expect player.screen().contains("at least 80 by 24")
   player.wait(5)
-  expect player.app.game.now == 0
+  expect player.game().now == 0
   player.session.resize((120, 40))
   expect player.screen().contains("Shoe 20")
   player.wait(2)
-  expect player.app.game.now == 2
+  expect player.game().now == 2
 }
 
 test "the photograph stays up until Enter or r starts another talk" {
   (key, seed) = each(("\r", 2), ("r", 1))
   var player = started()
-  while player.app.game.ending() is none { player.app.game.tick() }
+  player.stand_to_the_end()
   player.press(" wasdp")
   expect player.screen().contains("(seed 1)")
   player.press(key)
-  expect player.app.seed == seed and player.screen().contains("Photo 2:00")
+  expect player.seed() == seed and player.screen().contains("Photo 2:00")
 }
 
 test "a screen of any size can be drawn, and q gets out of it" (columns: u8, rows: u8) {
@@ -142,7 +163,7 @@ test "a screen of any size can be drawn, and q gets out of it" (columns: u8, row
   player.session.resize((Int(columns), Int(rows)))
   player.press("q")
   if columns >= 80 and rows >= 24 {
-    expect player.app.mode is :paused and not player.session.has_quit()
+    expect player.app is :paused(_) and not player.session.has_quit()
     player.press("q")
   }
 
@@ -155,7 +176,7 @@ test "the keys for left and down move the stagehand too" {
   player.press(left)
   player.press(down)
   player.wait(1)
-  expect player.app.game.stagehand.at == Spot { x: 3, y: 9 }
+  expect player.game().stagehand.at == Spot { x: 3, y: 9 }
 }
 
 test "Esc pauses too, and ends a pause" {
@@ -165,28 +186,24 @@ test "Esc pauses too, and ends a pause" {
   expect player.screen().contains("Paused")
   player.press("\x1b")
   player.wait(5)
-  expect player.app.game.now == 5
+  expect player.game().now == 5
 }
 
 test "Esc doesn't start the talk from the briefing" {
   var player = Player {}
   player.press("\x1b")
-  expect player.app.mode is :briefing
+  expect player.app is :briefing(_)
 }
 
 // The tests of the scene and the photograph say what these hold. Here, nothing may cover them.
 test "the terminal gets the stage and the photograph just as they were drawn" {
   var player = started(), stage_alone = Picture.new(), photo_alone = Picture.new()
-  player.app.game = after_tears([(0, false), (2, true), (1, false), (4, false)])
-  scene.draw(edit stage_alone, player.app.game)
+  player.game() = after_tears([(0, false), (2, true), (1, false), (4, false)])
+  scene.draw(edit stage_alone, player.game())
   expect cells.of_frame(player.frame()).rows[1..20] == cells.of(stage_alone).rows[1..20]
 
-  while player.app.game.ending() is none { player.app.game.tick() }
-  photograph.draw(
-    edit photo_alone,
-    player.app.game,
-    player.app.game.ending() else panic("it's over"),
-  )
+  player.stand_to_the_end()
+  photograph.draw(edit photo_alone, player.game(), player.game().ending() else panic("it's over"))
   expect cells.of_frame(player.frame()).rows[..22] == cells.of(photo_alone).rows[..22]
 }
 
@@ -205,7 +222,7 @@ test "the briefing gives the venue's name, watchers and length, and the clock st
     (:trade_fair, "Trade Fair. Watching: speaker, audience, camera.", "two and a half", "2:30"),
     (:flow_summit, "Flow Summit. Watching: speaker, audience, camera.", "two", "2:00"),
   )
-  var player = Player { app: App.new(1, venue) }
+  var player = Player { app: App.practice(1, venue) }
   screen = player.screen()
   expect screen.contains(heading) and screen.contains("The photograph is in {length} minutes.")
   for name in ["audience", "camera"] { expect screen.contains(name) == heading.contains(name) }
@@ -214,7 +231,7 @@ test "the briefing gives the venue's name, watchers and length, and the clock st
 }
 
 test "the briefing shows what lit paper looks like" {
-  var player = Player { app: App.new(1, each(Venue.all)) }
+  var player = Player { app: App.practice(1, each(Venue.all)) }
   expect player.screen().lines()[18].words().list().join(" ")
     == "▒▒▒▒ lit ribbon ▓░▓░ lit loose piece ▇▇▆▄ both in the dark"
 }
@@ -227,16 +244,16 @@ test "the briefing explains the arrow" {
 test "holding Space through a big rip doesn't wipe out the warning to hide" {
   var player = started()
   player.walk("wwddd")
-  while player.app.game.paper.pieces.is_empty() { player.walk(" ") }
+  while player.game().paper.pieces.is_empty() { player.walk(" ") }
   player.walk(" ")
   expect player.screen().lines()[22].trim() == "RRRIP! Everyone heard those 6 sheets go. Hide!"
 }
 
 test "Caps Lock doesn't turn off creeping, pausing or quitting" {
-  var player = Player { app: App.new(7, :flow_summit) }
+  var player = Player { app: App.practice(7, :flow_summit) }
   player.press(" ")
   player.walk("D")
-  expect player.app.game.stagehand.at == Spot { x: 5, y: 8 }
+  expect player.game().stagehand.at == Spot { x: 5, y: 8 }
   player.press("P")
   expect player.screen().contains("Paused")
   player.press("Q")
@@ -250,7 +267,7 @@ fn looking_at(screen: Screen) -> Player {
   match screen {
     :briefing | :talk => {}
     :pause => player.press("p")
-    :photograph => while player.app.game.ending() is none { player.app.game.tick() }
+    :photograph => player.stand_to_the_end()
     :too_small => player.session.resize((79, 24))
     :tour => player = touring(with_stars(2))
     :pause_on_tour => {
@@ -277,29 +294,29 @@ test "every letter does the same in either case, on every screen" {
   small.walk("{letter}")
   capital.walk("{letter.upper_ascii()}")
   expect capital.session.has_quit() == small.session.has_quit()
-  expect capital.app.game.stagehand == small.app.game.stagehand
+  expect capital.app.talk()?.game.stagehand == small.app.talk()?.game.stagehand
   expect capital.screen() == small.screen()
 }
 
 test "capitals creep, pause, carry on and retry" {
-  var player = Player { app: App.new(7, :flow_summit) }
+  var player = Player { app: App.practice(7, :flow_summit) }
   player.press(" ")
   for index, key in each("DWAS", "LKHJ").char_list() {
     player.press("{key}")
     (x, y) = [(5, 8), (5, 7), (4, 7), (4, 8)][index]
-    expect player.app.game.stagehand.at == Spot { x, y }
+    expect player.game().stagehand.at == Spot { x, y }
     player.session.advance(250ms)
     _ = player.screen()
   }
 
   player.press("P")
-  expect player.app.mode is :paused
+  expect player.app is :paused(_)
   player.press("P")
-  expect player.app.mode is :playing
+  expect player.app is :playing(_)
 
-  while player.app.game.ending() is none { player.app.game.tick() }
+  player.stand_to_the_end()
   player.press("R")
-  expect player.app.seed == 7 and player.screen().contains("Photo 2:00")
+  expect player.seed() == 7 and player.screen().contains("Photo 2:00")
 }
 
 // What tells one keynote from another: the close-up's notches, the speaker's place and the way that
@@ -309,9 +326,9 @@ data Keynote { notches: Text, route: List<(Spot, Direction)>, seed_shown: Int? }
 fn Player.watch_to_the_end(edit self) -> Keynote {
   notches: Text = @screen().lines()[20]
   var route = List<(Spot, Direction)>()
-  while @app.game.ending() is none {
-    route.push((@app.game.speaker.at, @app.game.speaker.facing()))
-    @app.game.tick()
+  while @game().ending() is none {
+    route.push((@game().speaker.at, @game().speaker.facing()))
+    @game().tick()
   }
 
   screen = @screen()
@@ -320,13 +337,13 @@ fn Player.watch_to_the_end(edit self) -> Keynote {
 }
 
 fn keynote_of(seed: u32) -> Keynote {
-  var player = Player { app: App.new(seed, :flow_summit) }
+  var player = Player { app: App.practice(seed, :flow_summit) }
   player.press(" ")
   player.watch_to_the_end()
 }
 
 fn expect_retry_and_next(seed: u32, next_seed: u32) {
-  var player = Player { app: App.new(seed, :flow_summit) }
+  var player = Player { app: App.practice(seed, :flow_summit) }
   player.press(" ")
   first = player.watch_to_the_end()
   expect first.seed_shown == Int(seed)
@@ -347,24 +364,24 @@ test "r plays the same keynote and Enter the next, and each photograph names the
 }
 
 fn practicing(seed: u32, venue: Venue) -> Player {
-  var player = Player { app: App.new(seed, venue) }
+  var player = Player { app: App.practice(seed, venue) }
   player.press(" ")
   player
 }
 
 // Plays on until `is_time`, pressing `key` at each of the ticks in `cues`, and returns the time.
 fn Player.time_of(edit self, cues: [Int], is_time: fn(Game) -> Bool, key: Str = "c") -> Int {
-  while not is_time(@app.game) {
-    expect @app.game.ending() is none
-    if cues.has(@app.game.now) { @press(key) }
+  while not is_time(@game()) {
+    expect @game().ending() is none
+    if cues.has(@game().now) { @press(key) }
     @wait(1)
   }
 
-  @app.game.now
+  @game().now
 }
 
 test "the briefing and the line of keys tell of c, in full" {
-  var player = Player { app: App.new(1, each(Venue.all)) }
+  var player = Player { app: App.practice(1, each(Venue.all)) }
   expect player.screen()
     .contains("Cue him with c to cut his talking or his slide short, and walk on.")
   expect player.screen().contains("You can be seen only where the floor is lit:")
@@ -378,9 +395,9 @@ test "c cuts his opening remarks short at no cost, and holding it down does no m
   cues = List.filled_by(presses, index => 10 + index)
   var player = practicing(3, :rehearsal)
   expect player.time_of(cues, game => game.speaker.at != entrance, key) == step
-  expect player.app.game.speaker.at == Spot { x: 23, y: 7 }
+  expect player.game().speaker.at == Spot { x: 23, y: 7 }
   expect player.time_of(cues, game => game.speaker.pose is :hesitating(_), key) == stop
-  expect player.app.game.speaker.at == Game.new(3, :rehearsal).speaker.mark
+  expect player.game().speaker.at == Game.new(3, :rehearsal).speaker.mark
   expect player.screen().contains("??") and player.screen().contains(" 0%")
 }
 
@@ -400,7 +417,7 @@ test "c does nothing while he walks, hesitates or looks round, and isn't saved u
   for now in 0..240 {
     if now is 70 | 110 | 120 { cued.press("c") }
     expect cued.screen() == uncued.screen()
-    speaker = cued.app.game.speaker
+    speaker = cued.game().speaker
     if now is 128 | 129 { expect (speaker.facing() == :upstage) == (now == 129) }
     expect (speaker.pose is :presenting) == (209 <= now < 231)
     cued.wait(1)
@@ -413,9 +430,9 @@ test "c cuts a slide short, but the audience still reads it for six seconds" {
   cues = List.filled(presses, 100)
   var player = practicing(12, :town_hall)
   expect player.time_of([], game => game.speaker.pose is :presenting) == 95
-  mark = player.app.game.speaker.at
+  mark = player.game().speaker.at
   for now in 95..=155 {
-    game = player.app.game
+    game = player.game()
     expect game.watchers().has(:audience(game.speaker.at.x)) == (now == 155)
     if now <= step {
       expect game.speaker.at == Spot { x: mark.x, y: mark.y - Int(now == step) }
@@ -430,25 +447,25 @@ test "c cuts his talking short, but doesn't hurry the camera or the clock" {
   var cued = started(), uncued = started()
   expect cued.time_of([], game => game.speaker.at != entrance and game.speaker.pose is :talking)
     == 86
-  mark = cued.app.game.speaker.at
+  mark = cued.game().speaker.at
   expect cued.time_of([90], game => game.speaker.at != mark) == 93
-  expect cued.app.game.speaker.at == Spot { x: mark.x, y: mark.y + 1 }
+  expect cued.game().speaker.at == Spot { x: mark.x, y: mark.y + 1 }
 
   cued.wait(7)
   uncued.wait(100)
-  expect cued.app.game.camera() == uncued.app.game.camera()
+  expect cued.game().camera() == uncued.game().camera()
   expect cued.screen().contains("Photo 1:50")
   expect uncued.time_of([], game => game.speaker.at != mark) == 115
 }
 
 test "c at the briefing or in a pause neither starts the talk nor cues him" {
-  var player = Player { app: App.new(3, :rehearsal) }
+  var player = Player { app: App.practice(3, :rehearsal) }
   player.press("c")
-  expect player.app.mode is :briefing
+  expect player.app is :briefing(_)
   player.press(" ")
   player.wait(10)
   player.press("pc")
-  expect player.app.mode is :paused
+  expect player.app is :paused(_)
   player.press(" ")
   expect player.time_of([], game => game.speaker.at != entrance) == 55
 }
@@ -473,7 +490,7 @@ fn with_stars(venues: Size) -> Record {
   record
 }
 
-fn touring(record: Record) -> Player { Player { app: App.on_tour(Tour.new(record, "record")) } }
+fn touring(record: Record) -> Player { Player { app: App.choosing(Tour.new(record, "record")) } }
 
 // The lines of the tour screen that list the venues, with single spaces.
 fn Player.itinerary(edit self) -> List<Text> {
@@ -488,7 +505,7 @@ fn Player.chosen(edit self) -> Text {
 // Has the talk end this way, and returns what its photograph announces.
 fn Player.finish(edit self, sheets: Size, ticks: Size, suspicion: Int) -> Text {
   expect @screen().contains("Space pin")
-  @app.game = about_to_end(@app.game, sheets, ticks, suspicion)
+  @game() = about_to_end(@game(), sheets, ticks, suspicion)
   @wait(1)
   expect @screen().contains("{sheets} in your pocket. Suspicion {suspicion}%.")
   @screen().lines()[22].trim()
@@ -528,7 +545,7 @@ test "Enter or Space briefs a new seed in the chosen venue, and r the best resul
   var player = touring(with_stars(2))
   if key != "r" { Random.below.answer_next(777) }
   player.press("{up_arrow}{key}")
-  expect player.screen().contains("At the Town Hall.") and player.app.seed == seed
+  expect player.screen().contains("At the Town Hall.") and player.seed() == seed
   player.press("t")
   expect player.chosen() == "> 2 Town Hall open"
 }
@@ -548,7 +565,7 @@ test "an abandoned talk earns nothing, however well it was going" {
   player.press("{down_arrow}r")
   expect player.screen() == afresh
   player.press("  ")
-  player.app.game = about_to_end(player.app.game, 17, 1800, 0)
+  player.game() = about_to_end(player.game(), 17, 1800, 0)
   player.press("pt")
   player.wait(5)
   expect player.screen() == afresh
@@ -557,9 +574,9 @@ test "an abandoned talk earns nothing, however well it was going" {
 test "a win counts when it's a step that ends the talk, and not a tick" {
   var player = touring(with_stars(0))
   player.press("  ")
-  game = about_to_end(player.app.game, 20, 901, 0)
+  game = about_to_end(player.game(), 20, 901, 0)
   beside = game.stagehand.at.step(:downstage, game.venue) else panic("it's open")
-  player.app.game = watched_from(game, beside)
+  player.game() = watched_from(game, beside)
   player.press("w")
   expect player.screen().contains("A new best! The Town Hall is now open.")
 }
@@ -595,13 +612,13 @@ test "the photograph announces each new best, and a venue only as it opens" {
 
 // Starts a game on this file, as `--save` does.
 fn saving_to(path: Path) -> Player {
-  Player { app: App.on_tour(Tour.new(record_file.load(path), path)) }
+  Player { app: App.choosing(Tour.new(record_file.load(path), path)) }
 }
 
 test "a first star is saved by the time its photograph shows, and r plays that keynote again" {
   var player = saving_to("record")
   player.press("  ")
-  (seed, opening) = (player.app.seed, player.screen())
+  (seed, opening) = (player.seed(), player.screen())
   expect player.finish(14, 1800, 0) == "" and Fs.files.is_empty()
   player.press("r")
   expect player.finish(15, 1800, 12) == "A new best! The Town Hall is now open."
@@ -610,7 +627,7 @@ test "a first star is saved by the time its photograph shows, and r plays that k
   expect restarted.chosen() == "> 2 Town Hall open"
   expect restarted.itinerary()[1] == "★ ☆ ☆ 15 sheets 3:00.0 12% suspicion seed {seed}"
   restarted.press("{up_arrow}r ")
-  expect restarted.app.seed == seed and restarted.screen() == opening
+  expect restarted.seed() == seed and restarted.screen() == opening
 }
 
 test "two games on one record keep each other's results" {
@@ -683,11 +700,11 @@ test "in 16 colors as in 256, everything on the stage differs from what's behind
   spot: Spot,
 ) {
   var player = practicing(seed, venue)
-  if not tears.is_empty() { player.app.game = after_tears(tears, venue) }
-  for _ in 0..ticks { player.app.game.tick() }
+  if not tears.is_empty() { player.game() = after_tears(tears, venue) }
+  for _ in 0..ticks { player.game().tick() }
   player.expect_legible()
-  if spot.is_open(venue) and spot != player.app.game.speaker.at {
-    player.app.game = startled_from(player.app.game, spot)
+  if spot.is_open(venue) and spot != player.game().speaker.at {
+    player.game() = startled_from(player.game(), spot)
     player.expect_legible()
   }
 }
@@ -696,18 +713,16 @@ test "in 16 colors as in 256, the two of them can be made out when they overlap"
   var player = started()
   spot = Spot { x: entrance.x + each(-2..=2), y: entrance.y + each(-3..=3) }
   if spot != entrance and spot.is_open(:flow_summit) {
-    player.app.game = startled_from(player.app.game, spot)
+    player.game() = startled_from(player.game(), spot)
     player.expect_legible()
   }
 }
 
 test "in 16 colors as in 256, each photograph can be made out, and its banner stands out" {
   (venue, (sheets, suspicion)) = (each(Venue.all), each((20, 0), (15, 0), (15, 100)))
-  var player = touring(with_stars(0))
-  player.app.brief(1, venue)
-  player.app.resume()
+  var player = Player { app: :playing(Talk.new(1, venue, Tour.new(Record.new(), "record"))) }
   player.wait(1)
-  player.app.game = about_to_end(player.app.game, sheets, venue.talk_time, suspicion)
+  player.game() = about_to_end(player.game(), sheets, venue.talk_time, suspicion)
   player.wait(1)
   player.expect_legible()
   photo = player.seen_in(each(ColorSupport.ansi16, :ansi256))
@@ -719,9 +734,9 @@ test "in 16 colors as in 256, the slide stands out from the backdrop, and a new 
   (venue, palette) = (each(Venue.all), each(ColorSupport.ansi16, :ansi256))
   var player = practicing(12, venue)
   before = player.seen_in(palette)
-  while player.app.game.reading_left == 0 {
-    player.app.game = watched_from(player.app.game, Spot { x: 0, y: 0 })
-    player.app.game.tick()
+  while player.game().reading_left == 0 {
+    player.game() = watched_from(player.game(), Spot { x: 0, y: 0 })
+    player.game().tick()
   }
 
   shades = [before.at(21, 1), before.at(22, 1), player.seen_in(palette).at(22, 1)]
@@ -735,7 +750,7 @@ test "in 16 colors, the watchers' light is red, yellow and blue, on a black floo
     for y in [0, 1, 2, 11] {
       spot = Spot { x, y }
       if spot.is_open(:flow_summit) {
-        expect screen.at(2 * x, 5 + y).background == match player.app.game.witness(spot) {
+        expect screen.at(2 * x, 5 + y).background == match player.game().witness(spot) {
           some(:speaker(_, _)) => :red
           some(:audience(_)) => :yellow
           some(:camera(_)) => :blue
@@ -780,21 +795,21 @@ test "the clock is gold down to 0:16, and red from 0:15 on" {
 test "my !! is gold at first, and turns red before suspicion starts to rise" {
   var player = practicing(1, :flow_summit), warnings = List<Color>()
   for _ in 0..40 {
-    if player.app.game.now < 19 { player.walk("d") } else { player.wait(1) }
-    if player.app.game.suspicion == 0 and player.screen().contains("!!") {
+    if player.game().now < 19 { player.walk("d") } else { player.wait(1) }
+    if player.game().suspicion == 0 and player.screen().contains("!!") {
       warnings.push(player.look_of("!!").background)
     }
   }
 
   warnings.dedup()
-  expect warnings == [gold, red] and player.app.game.suspicion > 0
+  expect warnings == [gold, red] and player.game().suspicion > 0
 }
 
 test "the meter's bar is green up to 34%, gold from 35% to 69%, and red from 70% on" {
   var player = practicing(1, :flow_summit), colors = List<Color>()
   player.walk("d".repeat(19))
-  while player.app.game.ending() is none {
-    level = player.app.game.suspicion
+  while player.game().ending() is none {
+    level = player.game().suspicion
     if level > 0 {
       color = cells.of_frame(player.frame()).at(54, 0).color
       expect color == if level <= 34 { green } else if level <= 69 { gold } else { red }
@@ -818,7 +833,7 @@ test "Space on bare floor is reported, and three seconds later the usual advice 
 test "the advice warns against a second rip while he listens, and then says that he heard it" {
   var player = practicing(1, :rehearsal)
   player.walk("wa ")
-  while player.app.game.speaker.at == entrance { player.wait(1) }
+  while player.game().speaker.at == entrance { player.wait(1) }
   expect player.advice() == "rrip. Off goes a piece of 1 sheet. After it!"
   player.walk("dd ")
   expect player.advice() == "Not yet! He's still listening after that last rip."
@@ -829,11 +844,11 @@ test "the advice warns against a second rip while he listens, and then says that
 test "with no audience, the advice says that it's the speaker who stares at a big piece" {
   var player = practicing(2, :rehearsal)
   player.walk("wddd ")
-  while player.app.game.paper.loose() == 0 { player.wait(1) }
-  expect player.app.game.paper.loose() == 5
+  while player.game().paper.loose() == 0 { player.wait(1) }
+  expect player.game().paper.loose() == 5
   player.walk("a".repeat(7))
-  while player.app.game.news is not none { player.wait(1) }
-  while not player.app.game.has_litter_in_view() {
+  while player.game().news is not none { player.wait(1) }
+  while not player.game().has_litter_in_view() {
     expect player.advice() == "Walk onto a loose piece to pocket it."
     player.wait(1)
   }

@@ -1,4 +1,13 @@
+// The fixtures come first, and other test files import the public ones. They're here because only
+// this file may set a Game's fields.
+import ./paper { let_pieces_land }
 import ./speaker { is_on_a_path }
+
+// The speaker's opening pause, and one stride.
+pub const first_step = 53
+
+// The far upstage corner, where the stagehand is in nobody's way.
+const wings = Spot { x: 0, y: 0 }
 
 fn Game.wait(edit self, ticks: Int) {
   for _ in 0..ticks { @tick() }
@@ -10,32 +19,13 @@ fn Game.tick_unsuspected(edit self) {
   @tick()
 }
 
-test "a burst of keys moves the stagehand one spot in each tick" {
-  var game = Game.new(1, :flow_summit)
-  for _ in 0..9 { game.creep(:right) }
-  expect game.stagehand.at.x == 5
-  game.wait(5)
-  expect game.stagehand.at.x == 6
+// The stagehand stands on this spot, and nobody has suspected him yet.
+pub fn watched_from(take game: Game, spot: Spot) -> Game {
+  (game.stagehand, game.suspicion) = (Stagehand { at: spot }, 0)
+  game
 }
 
-test "the ribbon trails from the shoe without a gap" (seed: u32, venue: Venue) {
-  var game = Game.new(seed, venue)
-  game.wait(200)
-  var ahead = game.speaker.at
-  for sheet in game.paper.ribbon {
-    expect (sheet.at.x - ahead.x).abs() + (sheet.at.y - ahead.y).abs() == 1
-    ahead = sheet.at
-  }
-}
-
-test "the speaker and the stagehand can't walk through each other" {
-  var game = Game.new(1, :flow_summit)
-  side = if game.speaker.mark.y < entrance.y { Direction.upstage } else { Direction.downstage }
-  game.stagehand.at = entrance.step(side, :flow_summit) else panic("the aisle is clear")
-  game.creep(side.opposite())
-  game.wait(60)
-  expect game.speaker.at == entrance and game.stagehand.at != entrance
-}
+pub fn hide_stagehand(edit game: Game) { game = watched_from(game, wings) }
 
 // The ribbon's perforations are all alike, so it tears right at the foot.
 fn even_game(venue: Venue = :flow_summit) -> Game {
@@ -52,8 +42,124 @@ pub fn pinned_in(take game: Game, foot: Size) -> Game {
   game
 }
 
-// The speaker's opening pause, and one stride.
-pub const first_step = 53
+// Each tear is a pin that many sheets from the ribbon's end, and whether its piece is then fetched.
+pub fn after_tears(tears: [(Int, Bool)], venue: Venue = :flow_summit) -> Game {
+  var game = even_game(venue)
+  for (from_end, is_fetched) in tears {
+    attached = game.paper.ribbon.size
+    if attached == 0 { break }
+    _ = game.paper.pull_against(attached - 1 - from_end.floor_mod(attached))
+    let_pieces_land(edit game.paper, :upstage)
+    if is_fetched and game.paper.pieces.last() is some(piece) {
+      _ = game.paper.pocket(piece.sheets[0])
+    }
+  }
+
+  game
+}
+
+// The whole ribbon lies on the floor as one piece, which has landed.
+fn with_clean_shoe() -> Game {
+  var game = Game.new(1, :flow_summit)
+  _ = game.paper.pull_against(2)
+  let_pieces_land(edit game.paper, :right)
+  game
+}
+
+// The speaker is listening, and about to look round at this spot.
+pub fn startled_from(take game: Game, spot: Spot) -> Game {
+  game.stagehand = Stagehand { at: spot }
+  game.listening_left = listening_time
+  game.startle_speaker()
+  game
+}
+
+// He's walking right, a step short of a mark where he'll talk, with a foot on the sheet at his
+// heel.
+pub fn about_to_tug_at_mark(seed: Int) -> Game {
+  var game = Game.new(seed, :flow_summit)
+  hide_stagehand(edit game)
+  while game.speaker.at.step(:right, :flow_summit) != game.speaker.mark
+      or game.speaker.arrow() != :downstage {
+    expect game.ending() is none
+    game.tick_unsuspected()
+  }
+
+  pinned_in(game, 0)
+}
+
+// The next tick ends this talk, with these sheets pocketed. Short of twenty, `ticks` has to be the
+// venue's whole time.
+pub fn about_to_end(take game: Game, sheets: Size, ticks: Size, level: Level) -> Game {
+  game.paper = even_game(game.venue).paper
+  expect game.paper.pull_against(max(20 - sheets, 2)) == :tear(sheets)
+  let_pieces_land(edit game.paper, :left)
+  game.stagehand.at = game.paper.pieces[0].sheets[0]
+  (game.now, game.suspicion) = (ticks - 1, level)
+  game
+}
+
+// Creeping and pinning
+
+test "a burst of keys moves the stagehand one spot in each tick" {
+  var game = Game.new(1, :flow_summit)
+  for _ in 0..9 { game.creep(:right) }
+  expect game.stagehand.at.x == 5
+  game.wait(5)
+  expect game.stagehand.at.x == 6
+}
+
+test "the speaker and the stagehand can't walk through each other" {
+  var game = Game.new(1, :flow_summit)
+  side = if game.speaker.mark.y < entrance.y { Direction.upstage } else { Direction.downstage }
+  game.stagehand.at = entrance.step(side, :flow_summit) else panic("the aisle is clear")
+  game.creep(side.opposite())
+  game.wait(60)
+  expect game.speaker.at == entrance and game.stagehand.at != entrance
+}
+
+test "stepping along the ribbon lets go of it" {
+  var game = pinned_at(17)
+  game.creep(:right)
+  game.wait(first_step + 10)
+  expect game.paper.ribbon.size == 20
+}
+
+test "a pin on bare floor doesn't catch paper that comes by later" {
+  var game = Game.new(1, :flow_summit)
+  game.pin()
+  expect game.news == :missed and not game.stagehand.is_pinning
+}
+
+test "a pin cancels a step that was waiting its turn" {
+  var game = pinned_at(19)
+  game.creep(:right)
+  game.creep(:right)
+  game.pin()
+  game.wait(2)
+  expect game.stagehand.is_pinning and game.sheet_underfoot() == 18
+}
+
+test "news stays up for two and a half seconds" {
+  var game = Game.new(1, :flow_summit)
+  game.pin()
+  game.wait(25)
+  expect game.news == :missed
+  game.tick()
+  expect game.news is none
+}
+
+// Tearing and tugging
+
+test "the ribbon trails from the shoe without a gap" (seed: u32, venue: Venue) {
+  var game = Game.new(seed, venue)
+  game.wait(200)
+  var ahead = game.speaker.at
+  for sheet in game.paper.ribbon {
+    expect (sheet.at.x - ahead.x).abs() + (sheet.at.y - ahead.y).abs() == 1
+    ahead = sheet.at
+  }
+}
 
 test "pinned paper holds until he walks, and then tears" {
   var game = pinned_at(17)
@@ -78,29 +184,61 @@ test "a tug shakes the foot loose, so one pin can't tug twice" {
   expect game.news == :tugged and not game.stagehand.is_pinning
 }
 
-test "stepping along the ribbon lets go of it" {
-  var game = pinned_at(17)
-  game.creep(:right)
-  game.wait(first_step + 10)
-  expect game.paper.ribbon.size == 20
+test "after a tug, a big rip or a hasty one, he turns to the stagehand" {
+  (foot, listening_left) = each((1, 0), (16, 0), (19, 2))
+  var game = pinned_at(foot)
+  game.wait(first_step - 1)
+  game.listening_left = listening_left
+  game.tick()
+  expect game.speaker.at == entrance and game.speaker.pose == :hesitating(:left)
 }
 
-test "a pin on bare floor doesn't catch paper that comes by later" {
-  var game = Game.new(1, :flow_summit)
-  game.pin()
-  expect game.news == :missed and not game.stagehand.is_pinning
+// Loose pieces
+
+test "a piece lands a second after it's torn, and is pocketed if it lands underfoot" {
+  var game = pinned_at(19)
+  game.wait(first_step)
+  hide_stagehand(edit game)
+  game.wait(8)
+  expect not game.paper.pieces[0].has_landed()
+
+  // The gusts don't depend on where he stands, so a copy of the game shows where it will land.
+  var preview = copy game
+  preview.tick()
+  game.stagehand.at = preview.paper.pieces[0].sheets[0]
+  game.tick()
+  expect game.paper.pocketed == 1
 }
 
 test "walking onto a piece pockets all of it" {
   var game = pinned_at(17)
   game.wait(first_step)
-  game.stagehand.at = Spot { x: 39, y: 0 }
+  hide_stagehand(edit game)
   game.wait(12)
   game.stagehand.at =
     game.paper.pieces[0].sheets[0].step(:right, :flow_summit) else panic("it's open")
   game.creep(:left)
   expect game.news == :pocketed(3) and game.paper.pocketed == 3
 }
+
+test "running over two pieces that lie on one spot pockets both" {
+  var game = even_game()
+  for foot in [19, 18] {
+    _ = game.paper.pull_against(foot)
+    game.paper.flutter(:right)
+  }
+
+  let_pieces_land(edit game.paper, :downstage)
+  heap = Spot { x: 5, y: 8 }
+  expect game.paper.pieces.map(piece => piece.sheets) == [[heap], [heap]]
+
+  game.creep(:right)
+  game.creep(:right)
+  game.tick()
+  expect game.paper.pocketed == 2 and game.news == :pocketed(2)
+}
+
+// The watchers
 
 test "the camera crosses the whole stage and comes back" {
   var game = Game.new(1, :flow_summit)
@@ -123,6 +261,44 @@ test "a new slide takes the audience's eyes off the stage for six seconds" {
 
   expect game.slides_shown > 1
 }
+
+test "in the first three venues the stagehand starts unseen, and off the speaker's paths" (
+  seed: u32,
+) {
+  game = Game.new(seed, each(Venue.rehearsal, :town_hall, :trade_fair))
+  expect game.witness(game.stagehand.at) is none and not is_on_a_path(game.stagehand.at)
+}
+
+test "an absent watcher sees nothing" {
+  (venue, names) = each(
+    (Venue.rehearsal, "speaker"),
+    (:town_hall, "audience speaker"),
+    (:trade_fair, "audience camera speaker"),
+    (:flow_summit, "audience camera speaker"),
+  )
+  var game = Game.new(1, venue), witnesses = Set<Text>()
+  for _ in 0..20 {
+    for spot in stage.all_spots() {
+      if game.witness(spot) is some(watcher) { witnesses.add(watcher.name()) }
+    }
+
+    for _ in 0..30 { game.tick_unsuspected() }
+  }
+
+  expect witnesses.keys().sorted().join(" ") == names
+}
+
+test "the audience doesn't see a large piece through the podium" {
+  // The audience is watching x = 18 to 28, and the podium hides 18 to 21.
+  (gusts, is_seen) = each((0, false), (2, false), (3, true))
+  var game = even_game()
+  expect game.paper.pull_against(3) == :tear(17)
+  for _ in 0..gusts { game.paper.flutter(:right) }
+  expect game.paper.pieces[0].sheets[0] == Spot { x: 19 + gusts, y: 6 }
+  expect game.has_litter_in_view() == is_seen
+}
+
+// Suspicion
 
 // Runs up to the speaker's first step, and returns the suspicion that this one tick adds.
 fn Game.cost_of_first_step(edit self) -> Int {
@@ -155,118 +331,6 @@ test "he notices a second rip within five seconds of the first" {
   expect game.listening_left == 0
 }
 
-test "after a glimpse, standing in view costs each tick, and standing behind scenery costs nothing" {
-  // The last of these is the camera's, which reaches it two ticks late.
-  (x, y, cost) = each((23, 8, 20), (23, 2, 10), (20, 2, 0), (28, 2, 0), (28, 7, 10), (36, 2, 8))
-  var game = Game.new(1, :flow_summit)
-  game.stagehand.at = Spot { x, y }
-  game.wait(7)
-  expect game.suspicion == 0
-  game.wait(10)
-  expect game.suspicion == cost
-}
-
-test "a large piece draws attention only while it's in view" {
-  // The first piece reaches x = 17, and the second only x = 9.
-  (foot, cost) = each((4, 1), (12, 0))
-  var game = even_game()
-  game.stagehand.at = Spot { x: 0, y: 0 }
-  _ = game.paper.pull_against(foot)
-  game.now = 69  // The camera is passing x = 16.
-  game.tick()
-  expect game.suspicion == cost
-}
-
-test "the talk ends when its venue's time is up, and then nothing moves" {
-  (venue, ticks) =
-    each((Venue.rehearsal, 1800), (:town_hall, 1800), (:trade_fair, 1500), (:flow_summit, 1200))
-  var game = Game.new(1, venue)
-  for _ in 1..ticks { game.tick_unsuspected() }
-  expect game.ending() is none
-  game.tick()
-  expect game.ending() == :out_of_time and game.stars() == 0
-
-  ended = game
-  game.creep(:right)
-  game.pin()
-  game.cue()
-  game.tick()
-  expect (game.stagehand, game.now, game.news) == (ended.stagehand, ended.now, ended.news)
-}
-
-test "ripping off the whole ribbon at once gets you caught" {
-  var game = pinned_at(2)
-  game.wait(first_step)
-  expect game.paper.ribbon.is_empty() and game.ending() == :caught and game.stars() == 0
-}
-
-test "a clean shoe isn't a win until the floor is clean too" {
-  (level, stars) = each((20, 3), (21, 2))
-  var game = with_clean_shoe()
-  game.suspicion = level
-  expect game.ending() is none
-  _ = game.paper.pocket(game.paper.pieces[0].sheets[0])
-  expect game.ending() == :spotless and game.stars() == stars
-}
-
-test "ducking out of the light for an instant doesn't earn a whole new glimpse" {
-  var game = Game.new(1, :flow_summit)
-  game.stagehand.at = Spot { x: 22, y: 2 }
-  game.wait(7)
-  game.creep(:left)
-  game.tick()
-  game.creep(:right)
-  game.wait(3)
-  expect game.suspicion == 2
-}
-
-// The whole ribbon lies on the floor as one piece, which has landed.
-fn with_clean_shoe() -> Game {
-  var game = Game.new(1, :flow_summit)
-  _ = game.paper.pull_against(2)
-  for _ in 0..5 { game.paper.flutter(:right) }
-  game
-}
-
-test "the step that pockets the last sheet ends the talk, even if it's into the light" {
-  (level, stars) = each((20, 3), (99, 2))
-  var game = with_clean_shoe()
-  game.suspicion = level
-  game.exposure = 7
-  game.stagehand = Stagehand { at: Spot { x: 22, y: 7 }, has_stepped: true }
-  game.creep(:upstage)
-  game.tick()
-  expect game.witness(game.stagehand.at) is not none
-  expect game.ending() == :spotless and game.stars() == stars
-}
-
-test "running over two pieces that lie on one spot pockets both" {
-  var game = even_game()
-  for foot in [19, 18] {
-    _ = game.paper.pull_against(foot)
-    game.paper.flutter(:right)
-  }
-
-  for _ in 0..5 { game.paper.flutter(:downstage) }
-  heap = Spot { x: 5, y: 8 }
-  expect game.paper.pieces.map(piece => piece.sheets) == [[heap], [heap]]
-
-  game.creep(:right)
-  game.creep(:right)
-  game.tick()
-  expect game.paper.pocketed == 2 and game.news == :pocketed(2)
-}
-
-test "the audience doesn't see a large piece through the podium" {
-  // The audience is watching x = 18 to 28, and the podium hides 18 to 21.
-  (gusts, is_seen) = each((0, false), (2, false), (3, true))
-  var game = even_game()
-  expect game.paper.pull_against(3) == :tear(17)
-  for _ in 0..gusts { game.paper.flutter(:right) }
-  expect game.paper.pieces[0].sheets[0] == Spot { x: 19 + gusts, y: 6 }
-  expect game.has_litter_in_view() == is_seen
-}
-
 test "a second rip is too soon until exactly five seconds have passed" {
   (ticks, news) = each((49, News.tore_too_soon), (50, News.tore(1)))
   var game = pinned_at(19)
@@ -285,82 +349,105 @@ test "a second rip is too soon until exactly five seconds have passed" {
   expect game.now == first_step + ticks and game.news == news
 }
 
+test "after a glimpse, standing in view costs each tick, and standing behind scenery costs nothing" {
+  // The last of these is the camera's, which reaches it two ticks late.
+  (x, y, cost) = each((23, 8, 20), (23, 2, 10), (20, 2, 0), (28, 2, 0), (28, 7, 10), (36, 2, 8))
+  var game = Game.new(1, :flow_summit)
+  game.stagehand.at = Spot { x, y }
+  game.wait(7)
+  expect game.suspicion == 0
+  game.wait(10)
+  expect game.suspicion == cost
+}
+
+test "ducking out of the light for an instant doesn't earn a whole new glimpse" {
+  var game = Game.new(1, :flow_summit)
+  game.stagehand.at = Spot { x: 22, y: 2 }
+  game.wait(7)
+  game.creep(:left)
+  game.tick()
+  game.creep(:right)
+  game.wait(3)
+  expect game.suspicion == 2
+}
+
+test "a large piece draws attention only while it's in view" {
+  // The first piece reaches x = 17, and the second only x = 9.
+  (foot, cost) = each((4, 1), (12, 0))
+  var game = even_game()
+  hide_stagehand(edit game)
+  _ = game.paper.pull_against(foot)
+  game.now = 69  // The camera is passing x = 16.
+  game.tick()
+  expect game.suspicion == cost
+}
+
+// Endings and stars
+
+test "the talk ends when its venue's time is up, and then nothing moves" {
+  (venue, ticks) =
+    each((Venue.rehearsal, 1800), (:town_hall, 1800), (:trade_fair, 1500), (:flow_summit, 1200))
+  var game = Game.new(1, venue)
+  for _ in 1..ticks { game.tick_unsuspected() }
+  expect game.ending() is none
+  game.tick()
+  expect game.ending() == :out_of_time and game.stars() == 0
+
+  ended = game
+  game.creep(:right)
+  game.pin()
+  game.cue()
+  game.tick()
+  expect (game.stagehand, game.now, game.news) == (ended.stagehand, ended.now, ended.news)
+}
+
 test "running out of time earns a star with fifteen sheets pocketed, and not with fourteen" {
   (sheets, stars) = each((14, 0), (15, 1), (17, 1))
   var game = even_game()
   expect game.paper.pull_against(20 - sheets) == :tear(sheets)
-  for _ in 0..5 { game.paper.flutter(:right) }
+  let_pieces_land(edit game.paper, :right)
   expect game.paper.pocket(game.paper.pieces[0].sheets[0]) == sheets
   game.now = 1199
   game.tick()
   expect game.ending() == :out_of_time and game.stars() == stars
 }
 
-test "after a tug, a big rip or a hasty one, he turns to the stagehand" {
-  (foot, listening_left) = each((1, 0), (16, 0), (19, 2))
-  var game = pinned_at(foot)
-  game.wait(first_step - 1)
-  game.listening_left = listening_left
-  game.tick()
-  expect game.speaker.at == entrance and game.speaker.pose == :hesitating(:left)
-}
-
-// For the tests of the screens. Each tear is a pin that many sheets from the ribbon's end, and
-// whether its piece is then fetched.
-pub fn after_tears(tears: [(Int, Bool)], venue: Venue = :flow_summit) -> Game {
-  var game = even_game(venue)
-  for (from_end, is_fetched) in tears {
-    attached = game.paper.ribbon.size
-    if attached == 0 { break }
-    _ = game.paper.pull_against(attached - 1 - from_end.floor_mod(attached))
-    for _ in 0..5 { game.paper.flutter(:upstage) }
-    if is_fetched and game.paper.pieces.last() is some(piece) {
-      _ = game.paper.pocket(piece.sheets[0])
-    }
-  }
-
-  game
-}
-
-test "a piece lands a second after it's torn, and is pocketed if it lands underfoot" {
-  var game = pinned_at(19)
+test "ripping off the whole ribbon at once gets you caught" {
+  var game = pinned_at(2)
   game.wait(first_step)
-  game.stagehand.at = Spot { x: 39, y: 0 }
-  game.wait(8)
-  expect not game.paper.pieces[0].has_landed()
+  expect game.paper.ribbon.is_empty() and game.ending() == :caught and game.stars() == 0
+}
 
-  // The gusts don't depend on where he stands, so a copy of the game shows where it will land.
-  var preview = copy game
-  preview.tick()
-  game.stagehand.at = preview.paper.pieces[0].sheets[0]
+test "a clean shoe isn't a win until the floor is clean too" {
+  (level, stars) = each((20, 3), (21, 2))
+  var game = with_clean_shoe()
+  game.suspicion = level
+  expect game.ending() is none
+  _ = game.paper.pocket(game.paper.pieces[0].sheets[0])
+  expect game.ending() == :spotless and game.stars() == stars
+}
+
+test "the step that pockets the last sheet ends the talk, even if it's into the light" {
+  (level, stars) = each((20, 3), (99, 2))
+  var game = with_clean_shoe()
+  game.suspicion = level
+  game.exposure = 7
+  game.stagehand = Stagehand { at: Spot { x: 22, y: 7 }, has_stepped: true }
+  game.creep(:upstage)
   game.tick()
-  expect game.paper.pocketed == 1
+  expect game.witness(game.stagehand.at) is not none
+  expect game.ending() == :spotless and game.stars() == stars
 }
 
-test "a pin cancels a step that was waiting its turn" {
-  var game = pinned_at(19)
-  game.creep(:right)
-  game.creep(:right)
-  game.pin()
-  game.wait(2)
-  expect game.stagehand.is_pinning and game.sheet_underfoot() == 18
+test time_text {
+  0    => "0:00.0"
+  53   => "0:05.3"
+  599  => "0:59.9"
+  600  => "1:00.0"
+  1299 => "2:09.9"
 }
 
-test "news stays up for two and a half seconds" {
-  var game = Game.new(1, :flow_summit)
-  game.pin()
-  game.wait(25)
-  expect game.news == :missed
-  game.tick()
-  expect game.news is none
-}
-
-test "tearing off a sheet doesn't change where he goes next" {
-  var untouched = Game.new(1, :flow_summit), torn = pinned_in(Game.new(1, :flow_summit), 19)
-  untouched.wait(100)
-  torn.wait(100)
-  expect torn.paper.ribbon.size < 20 and torn.speaker.mark == untouched.speaker.mark
-}
+// A seed's keynote
 
 // A mark that the speaker reaches, what he does there and for how long, and where he goes next.
 data Stop { at: Spot, pose: speaker.Pose, ticks: Size, next: Spot }
@@ -379,12 +466,18 @@ fn Game.stops_within(edit self, ticks: Int, is_cueing: Bool = false) -> List<Sto
   stops
 }
 
+test "tearing off a sheet doesn't change where he goes next" {
+  var untouched = Game.new(1, :flow_summit), torn = pinned_in(Game.new(1, :flow_summit), 19)
+  untouched.wait(100)
+  torn.wait(100)
+  expect torn.paper.ribbon.size < 20 and torn.speaker.mark == untouched.speaker.mark
+}
+
 test "the stagehand can delay a keynote, but never change it" (
   seed: u32,
   venue: Venue,
   pins: List<(u8, u8)>,
 ) {
-  in_the_wings = Stagehand { at: Spot { x: 0, y: 0 } }
   var undisturbed = Game.new(seed, venue), game = Game.new(seed, venue), stops = List<Stop>()
   for (sheet, ticks) in pins {
     if game.paper.ribbon.get(sheet % 20) is some(pinned) and pinned.at != game.speaker.at {
@@ -395,14 +488,26 @@ test "the stagehand can delay a keynote, but never change it" (
     stops.append(game.stops_within(ticks))
   }
 
-  (game.stagehand, undisturbed.stagehand) = (in_the_wings, in_the_wings)
+  hide_stagehand(edit game)
+  hide_stagehand(edit undisturbed)
   stops.append(game.stops_within(game.venue.talk_time))
   expect stops == undisturbed.stops_within(game.venue.talk_time).first_items(stops.size)
 }
 
+test "a seed gives the same perforations and stops in every venue" (seed: u32, venue: Venue) {
+  var summit = Game.new(seed, :flow_summit), game = Game.new(seed, venue)
+  expect game.paper.ribbon == summit.paper.ribbon
+  hide_stagehand(edit summit)
+  hide_stagehand(edit game)
+  stops = game.stops_within(1200)
+  expect stops.size >= 6 and stops == summit.stops_within(1200).first_items(stops.size)
+}
+
+// Cues
+
 fn expect_same_stops_sooner(seed: u32, venue: Venue) {
   var uncued = Game.new(seed, venue)
-  uncued.stagehand.at = Spot { x: 0, y: 0 }
+  hide_stagehand(edit uncued)
   var cued = copy uncued
 
   // Cutting his opening remarks alone gains 41 ticks.
@@ -414,7 +519,7 @@ test "cues get him to the same stops, and sooner" (seed: u32, venue: Venue) {
   expect_same_stops_sooner(seed, venue)
 }
 
-test "they do so even if he gains too little for one more stop" {
+test "cues get him to the same stops even if he gains too little time for one more" {
   expect_same_stops_sooner(4_032_295_872, :rehearsal)
 }
 
@@ -443,60 +548,7 @@ test "a cue neither uses up the stagehand's step nor cancels one that's waiting"
   expect game.stagehand.at.x == 6
 }
 
-test "a seed gives the same perforations and stops in every venue" (seed: u32, venue: Venue) {
-  var summit = Game.new(seed, :flow_summit), game = Game.new(seed, venue)
-  expect game.paper.ribbon == summit.paper.ribbon
-  summit.stagehand.at = Spot { x: 0, y: 0 }
-  game.stagehand.at = Spot { x: 0, y: 0 }
-  stops = game.stops_within(1200)
-  expect stops.size >= 6 and stops == summit.stops_within(1200).first_items(stops.size)
-}
-
-test "in the new venues the stagehand starts unseen, and off the speaker's paths" (seed: u32) {
-  game = Game.new(seed, each(Venue.rehearsal, :town_hall, :trade_fair))
-  expect game.witness(game.stagehand.at) is none and not is_on_a_path(game.stagehand.at)
-}
-
-test "an absent watcher sees nothing" {
-  (venue, names) = each(
-    (Venue.rehearsal, "speaker"),
-    (:town_hall, "audience speaker"),
-    (:trade_fair, "audience camera speaker"),
-    (:flow_summit, "audience camera speaker"),
-  )
-  var game = Game.new(1, venue), witnesses = Set<Text>()
-  for _ in 0..20 {
-    for spot in stage.all_spots() {
-      if game.witness(spot) is some(watcher) { witnesses.add(watcher.name()) }
-    }
-
-    for _ in 0..30 { game.tick_unsuspected() }
-  }
-
-  expect witnesses.keys().sorted().join(" ") == names
-}
-
-// For the tests of the screens. The speaker is listening, and about to look round at this spot.
-pub fn startled_from(take game: Game, spot: Spot) -> Game {
-  game.stagehand = Stagehand { at: spot }
-  game.listening_left = listening_time
-  game.startle_speaker()
-  game
-}
-
-// He's walking right, a step short of a mark where he'll talk, with a foot on the sheet at his
-// heel.
-pub fn about_to_tug_at_mark(seed: Int) -> Game {
-  var game = Game.new(seed, :flow_summit)
-  game.stagehand.at = Spot { x: 0, y: 0 }
-  while game.speaker.at.step(:right, :flow_summit) != game.speaker.mark
-      or game.speaker.arrow() != :downstage {
-    expect game.ending() is none
-    game.tick_unsuspected()
-  }
-
-  pinned_in(game, 0)
-}
+// The speaker's arrow
 
 test "after a tug a step short of his mark, he warns of each turn, and waits to do so" {
   var game = about_to_tug_at_mark(1), seen = List<(Direction, Direction?)>()
@@ -525,7 +577,7 @@ fn Game.make_mischief(edit self, mischief: Mischief) {
     :pin(sheet) => @paper.ribbon.get(sheet % 20)?.at
     :startle(way) => @speaker.at.step(way, @venue)
     :block => @speaker.at.step(@speaker.heading, @venue)
-    :hide => Spot { x: 0, y: 0 }
+    :hide => wings
     :cue => none
   }
 
@@ -553,30 +605,4 @@ test "whatever the stagehand does, each turn has its warning" (
       }
     }
   }
-}
-
-// For the tests of the screens. The stagehand stands on this spot, and nobody has suspected him
-// yet.
-pub fn watched_from(take game: Game, spot: Spot) -> Game {
-  (game.stagehand, game.suspicion) = (Stagehand { at: spot }, 0)
-  game
-}
-
-test time_text {
-  0    => "0:00.0"
-  53   => "0:05.3"
-  599  => "0:59.9"
-  600  => "1:00.0"
-  1299 => "2:09.9"
-}
-
-// For the tests of the tour. The next tick ends this talk, with these sheets pocketed. Short of
-// twenty, `ticks` has to be the venue's whole time.
-pub fn about_to_end(take game: Game, sheets: Size, ticks: Size, level: Level) -> Game {
-  game.paper = even_game(game.venue).paper
-  expect game.paper.pull_against(max(20 - sheets, 2)) == :tear(sheets)
-  for _ in 0..5 { game.paper.flutter(:left) }
-  game.stagehand.at = game.paper.pieces[0].sheets[0]
-  (game.now, game.suspicion) = (ticks - 1, level)
-  game
 }

@@ -103,7 +103,7 @@ test "a file that's unreadable or isn't a record is named in one line, and left 
   expect Fs.files.values() == [copy contents.bytes]
 }
 
-test "with no home folder, the tour asks for --save" {
+test "with HOME unset, the tour asks for --save" {
   Env.vars = Map()
   expect main() == 1 and Log.lines.size == 1 and Log.lines[0].contains("--save")
 }

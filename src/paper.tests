@@ -1,3 +1,8 @@
+// Blows the pieces that are in the air this way, for the five gusts that they take to land.
+pub fn let_pieces_land(edit paper: Paper, wind: Direction) {
+  for _ in 0..5 { paper.flutter(wind) }
+}
+
 // The shoe is at x = 22, and sheet n is at x = 21 - n.
 fn even_paper() -> Paper {
   Paper.new(
@@ -37,7 +42,7 @@ test "a torn piece blows away, lands, and only then can be pocketed" {
 test "scenery stops a piece, even if it's in the way of only one sheet" {
   var paper = even_paper()
   _ = paper.pull_against(17)
-  for _ in 0..5 { paper.flutter(:downstage) }
+  let_pieces_land(edit paper, :downstage)
   expect paper.pieces[0].has_landed() and paper.pieces[0].sheets.all(spot => spot.y == 8)
 }
 

@@ -1,6 +1,7 @@
 import extra/tui { Frame }
 import ./cells
 import ./game { after_tears }
+import ./paper { let_pieces_land }
 import ./scene
 import ./venue { Venue }
 
@@ -23,7 +24,7 @@ test "it shows each sheet that isn't pocketed" (seed: u32, tears: List<(u8, Bool
   for (from_end, is_fetched) in tears {
     if paper.ribbon.is_empty() { break }
     _ = paper.pull_against(paper.ribbon.size - 1 - from_end % paper.ribbon.size)
-    for _ in 0..5 { paper.flutter(:right) }
+    let_pieces_land(edit paper, :right)
     if is_fetched and paper.pieces.last() is some(piece) { _ = paper.pocket(piece.sheets[0]) }
   }
 

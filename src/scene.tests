@@ -1,7 +1,8 @@
 import extra/tui { Color }
 import ./cells { Cell, Cells }
 import ./game {
-  about_to_tug_at_mark, after_tears, first_step, pinned_at, pinned_in, startled_from, watched_from,
+  about_to_tug_at_mark, after_tears, first_step, hide_stagehand, pinned_at, pinned_in,
+  startled_from, watched_from,
 }
 import ./paper { Paper }
 import ./venue { Venue }
@@ -212,7 +213,7 @@ test "his arrow shows just when it's due, all over the stage" {
     expect drawn(game).arrow_over(game.speaker.at) == game.speaker.arrow()
     arrows_seen.add(game.speaker.arrow())
     for _ in 0..3 { game.tick() }
-    game = watched_from(game, Spot { x: 0, y: 0 })
+    hide_stagehand(edit game)
   }
 
   expect arrows_seen.size == 5
@@ -237,7 +238,7 @@ test "his arrow and the stagehand's sign never cover each other" {
     }
 
     for _ in 0..9 { game.tick() }
-    game = watched_from(game, Spot { x: 0, y: 0 })
+    hide_stagehand(edit game)
   }
 
   expect flags_from_upstage > 0
@@ -268,7 +269,7 @@ test "an absent watcher isn't drawn" {
   var game = Game.new(1, venue)
   while game.reading_left == 0 {
     expect game.ending() is none
-    game = watched_from(game, Spot { x: 0, y: 0 })
+    hide_stagehand(edit game)
     game.tick()
   }
 
@@ -304,7 +305,7 @@ test "the characters alone tell whether any sheet is lit, and whether it's on th
     while game.now < 600 {
       // The stagehand tears off the end now and then, and leaves it lying.
       if game.now % 100 == 0 { game = pinned_in(game, game.paper.ribbon.size - 1) }
-      if not game.stagehand.is_pinning { game = watched_from(game, Spot { x: 0, y: 0 }) }
+      if not game.stagehand.is_pinning { hide_stagehand(edit game) }
       for _ in 0..4 { game.tick() }
       expect game.ending() is none
 

@@ -4,7 +4,7 @@ import io
 import system { FakeDisk }
 import extra/tui { Color, Frame }
 import ./cells { Cell, Cells }
-import ./game { Game, about_to_end, after_tears, startled_from, watched_from }
+import ./game { Game, about_to_end, after_tears, hide_stagehand, startled_from, watched_from }
 import ./record { Record, earned }
 import ./record_file
 import ./speaker { entrance }
@@ -735,7 +735,7 @@ test "in 16 colors as in 256, the slide stands out from the backdrop, and a new 
   var player = practicing(12, venue)
   before = player.seen_in(palette)
   while player.game().reading_left == 0 {
-    player.game() = watched_from(player.game(), Spot { x: 0, y: 0 })
+    hide_stagehand(edit player.game())
     player.game().tick()
   }
 

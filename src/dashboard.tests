@@ -1,12 +1,5 @@
-import extra/tui { Color }
-import ./cells { Cells }
+import ./helpers/cells { Cells, gold, green, red, white }
 import ./game { after_tears, first_step, pinned_at, pinned_in }
-
-// These are the terminal's own numbers, so that a slip in the palette shows too.
-const white = Color.numbered(231)
-const green = Color.numbered(83)
-const gold = Color.numbered(220)
-const red = Color.numbered(196)
 
 fn drawn(game: Game) -> Cells {
   var canvas = Picture.new()

@@ -1,5 +1,5 @@
 import extra/tui { Frame }
-import ./cells
+import ./helpers/cells
 import ./game { after_tears }
 import ./paper { let_pieces_land }
 import ./scene

@@ -3,7 +3,7 @@
 import io
 import extra/tui
 import server/scenarios { HostProcess, main_host, read_file, start_command, write_file }
-import ./cells
+import ./helpers/cells
 import ./main as shoe
 import ./playthrough { Manner, winning_keys }
 import ./record_file { save_slowly }

@@ -1,5 +1,5 @@
 import extra/tui { Color }
-import ./cells { Cell, Cells }
+import ./helpers/cells { Cell, Cells }
 import ./game {
   about_to_tug_at_mark, after_tears, first_step, hide_stagehand, pinned_at, pinned_in,
   startled_from, watched_from,

@@ -1,10 +1,13 @@
-// A Session runs the view with no terminal.
 import colors { ColorSupport }
 import io
 import system { FakeDisk }
 import extra/tui { Color, Frame }
-import ./cells { Cell, Cells }
+import ./helpers/cells { Cells, gold, green, red }
 import ./game { Game, about_to_end, after_tears, hide_stagehand, startled_from, watched_from }
+import ./helpers/player {
+  Player, Screen, at_briefing, down_arrow, looking_at, practicing, touring, up_arrow,
+  with_one_star_in, with_stars,
+}
 import ./record { Record, earned }
 import ./record_file
 import ./speaker { entrance }
@@ -14,55 +17,8 @@ import ./venue { Venue }
 
 with Fs, Disk, FileInfo, FileControl = FakeDisk.new()
 
-type Player {
-  app: App = App.practice(1, :flow_summit),
-  session: ui.Session = ui.Session.new((80, 24)),
-}
-
-// There's none on the tour screen.
-fn App.talk(self) -> edit Talk? {
-  match edit self {
-    :choosing(_) => none
-    :briefing(talk) | :playing(talk) | :paused(talk) | :photograph(talk, _) => talk
-  }
-}
-
-fn Player.game(self) -> edit Game { (@app.talk() else panic("there's no talk")).game }
-
-fn Player.seed(self) -> u32 { @app.talk()?.seed else panic("there's no talk") }
-
-fn Player.frame(edit self, palette: ColorSupport = :ansi256) -> Frame {
-  @session.render((edit provider) => with ui.View = edit provider { show(edit @app, palette) })
-}
-
-fn Player.screen(edit self) -> Text { @frame().text() }
-
-fn Player.press(edit self, keys: Str) {
-  @session.send_keys(keys)
-  _ = @screen()
-}
-
-fn started() -> Player {
-  var player = Player {}
-  player.press(" ")
-  player
-}
-
-fn Player.wait(edit self, ticks: Int) {
-  for _ in 0..ticks {
-    @session.advance(tick_time)
-    _ = @screen()
-  }
-}
-
-// Presses nothing until the photograph is up.
-fn Player.stand_to_the_end(edit self) {
-  while @game().ending() is none { @game().tick() }
-  _ = @screen()
-}
-
 test "the arrows, WASD and HJKL all move the stagehand" {
-  var player = started()
+  var player = practicing()
   (right, up) = each(("\x1b[C", "\x1b[A"), ("d", "w"), ("l", "k"))
   player.press(right)
   player.press(up)
@@ -72,19 +28,12 @@ test "the arrows, WASD and HJKL all move the stagehand" {
 }
 
 test "the speaker has walked on trailing twenty sheets" {
-  var player = started()
+  var player = practicing()
   expect player.screen().lines()[11].contains(" {"▇▇".repeat(19)}▒▒▌▐")  // The first is lit.
 }
 
-fn Player.walk(edit self, keys: Str) {
-  for key in keys.chars {
-    @press("{key}")
-    @wait(1)
-  }
-}
-
 test "the screen says what a pin will do, and then it does that" {
-  var player = started()
+  var player = practicing()
   player.walk("wwa")
   expect player.screen().contains("Space pins it here: 1 sheet will tear off")
   player.press(" ")
@@ -94,7 +43,7 @@ test "the screen says what a pin will do, and then it does that" {
 }
 
 test "the floor is marked just where someone can see it" {
-  var player = started()
+  var player = practicing()
   for _ in 0..6 {
     player.wait(25)
     row = player.screen().lines()[5].pad_end(80).char_list()
@@ -108,7 +57,7 @@ test "the floor is marked just where someone can see it" {
 }
 
 test "the talk ends with the photograph" {
-  var player = started()
+  var player = practicing()
   expect player.screen().contains("Photo 2:00")
   player.wait(10)
   expect player.screen().contains("Photo 1:59")
@@ -120,13 +69,13 @@ test "the talk ends with the photograph" {
 }
 
 test "the talk doesn't begin until the briefing has been read" {
-  var player = Player {}
+  var player = at_briefing()
   player.wait(20)
   expect player.screen().contains("You are the stagehand") and player.game().now == 0
 }
 
 test "a pause stops the talk and the stagehand" {
-  var player = started()
+  var player = practicing()
   player.press("p")
   player.walk("ddd")
   expect player.screen().contains("Paused")
@@ -137,7 +86,7 @@ test "a pause stops the talk and the stagehand" {
 }
 
 test "the talk waits while the terminal is too small" {
-  var player = started()
+  var player = practicing()
   player.session.resize(each((79, 24), (80, 23)))
   expect player.screen().contains("at least 80 by 24")
   player.wait(5)
@@ -150,7 +99,7 @@ test "the talk waits while the terminal is too small" {
 
 test "the photograph stays up until Enter or r starts another talk" {
   (key, seed) = each(("\r", 2), ("r", 1))
-  var player = started()
+  var player = practicing()
   player.stand_to_the_end()
   player.press(" wasdp")
   expect player.screen().contains("(seed 1)")
@@ -159,7 +108,7 @@ test "the photograph stays up until Enter or r starts another talk" {
 }
 
 test "a screen of any size can be drawn, and q gets out of it" (columns: u8, rows: u8) {
-  var player = started()
+  var player = practicing()
   player.session.resize((Int(columns), Int(rows)))
   player.press("q")
   if columns >= 80 and rows >= 24 {
@@ -171,7 +120,7 @@ test "a screen of any size can be drawn, and q gets out of it" (columns: u8, row
 }
 
 test "the keys for left and down move the stagehand too" {
-  var player = started()
+  var player = practicing()
   (left, down) = each(("\x1b[D", "\x1b[B"), ("a", "s"), ("h", "j"))
   player.press(left)
   player.press(down)
@@ -180,7 +129,7 @@ test "the keys for left and down move the stagehand too" {
 }
 
 test "Esc pauses too, and ends a pause" {
-  var player = started()
+  var player = practicing()
   player.press("\x1b")
   player.wait(5)
   expect player.screen().contains("Paused")
@@ -190,14 +139,14 @@ test "Esc pauses too, and ends a pause" {
 }
 
 test "Esc doesn't start the talk from the briefing" {
-  var player = Player {}
+  var player = at_briefing()
   player.press("\x1b")
   expect player.app is :briefing(_)
 }
 
 // The tests of the scene and the photograph say what these hold. Here, nothing may cover them.
 test "the terminal gets the stage and the photograph just as they were drawn" {
-  var player = started(), stage_alone = Picture.new(), photo_alone = Picture.new()
+  var player = practicing(), stage_alone = Picture.new(), photo_alone = Picture.new()
   player.game() = after_tears([(0, false), (2, true), (1, false), (4, false)])
   scene.draw(edit stage_alone, player.game())
   expect cells.of_frame(player.frame()).rows[1..20] == cells.of(stage_alone).rows[1..20]
@@ -208,7 +157,7 @@ test "the terminal gets the stage and the photograph just as they were drawn" {
 }
 
 test "the briefing shows each watcher's color beside his name" {
-  var player = Player {}
+  var player = at_briefing()
   (name, color) = each(("the speaker", 131), ("the audience", 101), ("the camera", 24))
   screen = cells.of_frame(player.frame())
   (before, _) = screen.legible(17).cut_text(name)
@@ -222,7 +171,7 @@ test "the briefing gives the venue's name, watchers and length, and the clock st
     (:trade_fair, "Trade Fair. Watching: speaker, audience, camera.", "two and a half", "2:30"),
     (:flow_summit, "Flow Summit. Watching: speaker, audience, camera.", "two", "2:00"),
   )
-  var player = Player { app: App.practice(1, venue) }
+  var player = at_briefing(1, venue)
   screen = player.screen()
   expect screen.contains(heading) and screen.contains("The photograph is in {length} minutes.")
   for name in ["audience", "camera"] { expect screen.contains(name) == heading.contains(name) }
@@ -231,53 +180,32 @@ test "the briefing gives the venue's name, watchers and length, and the clock st
 }
 
 test "the briefing shows what lit paper looks like" {
-  var player = Player { app: App.practice(1, each(Venue.all)) }
+  var player = at_briefing(1, each(Venue.all))
   expect player.screen().lines()[18].words().list().join(" ")
     == "▒▒▒▒ lit ribbon ▓░▓░ lit loose piece ▇▇▆▄ both in the dark"
 }
 
 test "the briefing explains the arrow" {
-  var player = Player {}
+  var player = at_briefing()
   expect player.screen().contains("warns of each turn: ←, →, ↑ upstage or ↓ the audience.")
 }
 
 test "holding Space through a big rip doesn't wipe out the warning to hide" {
-  var player = started()
+  var player = practicing()
   player.walk("wwddd")
   while player.game().paper.pieces.is_empty() { player.walk(" ") }
   player.walk(" ")
-  expect player.screen().lines()[22].trim() == "RRRIP! Everyone heard those 6 sheets go. Hide!"
+  expect player.advice() == "RRRIP! Everyone heard those 6 sheets go. Hide!"
 }
 
 test "Caps Lock doesn't turn off creeping, pausing or quitting" {
-  var player = Player { app: App.practice(7, :flow_summit) }
-  player.press(" ")
+  var player = practicing(7)
   player.walk("D")
   expect player.game().stagehand.at == Spot { x: 5, y: 8 }
   player.press("P")
   expect player.screen().contains("Paused")
   player.press("Q")
   expect player.session.has_quit()
-}
-
-type Screen = briefing | talk | pause | photograph | too_small | tour | pause_on_tour
-
-fn looking_at(screen: Screen) -> Player {
-  var player = if screen is :briefing { Player {} } else { started() }
-  match screen {
-    :briefing | :talk => {}
-    :pause => player.press("p")
-    :photograph => player.stand_to_the_end()
-    :too_small => player.session.resize((79, 24))
-    :tour => player = touring(with_stars(2))
-    :pause_on_tour => {
-      player = touring(with_stars(2))
-      player.press("wr p")
-    }
-  }
-
-  _ = player.screen()
-  player
 }
 
 test "q only pauses in mid-talk, and quits on any other screen" {
@@ -294,13 +222,12 @@ test "every letter does the same in either case, on every screen" {
   small.walk("{letter}")
   capital.walk("{letter.upper_ascii()}")
   expect capital.session.has_quit() == small.session.has_quit()
-  expect capital.app.talk()?.game.stagehand == small.app.talk()?.game.stagehand
+  expect capital.talk()?.game.stagehand == small.talk()?.game.stagehand
   expect capital.screen() == small.screen()
 }
 
 test "capitals creep, pause, carry on and retry" {
-  var player = Player { app: App.practice(7, :flow_summit) }
-  player.press(" ")
+  var player = practicing(7)
   for index, key in each("DWAS", "LKHJ").char_list() {
     player.press("{key}")
     (x, y) = [(5, 8), (5, 7), (4, 7), (4, 8)][index]
@@ -337,14 +264,12 @@ fn Player.watch_to_the_end(edit self) -> Keynote {
 }
 
 fn keynote_of(seed: u32) -> Keynote {
-  var player = Player { app: App.practice(seed, :flow_summit) }
-  player.press(" ")
+  var player = practicing(seed)
   player.watch_to_the_end()
 }
 
 fn expect_retry_and_next(seed: u32, next_seed: u32) {
-  var player = Player { app: App.practice(seed, :flow_summit) }
-  player.press(" ")
+  var player = practicing(seed)
   first = player.watch_to_the_end()
   expect first.seed_shown == Int(seed)
   player.press("r")
@@ -363,12 +288,6 @@ test "r plays the same keynote and Enter the next, and each photograph names the
   expect_retry_and_next(u32(seed), u32(next_seed))
 }
 
-fn practicing(seed: u32, venue: Venue) -> Player {
-  var player = Player { app: App.practice(seed, venue) }
-  player.press(" ")
-  player
-}
-
 // Plays on until `is_time`, pressing `key` at each of the ticks in `cues`, and returns the time.
 fn Player.time_of(edit self, cues: [Int], is_time: fn(Game) -> Bool, key: Str = "c") -> Int {
   while not is_time(@game()) {
@@ -381,13 +300,12 @@ fn Player.time_of(edit self, cues: [Int], is_time: fn(Game) -> Bool, key: Str = 
 }
 
 test "the briefing and the line of keys tell of c, in full" {
-  var player = Player { app: App.practice(1, each(Venue.all)) }
+  var player = at_briefing(1, each(Venue.all))
   expect player.screen()
     .contains("Cue him with c to cut his talking or his slide short, and walk on.")
   expect player.screen().contains("You can be seen only where the floor is lit:")
   player.press(" ")
-  expect player.screen().lines()[23].trim()
-    == "arrows/WASD creep   Space pin   c cue him   p or q pause and help"
+  expect player.line(23) == "arrows/WASD creep   Space pin   c cue him   p or q pause and help"
 }
 
 test "c cuts his opening remarks short at no cost, and holding it down does no more" {
@@ -444,7 +362,7 @@ test "c cuts a slide short, but the audience still reads it for six seconds" {
 }
 
 test "c cuts his talking short, but doesn't hurry the camera or the clock" {
-  var cued = started(), uncued = started()
+  var cued = practicing(), uncued = practicing()
   expect cued.time_of([], game => game.speaker.at != entrance and game.speaker.pose is :talking)
     == 86
   mark = cued.game().speaker.at
@@ -459,7 +377,7 @@ test "c cuts his talking short, but doesn't hurry the camera or the clock" {
 }
 
 test "c at the briefing or in a pause neither starts the talk nor cues him" {
-  var player = Player { app: App.practice(3, :rehearsal) }
+  var player = at_briefing(3, :rehearsal)
   player.press("c")
   expect player.app is :briefing(_)
   player.press(" ")
@@ -477,38 +395,13 @@ test "c does nothing on any other screen" {
   expect player.screen() == before and not player.session.has_quit()
 }
 
-const up_arrow = "\x1b[A"
-const down_arrow = "\x1b[B"
-
-// A record with a win in each of the first few venues, on seeds 40, 41 and so on.
-fn with_stars(venues: Size) -> Record {
-  var record = Record.new()
-  for index, venue in Venue.all[..venues] {
-    _ = record.offer(venue, earned(20, 905, 33, seed: u32(40 + index)))
-  }
-
-  record
-}
-
-fn touring(record: Record) -> Player { Player { app: App.choosing(Tour.new(record, "record")) } }
-
-// The lines of the tour screen that list the venues, with single spaces.
-fn Player.itinerary(edit self) -> List<Text> {
-  lines = @screen().lines()[6..22].map(line => line.cut_text("Watching").0.words().list().join(" "))
-  lines.filter(line => not line.is_empty())
-}
-
-fn Player.chosen(edit self) -> Text {
-  @itinerary().first_where(line => line.starts_with(">")) else panic("nothing is chosen")
-}
-
 // Has the talk end this way, and returns what its photograph announces.
 fn Player.finish(edit self, sheets: Size, ticks: Size, suspicion: Int) -> Text {
   expect @screen().contains("Space pin")
   @game() = about_to_end(@game(), sheets, ticks, suspicion)
   @wait(1)
   expect @screen().contains("{sheets} in your pocket. Suspicion {suspicion}%.")
-  @screen().lines()[22].trim()
+  @line(22)
 }
 
 test "the tour screen lists each venue, open or locked, with its best result" {
@@ -611,9 +504,7 @@ test "the photograph announces each new best, and a venue only as it opens" {
 }
 
 // Starts a game on this file, as `--save` does.
-fn saving_to(path: Path) -> Player {
-  Player { app: App.choosing(Tour.new(record_file.load(path), path)) }
-}
+fn saving_to(path: Path) -> Player { touring(record_file.load(path), path) }
 
 test "a first star is saved by the time its photograph shows, and r plays that keynote again" {
   var player = saving_to("record")
@@ -710,7 +601,7 @@ test "in 16 colors as in 256, everything on the stage differs from what's behind
 }
 
 test "in 16 colors as in 256, the two of them can be made out when they overlap" {
-  var player = started()
+  var player = practicing()
   spot = Spot { x: entrance.x + each(-2..=2), y: entrance.y + each(-3..=3) }
   if spot != entrance and spot.is_open(:flow_summit) {
     player.game() = startled_from(player.game(), spot)
@@ -744,7 +635,7 @@ test "in 16 colors as in 256, the slide stands out from the backdrop, and a new 
 }
 
 test "in 16 colors, the watchers' light is red, yellow and blue, on a black floor" {
-  var player = started()
+  var player = practicing()
   screen = player.seen_in(:ansi16)
   for x in 0..40 {
     for y in [0, 1, 2, 11] {
@@ -761,29 +652,8 @@ test "in 16 colors, the watchers' light is red, yellow and blue, on a black floo
   }
 }
 
-// These are the terminal's own numbers, so that a slip in the palette shows too.
-const green = Color.numbered(83)
-const gold = Color.numbered(220)
-const red = Color.numbered(196)
-
-// The color and the background of the first character of `text`, which has to be on the screen.
-fn Player.look_of(edit self, text: Str) -> Cell {
-  screen = cells.of_frame(@frame())
-  for row in 0..24 {
-    if screen.legible(row).cut_text(text) is (before, some(_)) {
-      return screen.at(before.char_count(), row)
-    }
-  }
-
-  panic("the screen doesn't show {text}")
-}
-
-fn Player.line(edit self, row: Int) -> Text { @screen().lines()[row].trim() }
-
-fn Player.advice(edit self) -> Text { @line(22) }
-
 test "the clock is gold down to 0:16, and red from 0:15 on" {
-  var player = practicing(1, :flow_summit)
+  var player = practicing()
   player.walk("wwwwwwdddddd")
   for seconds in reverse 1..=118 {
     player.wait(10)
@@ -793,7 +663,7 @@ test "the clock is gold down to 0:16, and red from 0:15 on" {
 }
 
 test "my !! is gold at first, and turns red before suspicion starts to rise" {
-  var player = practicing(1, :flow_summit), warnings = List<Color>()
+  var player = practicing(), warnings = List<Color>()
   for _ in 0..40 {
     if player.game().now < 19 { player.walk("d") } else { player.wait(1) }
     if player.game().suspicion == 0 and player.screen().contains("!!") {
@@ -806,7 +676,7 @@ test "my !! is gold at first, and turns red before suspicion starts to rise" {
 }
 
 test "the meter's bar is green up to 34%, gold from 35% to 69%, and red from 70% on" {
-  var player = practicing(1, :flow_summit), colors = List<Color>()
+  var player = practicing(), colors = List<Color>()
   player.walk("d".repeat(19))
   while player.game().ending() is none {
     level = player.game().suspicion
@@ -857,13 +727,6 @@ test "with no audience, the advice says that it's the speaker who stares at a bi
   expect player.screen().contains("Photo 2:44")
 }
 
-// A record with one star in this venue, and nothing else.
-fn with_one_star_in(venue: Venue) -> Record {
-  var record = Record.new()
-  _ = record.offer(venue, earned(15, 1800, 9))
-  record
-}
-
 test "on tour, each screen lists its keys, and Enter starts the talk and ends a pause" {
   var player = touring(with_one_star_in(:rehearsal))
   expect player.line(22) == "up/down choose   Enter or Space new keynote   q quit"
@@ -900,7 +763,7 @@ test "a result in a locked venue is listed and opens the next, and up and down s
 }
 
 test "on a larger terminal the briefing is the same, in the middle, with any odd cell after it" {
-  var player = Player {}
+  var player = at_briefing()
   smallest = cells.of_frame(player.frame())
   player.session.resize(each((100, 30), (101, 31)))
   for row, line in cells.of_frame(player.frame()).rows {

@@ -1,7 +1,13 @@
 // Reads a picture back as the terminal gets it, with its colors.
 import colors { ColorSupport }
 import extra/tui { Color, Frame }
-import ./picture { Picture }
+import ../picture { Picture }
+
+// These are the terminal's own numbers, so that a slip in the palette shows too.
+pub const white = Color.numbered(231)
+pub const green = Color.numbered(83)
+pub const gold = Color.numbered(220)
+pub const red = Color.numbered(196)
 
 pub data Cell { glyph: Char, color: Color, background: Color }
 

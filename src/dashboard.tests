@@ -1,4 +1,7 @@
+import extra/tui { Color }
 import ./helpers/cells { Cells, gold, green, red, white }
+import ./helpers/player { practicing }
+import ./speaker { entrance }
 import ./game { after_tears, first_step, pinned_at, pinned_in }
 
 fn drawn(game: Game) -> Cells {
@@ -69,6 +72,32 @@ test "the advice says what a pin will do, and then what it did" {
   expect advice(game) == after
 }
 
+test "the screen says what a pin will do, and then it does that" {
+  var player = practicing()
+  player.walk("wwa")
+  expect player.screen().contains("Space pins it here: 1 sheet will tear off")
+  player.press(" ")
+  expect player.screen().contains("Pinned: 1 sheet")
+  player.wait(50)
+  expect player.screen().contains("Shoe 19  Floor 1  Pocket 0")
+}
+
+test "Space on bare floor is reported, and three seconds later the usual advice is back" {
+  var player = practicing(3, :rehearsal)
+  player.press(" ")
+  expect player.advice() == "There's no ribbon under your foot."
+  player.wait(30)
+  expect player.advice() == "Creep onto the ribbon, near its far end."
+}
+
+test "holding Space through a big rip doesn't wipe out the warning to hide" {
+  var player = practicing()
+  player.walk("wwddd")
+  while player.game().paper.pieces.is_empty() { player.walk(" ") }
+  player.walk(" ")
+  expect player.advice() == "RRRIP! Everyone heard those 6 sheets go. Hide!"
+}
+
 test "the advice is to wait while he's listening" {
   var game = pinned_at(19)
   for _ in 0..first_step { game.tick() }
@@ -78,9 +107,36 @@ test "the advice is to wait while he's listening" {
   expect advice(game) == "Not yet! He's still listening after that last rip."
 }
 
+test "the advice warns against a second rip while he listens, and then says that he heard it" {
+  var player = practicing(1, :rehearsal)
+  player.walk("wa ")
+  while player.game().speaker.at == entrance { player.wait(1) }
+  expect player.advice() == "rrip. Off goes a piece of 1 sheet. After it!"
+  player.walk("dd ")
+  expect player.advice() == "Not yet! He's still listening after that last rip."
+  player.wait(2)
+  expect player.advice() == "Another rip so soon? He heard that. Hide!"
+}
+
 test "the advice points to loose paper, and says if it's been noticed" {
   expect advice(after_tears([(0, false)])) == "Walk onto a loose piece to pocket it."
   expect advice(after_tears([(17, false)])) == "People are staring at that big piece. Fetch it!"
+}
+
+test "with no audience, the advice says that it's the speaker who stares at a big piece" {
+  var player = practicing(2, :rehearsal)
+  player.walk("wddd ")
+  while player.game().paper.loose() == 0 { player.wait(1) }
+  expect player.game().paper.loose() == 5
+  player.walk("a".repeat(7))
+  while player.game().news is not none { player.wait(1) }
+  while not player.game().has_litter_in_view() {
+    expect player.advice() == "Walk onto a loose piece to pocket it."
+    player.wait(1)
+  }
+
+  expect player.advice() == "He's staring at that big piece. Fetch it!"
+  expect player.screen().contains("Photo 2:44")
 }
 
 test "the advice names whoever can see the stagehand" {
@@ -98,12 +154,39 @@ test "the top line counts the sheets" {
   expect screen.legible(0).contains("Shoe 15  Floor 3  Pocket 2")
 }
 
+test "the clock is gold down to 0:16, and red from 0:15 on" {
+  var player = practicing()
+  player.walk("wwwwwwdddddd")
+  for seconds in reverse 1..=118 {
+    player.wait(10)
+    clock = player.look_of("Photo {seconds / 60}:{(seconds % 60).zero_pad(2)}")
+    expect clock.color == if seconds >= 16 { gold } else { red }
+  }
+}
+
 test "the meter fills as suspicion rises" {
   (foot, level, blocks) = each((17, 0, 0), (16, 10, 2), (9, 80, 16))
   var game = pinned_at(foot)
   for _ in 0..first_step { game.tick() }
   meter = "{"█".repeat(blocks)}{"░".repeat(20 - blocks)}"
   expect drawn(game).legible(0).contains("Suspicion {meter} {level}%")
+}
+
+test "the meter's bar is green up to 34%, gold from 35% to 69%, and red from 70% on" {
+  var player = practicing(), colors = List<Color>()
+  player.walk("d".repeat(19))
+  while player.game().ending() is none {
+    level = player.game().suspicion
+    if level > 0 {
+      color = cells.of_frame(player.frame()).at(54, 0).color
+      expect color == if level <= 34 { green } else if level <= 69 { gold } else { red }
+      colors.push_unique(color)
+    }
+
+    player.wait(1)
+  }
+
+  expect colors == [green, gold, red]
 }
 
 test "the meter's bar changes color at exactly 35% and 70%" {

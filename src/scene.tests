@@ -1,5 +1,6 @@
 import extra/tui { Color }
-import ./helpers/cells { Cell, Cells }
+import ./helpers/cells { Cell, Cells, gold, red }
+import ./helpers/player { practicing }
 import ./game {
   about_to_tug_at_mark, after_tears, first_step, hide_stagehand, pinned_at, pinned_in,
   startled_from, watched_from,
@@ -329,4 +330,36 @@ test "the characters alone tell whether any sheet is lit, and whether it's on th
 
   // Each kind of cover was seen in the light and in the dark.
   expect Set.of(spots.values()).size == 8
+}
+
+test "the speaker has walked on trailing twenty sheets" {
+  var player = practicing()
+  expect player.screen().lines()[11].contains(" {"▇▇".repeat(19)}▒▒▌▐")  // The first is lit.
+}
+
+test "the floor is marked just where someone can see it" {
+  var player = practicing()
+  for _ in 0..6 {
+    player.wait(25)
+    row = player.screen().lines()[5].pad_end(80).char_list()
+    for x in 0..40 {
+      // The speaker's body may be in the way.
+      if (x - player.game().speaker.at.x).abs() > 1 {
+        expect (row[x * 2] == '·') == (player.game().witness(Spot { x, y: 0 }) is not none)
+      }
+    }
+  }
+}
+
+test "my !! is gold at first, and turns red before suspicion starts to rise" {
+  var player = practicing(), warnings = List<Color>()
+  for _ in 0..40 {
+    if player.game().now < 19 { player.walk("d") } else { player.wait(1) }
+    if player.game().suspicion == 0 and player.screen().contains("!!") {
+      warnings.push(player.look_of("!!").background)
+    }
+  }
+
+  warnings.dedup()
+  expect warnings == [gold, red] and player.game().suspicion > 0
 }

@@ -1,0 +1,105 @@
+// What can be made out in 256 colors, in 16 and in none.
+import colors { ColorSupport }
+import system { FakeDisk }
+import ./app { Talk }
+import ./game { about_to_end, after_tears, hide_stagehand, startled_from }
+import ./helpers/cells { Cells }
+import ./helpers/player { Player, Screen, looking_at, practicing }
+import ./record { Record }
+import ./speaker { entrance }
+import ./stage { Spot }
+import ./tour { Tour }
+import ./venue { Venue }
+
+fn Player.seen_in(edit self, palette: ColorSupport) -> Cells {
+  cells.on_terminal(@frame(palette), palette)
+}
+
+// Every character can be read in 256 colors, and none loses its contrast in 16.
+fn Player.expect_legible(edit self) {
+  (rich, basic) = (@seen_in(:ansi256), @seen_in(:ansi16))
+  for row, line in rich.rows {
+    for column, cell in line {
+      if cell.glyph != ' ' {
+        same = basic.at(column, row)
+        expect cell.is_legible() and same.glyph == cell.glyph
+        expect (same.color == same.background) == (cell.color == cell.background)
+      }
+    }
+  }
+}
+
+test "in 16 colors as in 256, everything on each screen differs from what's behind it" {
+  var player = looking_at(each(Screen.all.filter(screen => screen is not :too_small)))
+  player.expect_legible()
+}
+
+test "in 16 colors as in 256, everything on the stage differs from what's behind it" (
+  seed: u32,
+  venue: Venue,
+  ticks: u8,
+  tears: List<(Int, Bool)>,
+  spot: Spot,
+) {
+  var player = practicing(seed, venue)
+  if not tears.is_empty() { player.game() = after_tears(tears, venue) }
+  for _ in 0..ticks { player.game().tick() }
+  player.expect_legible()
+  if spot.is_open(venue) and spot != player.game().speaker.at {
+    player.game() = startled_from(player.game(), spot)
+    player.expect_legible()
+  }
+}
+
+test "in 16 colors as in 256, the two of them can be made out when they overlap" {
+  var player = practicing()
+  spot = Spot { x: entrance.x + each(-2..=2), y: entrance.y + each(-3..=3) }
+  if spot != entrance and spot.is_open(:flow_summit) {
+    player.game() = startled_from(player.game(), spot)
+    player.expect_legible()
+  }
+}
+
+test "in 16 colors as in 256, each photograph can be made out, and its banner stands out"
+    with Fs, Disk, FileInfo, FileControl = FakeDisk.new() {
+  (venue, (sheets, suspicion)) = (each(Venue.all), each((20, 0), (15, 0), (15, 100)))
+  var player = Player { app: :playing(Talk.new(1, venue, Tour.new(Record.new(), "record"))) }
+  player.wait(1)
+  player.game() = about_to_end(player.game(), sheets, venue.talk_time, suspicion)
+  player.wait(1)
+  player.expect_legible()
+  photo = player.seen_in(each(ColorSupport.ansi16, :ansi256))
+  expect photo.legible(23).contains("(seed 1)")
+  expect photo.at(40, 2).background != photo.at(40, 1).background
+}
+
+test "in 16 colors as in 256, the slide stands out from the backdrop, and a new one from an old" {
+  (venue, palette) = (each(Venue.all), each(ColorSupport.ansi16, :ansi256))
+  var player = practicing(12, venue)
+  before = player.seen_in(palette)
+  while player.game().reading_left == 0 {
+    hide_stagehand(edit player.game())
+    player.game().tick()
+  }
+
+  shades = [before.at(21, 1), before.at(22, 1), player.seen_in(palette).at(22, 1)]
+  expect Set.of(shades.map(cell => cell.background)).size == 3
+}
+
+test "in 16 colors, the watchers' light is red, yellow and blue, on a black floor" {
+  var player = practicing()
+  screen = player.seen_in(:ansi16)
+  for x in 0..40 {
+    for y in [0, 1, 2, 11] {
+      spot = Spot { x, y }
+      if spot.is_open(:flow_summit) {
+        expect screen.at(2 * x, 5 + y).background == match player.game().witness(spot) {
+          some(:speaker(_, _)) => :red
+          some(:audience(_)) => :yellow
+          some(:camera(_)) => :blue
+          none => :black
+        }
+      }
+    }
+  }
+}

@@ -1,10 +1,12 @@
 // What can be made out in 256 colors, in 16 and in none.
 import colors { ColorSupport }
 import system { FakeDisk }
+import server/scenarios
 import ./app { Talk }
 import ./game { about_to_end, after_tears, hide_stagehand, startled_from }
 import ./helpers/cells { Cells }
 import ./helpers/player { Player, Screen, looking_at, practicing }
+import ./helpers/program { on_machine, watch }
 import ./record { Record }
 import ./speaker { entrance }
 import ./stage { Spot }
@@ -102,4 +104,39 @@ test "in 16 colors, the watchers' light is red, yellow and blue, on a black floo
       }
     }
   }
+}
+
+const terminals = ["TERM=xterm", "TERM=screen", "TERM=xterm-256color", "NO_COLOR=1"]
+
+test "on any terminal, a new slide can be read and its bar runs down" with scenarios {
+  on_machine(settings: [each(terminals)], () => {
+    talk = watch("--venue 2 --seed 12")
+    for (time, bar) in [(10.05s, 28), (13.05s, 14), (15.55s, 0)] {
+      screen = cells.of_frame(talk.frame_at(time))
+      expect screen.legible(2).contains("A motion has been passed")
+      expect screen.legible(3).count("▄") == bar
+    }
+  })
+}
+
+test "in 16 colors, each backdrop has its pattern on the stage and in the photograph"
+    with scenarios {
+  (venue, pattern) = each((1, "┬─┴─"), (2, "║   "), (3, `\/\/`), (4, "▌ ▐ "))
+  on_machine(settings: ["TERM=xterm"], () => {
+    talk = watch("--venue {venue} --seed 12")
+    expect cells.of_frame(talk.frame_at(1s)).legible(1).contains(pattern.repeat(4))
+    photo = cells.of_frame(talk.frame_at(181s))
+    expect photo.legible(23).contains("(seed 12)") and photo.legible(1).contains(pattern.repeat(4))
+  })
+}
+
+test "without color, the sheets in the audience's light look different from the rest"
+    with scenarios {
+  on_machine(settings: ["NO_COLOR=1"], () => {
+    row = cells.of_frame(watch("--venue 2 --seed 1").frame_at(350ms)).rows[11]
+
+    // The first sheet is at the shoe, in columns 44 and 45.
+    sheets = List.filled_by(7, index => copy row[44 - 2 * index..46 - 2 * index])
+    for index, sheet in sheets { expect (sheet == sheets[0]) == (index is not 2..=4) }
+  })
 }

@@ -7,10 +7,9 @@ import unix { FakeTerminal }
 import extra/tui
 import ./app { Talk }
 import ./game { about_to_end }
+import ./helpers/program { home_record }
 import ./record_file { save_slowly }
 import ./record { Record, score_of }
-
-const home_record = "/home/ada/.something-on-your-shoe.json"
 
 fn disk_with_home() -> FakeDisk {
   var disk = FakeDisk.new()

@@ -1,14 +1,8 @@
 import extra/tui { Color }
-import ./helpers/cells { Cells, gold, green, red, white }
+import ./helpers/cells { Cells, drawn, gold, green, red, white }
 import ./helpers/player { practicing }
 import ./speaker { entrance }
 import ./game { after_tears, first_step, pinned_at, pinned_in }
-
-fn drawn(game: Game) -> Cells {
-  var canvas = Picture.new()
-  draw(edit canvas, game)
-  cells.of(canvas)
-}
 
 // A sheet in the close-up is its perforation's notch, and then two full blocks.
 fn notch_column(sheet: Int) -> Int { 11 + 3 * sheet }
@@ -17,7 +11,7 @@ fn eighths_high(glyph: Char) -> Int? { "▁▂▃▄▅▆▇█".char_list().fi
 
 test "a weaker perforation has a deeper notch" {
   game = Game.new(each(0..8), :flow_summit)
-  screen = drawn(game)
+  screen = drawn(draw, game)
   strengths = [3, 9, 9] + game.paper.ribbon[3..].map(sheet => Int(sheet.grade))
   heights = List.filled_by(20, sheet => {
     eighths_high(screen.at(notch_column(sheet), close_up_row).glyph) else panic("it isn't a notch")
@@ -34,7 +28,7 @@ test "a weaker perforation has a deeper notch" {
 test "the close-up colors just the sheets that then come away, and points at the foot" {
   foot = each(2..20)
   var game = pinned_in(Game.new(each(0..3), :flow_summit), foot)
-  screen = drawn(game)
+  screen = drawn(draw, game)
   for _ in 0..first_step { game.tick() }
   kept = game.paper.ribbon.size
   for sheet in 0..20 {
@@ -48,13 +42,13 @@ test "the close-up colors just the sheets that then come away, and points at the
 }
 
 test "the close-up warns of a tug in red" {
-  screen = drawn(pinned_at(each(0, 1)))
+  screen = drawn(draw, pinned_at(each(0, 1)))
   for sheet in 0..20 {
     expect screen.at(notch_column(sheet), close_up_row).color == if sheet < 2 { red } else { white }
   }
 }
 
-fn advice(game: Game) -> Text { drawn(game).legible(advice_row).trim() }
+fn advice(game: Game) -> Text { drawn(draw, game).legible(advice_row).trim() }
 
 test "the advice says what a pin will do, and then what it did" {
   (foot, before, after) = each(
@@ -150,7 +144,7 @@ test "the advice names whoever can see the stagehand" {
 }
 
 test "the top line counts the sheets" {
-  screen = drawn(after_tears([(1, true), (2, false)]))
+  screen = drawn(draw, after_tears([(1, true), (2, false)]))
   expect screen.legible(0).contains("Shoe 15  Floor 3  Pocket 2")
 }
 
@@ -169,7 +163,7 @@ test "the meter fills as suspicion rises" {
   var game = pinned_at(foot)
   for _ in 0..first_step { game.tick() }
   meter = "{"█".repeat(blocks)}{"░".repeat(20 - blocks)}"
-  expect drawn(game).legible(0).contains("Suspicion {meter} {level}%")
+  expect drawn(draw, game).legible(0).contains("Suspicion {meter} {level}%")
 }
 
 test "the meter's bar is green up to 34%, gold from 35% to 69%, and red from 70% on" {

@@ -42,9 +42,12 @@ pub fn pinned_in(take game: Game, foot: Size) -> Game {
   game
 }
 
-// Each tear is a pin that many sheets from the ribbon's end, and whether its piece is then fetched.
 pub fn after_tears(tears: [(Int, Bool)], venue: Venue = :flow_summit) -> Game {
-  var game = even_game(venue)
+  after_tears_in(even_game(venue), tears)
+}
+
+// Each tear is a pin that many sheets from the ribbon's end, and whether its piece is then fetched.
+pub fn after_tears_in(take game: Game, tears: [(Int, Bool)]) -> Game {
   for (from_end, is_fetched) in tears {
     attached = game.paper.ribbon.size
     if attached == 0 { break }

@@ -7,6 +7,7 @@ import unix { FakeTerminal }
 import extra/tui
 import ./app { Talk }
 import ./game { about_to_end }
+import ./helpers/player { Screen }
 import ./helpers/program { home_record }
 import ./record_file { save_slowly }
 import ./record { Record, score_of }
@@ -187,7 +188,6 @@ type Haul = Size where 14 <= it <= 17
 
 data Attempt { venue: Venue, sheets: Haul, trouble: Trouble? }
 
-type Screen = photograph | tour | briefing | talk | pause | too_small
 type WayOut = q | ctrl_c | term | hup | input_ends
 
 // `latest` is the screen that the last talk left up.
@@ -199,7 +199,7 @@ fn leave(latest: App, screen: Screen, way: WayOut) {
     :tour => :choosing(tour)
     :briefing => :briefing(talk)
     :talk | :too_small => :playing(talk)
-    :pause => :paused(talk)
+    :pause | :pause_on_tour => :paused(talk)
   }
 
   if screen is :too_small { Terminal.columns = 40 }

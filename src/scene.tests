@@ -1,5 +1,5 @@
 import extra/tui { Color }
-import ./helpers/cells { Cell, Cells, gold, red }
+import ./helpers/cells { Cell, Cells, drawn, gold, red }
 import ./helpers/player { practicing }
 import ./game {
   about_to_tug_at_mark, after_tears, first_step, hide_stagehand, pinned_at, pinned_in,
@@ -7,12 +7,6 @@ import ./game {
 }
 import ./paper { Paper }
 import ./venue { Venue }
-
-fn drawn(game: Game) -> Cells {
-  var canvas = Picture.new()
-  draw(edit canvas, game)
-  cells.of(canvas)
-}
 
 // The two cells that make up a spot.
 fn Cells.halves(self, spot: Spot) -> [Cell; 2] {
@@ -44,7 +38,7 @@ test "each spot is lit in the color of whoever sees it, and is otherwise dark" {
   (venue, colors) = each((Venue.rehearsal, 2), (:town_hall, 3), (:trade_fair, 4), (:flow_summit, 4))
   var game = Game.new(each(0..3), venue), colors_seen = List<Color>()
   while game.ending() is none {
-    screen = drawn(game)
+    screen = drawn(draw, game)
     for spot in stage.all_spots() {
       if spot.is_open(game.venue) and is_in_plain_sight(game, spot) {
         color = floor_color(game.witness(spot))
@@ -82,7 +76,7 @@ test "the stage shows the ribbon and the loose pieces where they lie" (
   venue: Venue,
 ) {
   game = after_tears(tears, venue)
-  screen = drawn(game)
+  screen = drawn(draw, game)
   for spot in stage.all_spots() {
     if is_in_plain_sight(game, spot) {
       shown = screen.legible(5 + spot.y).char_list()[2 * spot.x]
@@ -118,7 +112,7 @@ test "the signs show where he's heading, when he listens and when he'll look rou
   // The stagehand tears off a little, and then stays where he is.
   game.pin()
   while game.ending() is none {
-    screen = drawn(game)
+    screen = drawn(draw, game)
     speaker = game.speaker
     for (sign, feet, is_due) in [
       ("((", speaker.at, game.listening_left > 0),
@@ -142,7 +136,7 @@ test "the signs show where he's heading, when he listens and when he'll look rou
 test "the speaker's face, the camera and the slide show who is looking where" {
   var game = Game.new(1, :flow_summit), facings_seen = Set<Direction>()
   while game.ending() is none {
-    screen = drawn(game)
+    screen = drawn(draw, game)
     facing = game.speaker.facing()
     eyes = match facing {
       :left => "• "
@@ -167,13 +161,13 @@ test "the speaker's face, the camera and the slide show who is looking where" {
 test "a pinning foot looks different, and a piece can be seen while it blows about" {
   var game = pinned_at(17)
   foot = game.stagehand.at
-  expect drawn(game).halves(foot)[0].glyph == '█'
+  expect drawn(draw, game).halves(foot)[0].glyph == '█'
   for _ in 0..first_step { game.tick() }
-  expect drawn(game).halves(foot)[0].glyph == '▛'
+  expect drawn(draw, game).halves(foot)[0].glyph == '▛'
 
   piece = game.paper.pieces[0]
   expect not piece.has_landed()
-  expect drawn(game).halves(piece.sheets[2]).all(cell => cell.glyph is '▀' | '▄')
+  expect drawn(draw, game).halves(piece.sheets[2]).all(cell => cell.glyph is '▀' | '▄')
 }
 
 test "his warning shows after a tug by a stagehand who's in the light" {
@@ -182,7 +176,7 @@ test "his warning shows after a tug by a stagehand who's in the light" {
   game = pinned_in(game, 0)
   for _ in 0..3 { game.tick() }
   expect game.speaker.pose == :hesitating(:right) and game.witness(game.stagehand.at) is not none
-  expect drawn(game).shows("??", game.speaker.at, 2)
+  expect drawn(draw, game).shows("??", game.speaker.at, 2)
 }
 
 test "no warning sign is covered, wherever the two of them stand" (
@@ -198,7 +192,7 @@ test "no warning sign is covered, wherever the two of them stand" (
     is_near = (spot.x - feet.x).abs() <= 2 and (spot.y - feet.y).abs() <= 3
     if is_near and spot.is_open(game.venue) and spot != feet {
       startled = startled_from(game, spot)
-      screen = drawn(startled)
+      screen = drawn(draw, startled)
       expect screen.shows("((", feet, 2) and screen.shows("??", feet, 2)
       expect screen.arrow_over(feet) == startled.speaker.arrow()
 
@@ -211,7 +205,7 @@ test "no warning sign is covered, wherever the two of them stand" (
 test "his arrow shows just when it's due, all over the stage" {
   var game = Game.new(each(0..3), each(Venue.all)), arrows_seen = Set<Direction?>()
   while game.ending() is none {
-    expect drawn(game).arrow_over(game.speaker.at) == game.speaker.arrow()
+    expect drawn(draw, game).arrow_over(game.speaker.at) == game.speaker.arrow()
     arrows_seen.add(game.speaker.arrow())
     for _ in 0..3 { game.tick() }
     hide_stagehand(edit game)
@@ -230,7 +224,7 @@ test "his arrow and the stagehand's sign never cover each other" {
           and is_near
           and spot.is_open(game.venue)
           and spot != feet {
-        screen = drawn(watched_from(game, spot))
+        screen = drawn(draw, watched_from(game, spot))
         is_flagged = screen.shows("!!", spot, 2) or screen.shows("!!", spot, 3)
         expect screen.arrow_over(feet) == game.speaker.arrow()
         expect is_flagged == (game.witness(spot) is not none)
@@ -248,7 +242,7 @@ test "his arrow and the stagehand's sign never cover each other" {
 test "all four signs can be read when the stagehand is lit on either side of him" {
   spot = Spot { x: each(22, 24), y: 6 }
   game = startled_from(Game.new(1, :flow_summit), Spot { x: 22, y: 6 })
-  screen = drawn(watched_from(game, spot))
+  screen = drawn(draw, watched_from(game, spot))
   expect screen.shows("((", game.speaker.at, 2) and screen.shows("??", game.speaker.at, 2)
   expect screen.arrow_over(game.speaker.at) == :left and screen.shows("!!", spot, 3)
 }
@@ -257,11 +251,11 @@ test "a tug changes the arrow on the screen as the ?? comes up" {
   var game = about_to_tug_at_mark(1)
   feet = game.speaker.at
   while game.news != :tugged {
-    expect drawn(game).arrow_over(feet) == :downstage
+    expect drawn(draw, game).arrow_over(feet) == :downstage
     game.tick()
   }
 
-  expect drawn(game).arrow_over(feet) == :left and drawn(game).shows("??", feet, 2)
+  expect drawn(draw, game).arrow_over(feet) == :left and drawn(draw, game).shows("??", feet, 2)
 }
 
 test "an absent watcher isn't drawn" {
@@ -274,7 +268,7 @@ test "an absent watcher isn't drawn" {
     game.tick()
   }
 
-  screen = drawn(game)
+  screen = drawn(draw, game)
   expect screen.legible(17).count("()") == cameras
   expect screen.legible(18).count("▗▟▙▖") == heads
     and screen.legible(18).count("└──┘") == 16 - heads
@@ -285,7 +279,7 @@ test "an absent watcher isn't drawn" {
 
 test "each venue has its own backdrop, slides and lines" {
   row = each(1, 2, 4, 19)
-  expect Set.of(Venue.all.map(venue => drawn(Game.new(1, venue)).legible(row))).size == 4
+  expect Set.of(Venue.all.map(venue => drawn(draw, Game.new(1, venue)).legible(row))).size == 4
 }
 
 type Cover = bare | ribbon | landed | flying
@@ -310,7 +304,7 @@ test "the characters alone tell whether any sheet is lit, and whether it's on th
       for _ in 0..4 { game.tick() }
       expect game.ending() is none
 
-      screen = drawn(game)
+      screen = drawn(draw, game)
       for spot in stage.all_spots() {
         (cover, is_lit) = (cover_of(spot, game.paper), game.witness(spot) is not none)
         is_marked = cover is :bare and spot == game.speaker.mark

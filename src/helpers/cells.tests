@@ -1,6 +1,7 @@
 // Reads a picture back as the terminal gets it, with its colors.
 import colors { ColorSupport }
 import extra/tui { Color, Frame }
+import ../game { Game }
 import ../picture { Picture }
 
 // These are the terminal's own numbers, so that a slip in the palette shows too.
@@ -37,6 +38,13 @@ pub fn of(canvas: Picture) -> Cells {
   var frame = Frame.new((80, 24))
   canvas.paint(edit frame, :ansi256)
   of_frame(frame)
+}
+
+// What `draw` makes of this game, on a blank picture.
+pub fn drawn(draw: fn(edit Picture, Game), game: Game) -> Cells {
+  var canvas = Picture.new()
+  draw(edit canvas, game)
+  of(canvas)
 }
 
 pub fn Cells.at(self, column: Int, row: Int) -> Cell { @rows[row][column] }

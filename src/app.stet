@@ -1,7 +1,7 @@
 // What's around the game: which screen is up, and the tour or the talk that it shows.
 import ./game { Ending, Game }
 import ./record { score_of }
-import ./tour { Tour }
+import ./tour { Tour, Verdict }
 import ./venue { Venue }
 
 // There's one case for each screen.
@@ -10,7 +10,7 @@ pub type App =
   | briefing(Talk)
   | playing(Talk)
   | paused(Talk)
-  | photograph(Talk, Ending)
+  | photograph(Talk, Ending, Verdict?)  // There's no verdict in practice.
 
 // One keynote, with the seed that it came from and the tour that it counts toward.
 pub type Talk {
@@ -42,15 +42,16 @@ pub fn App.practice(seed: u32, venue: Venue) -> App {
 pub fn App.tour(self) -> Tour? {
   match self {
     :choosing(tour) => tour
-    :briefing(talk) | :playing(talk) | :paused(talk) | :photograph(talk, _) => talk.tour
+    :briefing(talk) | :playing(talk) | :paused(talk) | :photograph(talk, _, _) => talk.tour
   }
 }
 
 // Gives the tour this talk's result, and returns its photograph. A talk that's left any other way
 // earns nothing.
 pub fn Talk.finish(edit self, ending: Ending) -> App {
-  if edit @tour is some(tour) { tour.finish_talk(@game.venue, score_of(@game, @seed)) }
-  :photograph(self, ending)
+  edit tour = @tour else return :photograph(self, ending, none)
+  verdict = tour.finish_talk(@game.venue, score_of(@game, @seed))
+  :photograph(self, ending, verdict)
 }
 
 pub fn Talk.retry(self) -> Talk {

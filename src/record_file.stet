@@ -33,6 +33,9 @@ fn parse(path: Path, contents: [u8]?) -> Record {
 // list only the file, so its folder can't be looked up by name.
 fn has_folder(path: Path) -> Bool {
   if io.stat(path) is not none { return true }
+
+  // A path that ends in a slash names a folder, which isn't there, so no file can be saved under
+  // it. `open_parent` would look at the folder above, and find that one.
   if path.display().ends_with("/") { return false }
 
   // The limits deny a link that leads into a missing folder.

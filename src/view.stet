@@ -51,7 +51,7 @@ fn handle_events(edit app: App) {
     :briefing(talk) => read_instructions(talk)
     :playing(talk) => play(edit talk)
     :paused(talk) => if is_pressed(:escape) { :playing(talk) } else { read_instructions(talk) }
-    :photograph(talk, _) => look_at_photograph(talk)
+    :photograph(talk, _, _) => look_at_photograph(talk)
   }
 
   if next is some(screen) { app = screen }
@@ -130,9 +130,9 @@ fn picture_of(app: App) -> Picture {
         :gray,
       )
     }
-    :photograph(talk, ending) => {
+    :photograph(talk, ending, verdict) => {
       photograph.draw(edit canvas, talk.game, ending)
-      if talk.tour is some(tour) { photograph.draw_verdict(edit canvas, tour.verdict) }
+      if verdict is some(news) { photograph.draw_verdict(edit canvas, news) }
       next = if talk.tour is none { "next keynote" } else { "back to the tour" }
       canvas.write_centered(
         23,

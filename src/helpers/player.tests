@@ -136,7 +136,7 @@ pub fn Player.chosen(edit self) -> Text {
 pub fn Player.talk(self) -> edit Talk? {
   match edit @app {
     :choosing(_) => none
-    :briefing(talk) | :playing(talk) | :paused(talk) | :photograph(talk, _) => talk
+    :briefing(talk) | :playing(talk) | :paused(talk) | :photograph(talk, _, _) => talk
   }
 }
 

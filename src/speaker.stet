@@ -30,6 +30,10 @@ pub type Pose =
   | hesitating(Direction)  // and about to look that way
   | looking(Direction)
 
+// These are the stops that a cue cuts short. The claim on `Game.cue` lists them for itself, so
+// that a slip here can't get into every claim too.
+fn Pose.can_be_cued(self) -> Bool { self is :talking | :presenting }
+
 // What he does at a mark, and the way that he turns as he gets there.
 table Business | turn: Direction? {
   talk         | :downstage
@@ -65,15 +69,15 @@ pub type Speaker {
   claim if @at.y != @mark.y or @heading != way_to(@mark, @at) { (@mark.x - @at.x).abs() >= 7 }
   claim if @pose is :walking and @at.y != @mark.y { @heading == way_to(@mark, @at) }
   // He talks and presents only in a lane that he's going to leave, and a cue doesn't outlast that.
-  claim if @pose is :talking | :presenting { lanes.has(@at.y) and @at.y != @mark.y }
-  claim if @is_cued { @pose is :talking | :presenting }
+  claim if @pose.can_be_cued() { lanes.has(@at.y) and @at.y != @mark.y }
+  claim if @is_cued { @pose.can_be_cued() }
   claim every method { @venue == old @venue }
   // His route and his plans change only as he steps onto a mark, however soon he's cued to go.
   claim every method {
     @at == old @mark or (@mark == old @mark and @plan == old @plan and identical(@rng, old @rng))
   }
   claim every method except [step_to] {
-    @at == old @at and if @pose is :talking | :presenting { @pose == old @pose }
+    @at == old @at and if @pose.can_be_cued() { @pose == old @pose }
   }
   // He hesitates before he stops to look round.
   claim every method {
@@ -90,7 +94,7 @@ pub fn Speaker.new(take rng: Rng, venue: Venue) -> Speaker {
 
 // Drawing these in another order would change every seed's keynote.
 fn plan_for(mark: Spot, edit rng: Rng) -> Plan {
-  require aisles.has(mark.x)
+  proved require aisles.has(mark.x)
 
   next = next_mark(mark, edit rng)
   pause = rng.between(shortest_pause, longest_pause)
@@ -105,7 +109,7 @@ fn plan_for(mark: Spot, edit rng: Rng) -> Plan {
 
 // He changes lane on each walk, so he never doubles back along his own ribbon.
 fn next_mark(from: Spot, edit rng: Rng) -> Spot {
-  require aisles.has(from.x)
+  proved require aisles.has(from.x)
   claim never panics
   claim aisles.has(result.x) and lanes.has(result.y) and result.x != from.x and result.y != from.y
   claim (result.x - from.x).abs() >= 7
@@ -169,7 +173,7 @@ pub fn Speaker.arrow(self) -> Direction? {
 
 // The soonest that he could turn. A cue can take two ticks off an arrow that's up at a stop.
 spec fn Speaker.ticks_to_turn(self) -> Int {
-  (@next_turn()?.ticks else 0) - if @pose is :talking | :presenting { 2 } else { 0 }
+  (@next_turn()?.ticks else 0) - if @pose.can_be_cued() { 2 } else { 0 }
 }
 
 // What one tick may do to his arrow. He turns only the way that it points, when its time is up. Its
@@ -219,7 +223,7 @@ pub fn Speaker.tick(edit self) -> Spot? {
   claim result == (old self).due_step() and @at == old @at
 
   // Each tick of a stop brings his first step a tick nearer. A cue can only bring it nearer still.
-  claim if old @pose is :talking | :presenting {
+  claim if (old @pose).can_be_cued() {
     gained = (old self).ticks_to_step() - @ticks_to_step()
     (@pose == old @pose or @pose is :walking)
       and if old @is_cued { gained >= 1 } else { gained == 1 }
@@ -232,7 +236,11 @@ pub fn Speaker.tick(edit self) -> Spot? {
 
   claim never panics
 
-  if @is_cued { @cut_stop_short() }
+  if @is_cued {
+    @cut_stop_short()
+    return none
+  }
+
   if @wait > 1 {
     @wait -= 1
     return none
@@ -253,19 +261,24 @@ pub fn Speaker.tick(edit self) -> Spot? {
 // Tells him to move on, if he's talking or presenting. He acts on it in the next tick, since an
 // arrow that came up between two ticks wouldn't get all of its time.
 pub fn Speaker.cue(edit self) {
-  claim @differs_only_by_cue(old self) and @is_cued == (@pose is :talking | :presenting)
+  claim @differs_only_by_cue(old self) and @is_cued == @pose.can_be_cued()
 
-  if @pose is :talking | :presenting { @is_cued = true }
+  if @pose.can_be_cued() { @is_cued = true }
 }
 
-// This comes before the tick is counted off his wait.
+// Spends one tick of a stop in which he's been cued.
 fn Speaker.cut_stop_short(edit self) {
-  if @facing() == way_to(@mark, @at) { return @set_off() }
+  if @facing() == way_to(@mark, @at) {
+    @set_off()
+    @wait -= 1  // He has no turn to warn of, so this tick already counts toward his first step.
+    return
+  }
 
-  // He has to turn, so he skips to where his arrow comes up, and goes once it's given fair warning.
-  @wait = min(@wait, longest_warning + 1)
-  arrow_shown_for = longest_warning + 1 - @wait
-  if arrow_shown_for >= shortest_warning { @wait = 1 }
+  // His arrow is up for the last `longest_warning` ticks of a stop. He skips to there if he hasn't
+  // got so far, and leaves as soon as the arrow has had `shortest_warning` of them.
+  ticks_left = min(@wait - 1, longest_warning)
+  arrow_shown_for = longest_warning - ticks_left
+  if arrow_shown_for >= shortest_warning { @set_off() } else { @wait = ticks_left }
 }
 
 fn Speaker.set_off(edit self) {

@@ -4,7 +4,9 @@ import ./scene { SheetLook }
 import ./sight { Watcher }
 import ./stage { Spot }
 import ./suspicion { small_piece }
+import ./title
 import ./venue { Venue }
+import ./wording { watchers_in_words }
 
 const steps: List<(Text, Text)> = [
   ("Creep", "onto the ribbon with the arrows, WASD or HJKL."),
@@ -34,28 +36,8 @@ fn draw_paper_legend(edit canvas: Picture) {
   canvas.write(59, 18, "both in the dark", :tissue)
 }
 
-table length_in_words(venue: Venue) -> Str {
-  :rehearsal or :town_hall => "three minutes"
-  :trade_fair              => "two and a half minutes"
-  :flow_summit             => "two minutes"
-}
-
-pub fn watchers_in_words(venue: Venue) -> Text {
-  var names: List<Text> = ["speaker"]
-  if venue.has_audience { names.push("audience") }
-  if venue.has_camera { names.push("camera") }
-  names.join(", ")
-}
-
-pub fn draw_title(edit canvas: Picture) {
-  canvas.write_centered(1, "S O M E T H I N G   O N   Y O U R   S H O E", :gold)
-  canvas.write(6, 4, "▇▇▃".repeat(20), :white)
-  canvas.write(66, 3, "███", :suit)
-  canvas.write(66, 4, "████▆▄▖", :clay)
-}
-
 pub fn draw(edit canvas: Picture, venue: Venue, prompt: Str) {
-  draw_title(edit canvas)
+  title.draw(edit canvas)
   canvas.write_centered(2, "At the {venue.title}. Watching: {watchers_in_words(venue)}.", :crew)
   canvas.write_centered(
     6,
@@ -64,7 +46,7 @@ pub fn draw(edit canvas: Picture, venue: Venue, prompt: Str) {
   )
   canvas.write_centered(
     7,
-    "You are the stagehand. The photograph is in {length_in_words(venue)}.",
+    "You are the stagehand. The photograph is in {venue.talk_time_in_words}.",
     :white,
   )
 

@@ -18,11 +18,6 @@ const litter_time = 5
 const slide_time = 60
 const camera_stride_time = 3
 
-// Shows a number of ticks to a tenth of a second, as in 2:09.9.
-pub fn time_text(ticks: Size) -> Text {
-  "{ticks / 600}:{(ticks / 10 % 60).zero_pad(2)}.{ticks % 10}"
-}
-
 // The latest thing that the player should be told of. A number counts sheets.
 pub type News = missed | tugged | tore(Size) | tore_too_soon | pocketed(Size)
 

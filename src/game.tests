@@ -442,14 +442,6 @@ test "the step that pockets the last sheet ends the talk, even if it's into the 
   expect game.ending() == :spotless and game.stars() == stars
 }
 
-test time_text {
-  0    => "0:00.0"
-  53   => "0:05.3"
-  599  => "0:59.9"
-  600  => "1:00.0"
-  1299 => "2:09.9"
-}
-
 // A seed's keynote
 
 // A mark that the speaker reaches, what he does there and for how long, and where he goes next.

@@ -1,10 +1,11 @@
 // Draws the closing photograph. The scenery has been cleared away, so nothing is hidden.
 import ./backdrop
-import ./game { Ending, Game, time_text }
+import ./game { Ending, Game }
 import ./paper { Paper }
 import ./picture { Ink, Picture }
 import ./script
 import ./tour { Verdict }
+import ./wording { stars_text, time_text }
 
 // The part of the print that's inside its white border.
 const left = 4
@@ -168,8 +169,6 @@ fn headline(game: Game, ending: Ending) -> Str {
     else => "KEYNOTE SPEAKER ON A ROLL"
   }
 }
-
-pub fn stars_text(stars: Size) -> Text { "{"★ ".repeat(stars)}{"☆ ".repeat(3 - stars)}" }
 
 fn draw_caption(edit canvas: Picture, game: Game, ending: Ending) {
   paper = game.paper

@@ -1,8 +1,7 @@
 // Draws the page of instructions, which is shown at the start and during a pause.
 import ./picture { Picture }
 import ./scene { SheetLook }
-import ./sight { Watcher }
-import ./stage { Spot }
+import ./sight { WatcherKind }
 import ./suspicion { small_piece }
 import ./title
 import ./venue { Venue }
@@ -19,9 +18,9 @@ const steps: List<(Text, Text)> = [
   ("Hide", "behind the scenery. You can be seen only where the floor is lit:"),
 ]
 
-fn draw_legend(edit canvas: Picture, column: Int, watcher: Watcher) {
+fn draw_legend(edit canvas: Picture, column: Int, watcher: WatcherKind) {
   canvas.write(column, 17, "· · ", :tissue, scene.glow(watcher))
-  canvas.write(column + 5, 17, "the {watcher.name()}", :tissue)
+  canvas.write(column + 5, 17, "the {watcher.name}", :tissue)
 }
 
 // Paper in the speaker's light, and in the dark.
@@ -55,9 +54,9 @@ pub fn draw(edit canvas: Picture, venue: Venue, prompt: Str) {
     canvas.write(11, 9 + index, rest, :tissue)
   }
 
-  draw_legend(edit canvas, 11, :speaker(Spot { x: 0, y: 0 }, :right))
-  if venue.has_audience { draw_legend(edit canvas, 32, :audience(0)) }
-  if venue.has_camera { draw_legend(edit canvas, 54, :camera(0)) }
+  draw_legend(edit canvas, 11, :speaker)
+  if venue.has_audience { draw_legend(edit canvas, 32, :audience) }
+  if venue.has_camera { draw_legend(edit canvas, 54, :camera) }
   draw_paper_legend(edit canvas)
 
   slides = if venue.has_audience { " The audience looks away at each new slide." } else { "" }

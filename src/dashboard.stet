@@ -77,7 +77,7 @@ fn advice_for(game: Game) -> (Text, Ink) {
   // He's still on the ribbon after a tug, and needs to hear of that first.
   if game.news is some(:tugged) { return report(:tugged) }
   if game.witness(game.stagehand.at) is some(watcher) and game.forecast() is none {
-    return ("The {watcher.name()} can see you! Get out of the light.", :red)
+    return ("The {watcher.kind().name} can see you! Get out of the light.", :red)
   }
 
   if game.forecast() is some(outcome) {

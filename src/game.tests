@@ -282,7 +282,7 @@ test "an absent watcher sees nothing" {
   var game = Game.new(1, venue), witnesses = Set<Text>()
   for _ in 0..20 {
     for spot in stage.all_spots() {
-      if game.witness(spot) is some(watcher) { witnesses.add(watcher.name()) }
+      if game.witness(spot) is some(watcher) { witnesses.add(watcher.kind().name) }
     }
 
     for _ in 0..30 { game.tick_unsuspected() }

@@ -2,7 +2,7 @@
 import ./backdrop
 import ./game { Game }
 import ./picture { Ink, Picture, columns }
-import ./sight { Watcher }
+import ./sight { WatcherKind }
 import ./speaker { Speaker }
 import ./script { Script }
 import ./stage { Direction, Prop, Spot, scenery }
@@ -50,10 +50,10 @@ fn draw_wall(edit canvas: Picture, game: Game) {
   }
 }
 
-pub table glow(watcher: Watcher) -> Ink {
-  :speaker(_, _) => :gaze
-  :audience(_)   => :light
-  :camera(_)     => :lens
+pub table glow(watcher: WatcherKind) -> Ink {
+  :speaker  => :gaze
+  :audience => :light
+  :camera   => :lens
 }
 
 // A spot is lit just when the rules say that someone can see it. The dots are for terminals that
@@ -62,7 +62,7 @@ fn draw_floor(edit canvas: Picture, game: Game) {
   canvas.fill(0, floor_top, columns, stage.depth, :boards)
   for spot in stage.all_spots() {
     if game.witness(spot) is some(watcher) {
-      canvas.write(column_of(spot), row_of(spot), "· ", :tissue, glow(watcher))
+      canvas.write(column_of(spot), row_of(spot), "· ", :tissue, glow(watcher.kind()))
     }
   }
 }

@@ -6,6 +6,7 @@ import ./game {
   startled_from, watched_from,
 }
 import ./paper { Paper }
+import ./sight { Watcher }
 import ./venue { Venue }
 
 // The two cells that make up a spot.

@@ -12,10 +12,13 @@ const camera_reach = 2
 // at a strip of the stage around one column.
 pub type Watcher = speaker(Spot, Direction) | audience(Across) | camera(Across)
 
-pub table Watcher.name(self) -> Str {
-  :speaker(_, _) => "speaker"
-  :audience(_)   => "audience"
-  :camera(_)     => "camera"
+// Who a watcher is, apart from where he's looking. The screens show these cases' names.
+pub type WatcherKind = speaker | audience | camera
+
+pub table Watcher.kind(self) -> WatcherKind {
+  :speaker(_, _) => :speaker
+  :audience(_)   => :audience
+  :camera(_)     => :camera
 }
 
 // An eye is at the center of a spot, or one row in front of the stage.

@@ -146,3 +146,16 @@ test "after a practice talk, Enter plays the next seed in the same venue" with s
     expect photo.contains("(seed 8)") and photo.contains("TRADE FAIR")
   })
 }
+
+test "the first talk in README.md goes as it says" with scenarios {
+  on_machine(() => {
+    talk = watch("--venue 1 --seed 1")
+    for key in ["\x1b[A", "\x1b[D", " "] { talk.press(key) }
+    expect talk.screen_at(4s).contains("Pinned: 1 sheet will tear off when he walks.")
+    expect talk.screen_at(7s).contains("rrip. Off goes a piece of 1 sheet. After it!")
+    for key in ["\x1b[B", "\x1b[B", "\x1b[D"] { talk.press(key) }
+    expect talk.screen_at(10.5s).contains("You pocket 1 sheet.")
+    talk.press("qq")
+    expect talk.program.wait_for_exit(1s) == 0
+  })
+}
